@@ -1,0 +1,23 @@
+# Notes
+
+## Open questions about the spec
+- **Negative values.** The greatest total would leave such an item out even where there's room, and
+  then no full stretch could explain its refusal. The two rules can't both hold, so a negative value
+  is rejected as bad input.
+- **"As early or as late as the caller prefers"** is read as one preference for the whole call. It
+  decides where the chosen items go, and never which items are chosen.
+- **A range that runs past the slots** is rejected, and isn't trimmed. A trimmed item could be
+  refused for a stretch that it's in fact free to leave.
+
+## Rules that must always hold
+1. An item that's placed is in a slot of its own range.
+2. No slot gets more items than its capacity.
+3. No other way of placing the items is worth more.
+4. An item is only refused with a stretch that covers its whole range, and whose capacity is exactly
+   used up by items that can't leave it.
+5. An item never loses its place to one that's worth less, or to an equal one that's listed later.
+6. The items are placed as early as they can be, or as late, whichever was asked for.
+7. Every well-formed request gets an answer for each of its items.
+
+## Other rules
+- When a request has several faults, the first bad capacity is reported, or else the first bad item.
