@@ -1,0 +1,3 @@
+# slotfit
+
+Places items into ordered slots when each item accepts only a consecutive range of them.
