@@ -1,0 +1,74 @@
+// Slow, plain versions of the rules, and requests to try them on. None of this calls the solver.
+
+import random
+import ./slotfit { Item }
+
+pub data Request { items: List<Item>, capacities: List<Int> }
+
+pub fn item(earliest: Int, latest: Int, value: Int) -> Item { Item { earliest, latest, value } }
+
+// Makes a request with few values and small capacities, so that ties and full slots are common.
+pub fn random_request(seed: u32, max_items: Int, max_slots: Int) -> Request {
+  var rng = random.new(seed)
+  slot_count = 1 + rng.below(max_slots)
+  capacity_limit = 2 + rng.below(3)
+  width_limit = 1 + rng.below(slot_count)
+  value_limit = 1 + rng.below(9)
+
+  var request = Request { items: [], capacities: [] }
+  for _ in 0..slot_count { request.capacities.push(rng.below(capacity_limit)) }
+  for _ in 0..rng.below(max_items + 1) {
+    width = rng.below(width_limit)
+    earliest = rng.below(slot_count - width)
+    request.items.push(item(earliest, earliest + width, rng.below(value_limit)))
+  }
+
+  request
+}
+
+// Tries every slot for every item, and leaving it out.
+pub fn greatest_total(items: [Item], capacities: [Int]) -> Int {
+  first = items.first() else return 0
+  var best = greatest_total(items[1..], capacities), left = copy capacities
+  for slot in first.earliest..=first.latest {
+    if left[slot] == 0 { continue }
+    left[slot] -= 1
+    best = max(best, first.value + greatest_total(items[1..], left))
+    left[slot] += 1
+  }
+
+  best
+}
+
+// Offers a place to each item in turn, from the most valuable down, and moves others to make room.
+pub fn plain_choice(request: Request) -> List<Bool> {
+  var holders = List.filled(request.capacities.size, List<Int>())
+  var chosen = List.filled(request.items.size, false)
+  indexes = List.filled_by(request.items.size, index => Int(index))
+  for index in indexes.sorted_by(each_index => -request.items[each_index].value) {
+    var tried = List.filled(request.capacities.size, false)
+    chosen[index] = make_room(request, index, edit holders, edit tried)
+  }
+
+  chosen
+}
+
+fn make_room(request: Request, index: Int, edit holders: [List<Int>], edit tried: [Bool]) -> Bool {
+  for slot in request.items[index].earliest..=request.items[index].latest {
+    if tried[slot] { continue }
+    tried[slot] = true
+    if holders[slot].size < request.capacities[slot] {
+      holders[slot].push(index)
+      return true
+    }
+
+    for at in 0..holders[slot].size {
+      if make_room(request, holders[slot][at], edit holders, edit tried) {
+        holders[slot][at] = index
+        return true
+      }
+    }
+  }
+
+  false
+}
