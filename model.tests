@@ -72,3 +72,28 @@ fn make_room(request: Request, index: Int, edit holders: [List<Int>], edit tried
 
   false
 }
+
+// Returns how many items each slot holds, after checking their ranges and the capacities.
+pub fn checked_counts(request: Request, slots: [Int?]) -> List<Int> {
+  expect slots.size == request.items.size
+  var counts = List.filled(request.capacities.size, 0)
+  for index, placement in slots {
+    slot = placement else continue
+    expect request.items[index].earliest <= slot <= request.items[index].latest
+    counts[slot] += 1
+    expect counts[slot] <= request.capacities[slot]
+  }
+
+  counts
+}
+
+// Returns how many of the chosen items could be placed if only the slots in `from..to` were open.
+pub fn most_within(request: Request, chosen: [Bool], from: Int, to: Int) -> Int {
+  var narrowed = Request { items: [], capacities: List.filled(request.capacities.size, 0) }
+  for slot in from..to { narrowed.capacities[slot] = request.capacities[slot] }
+  for index, is_chosen in chosen {
+    if is_chosen { narrowed.items.push(request.items[index]) }
+  }
+
+  plain_choice(narrowed).count(is_chosen => is_chosen)
+}
