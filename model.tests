@@ -1,7 +1,7 @@
 // Slow, plain versions of the rules, and requests to try them on. None of this calls the solver.
 
 import random
-import ./slotfit { Item }
+import ./slotfit { Item, Stretch }
 
 pub data Request { items: List<Item>, capacities: List<Int> }
 
@@ -96,4 +96,23 @@ pub fn most_within(request: Request, chosen: [Bool], from: Int, to: Int) -> Int 
   }
 
   plain_choice(narrowed).count(is_chosen => is_chosen)
+}
+
+// Tries every stretch around an item, shortest first, for one that chosen items use up exactly.
+pub fn plain_stretch(request: Request, chosen: [Bool], refused: Item) -> Stretch? {
+  slot_count = request.capacities.size
+  for length in 1..=slot_count {
+    for first in 0..=slot_count - length {
+      last = first + length - 1
+      if refused.earliest < first or refused.latest > last { continue }
+      var confined = 0
+      for index, other in request.items {
+        if chosen[index] and first <= other.earliest and other.latest <= last { confined += 1 }
+      }
+
+      if confined == request.capacities[first..last + 1].sum() { return Stretch { first, last } }
+    }
+  }
+
+  none
 }

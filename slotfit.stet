@@ -6,6 +6,9 @@ pub module
 // from `earliest` to `latest`, including both.
 pub data Item { earliest: Int, latest: Int, value: Int }
 
+// The slots from `first` to `last`, including both.
+pub data Stretch { first: Int, last: Int }
+
 // What's wrong with a request. Each case holds the position of the slot or the item at fault.
 pub type Problem =
   | negative_capacity(Int)
