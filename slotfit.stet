@@ -1,6 +1,12 @@
-// Places items into ordered slots when each item accepts only a consecutive range of them.
+// Places items into ordered slots when each item accepts only a consecutive range of them. It keeps
+// the most valuable, and points to the overcrowded stretch behind each refusal.
 
 pub module
+
+import ./solver/choose { choose }
+import ./solver/explain { explain }
+import ./solver/order { by_deadline }
+import ./solver/schedule { schedule_early, schedule_late }
 
 // An item takes one unit of a slot's capacity. Slots are numbered from 0, and the item accepts any
 // from `earliest` to `latest`, including both.
@@ -8,6 +14,13 @@ pub data Item { earliest: Int, latest: Int, value: Int }
 
 // The slots from `first` to `last`, including both.
 pub data Stretch { first: Int, last: Int }
+
+// Which way to move the items that have a choice of slots. It doesn't affect which items get one.
+pub type Preference = early | late
+
+// An item gets a slot, or else the shortest stretch that covers its range and is filled by items
+// that can't leave it.
+pub type Outcome = placed(Int) | refused(Stretch)
 
 // What's wrong with a request. Each case holds the position of the slot or the item at fault.
 pub type Problem =
@@ -25,6 +38,47 @@ Problem is Shown {
       :negative_value(item) => "item {item} has a negative value"
     }
   }
+}
+
+// Places the most valuable set of items that fits, and returns an outcome for each item, in the
+// order of `items`. Slot s holds up to `capacities[s]` items. Between items of equal value, the one
+// that's listed first wins.
+pub fn place(items: [Item], capacities: [Int], prefer: Preference = :early) -> List<Outcome>
+    fails Problem {
+  check_request(items, capacities)
+  order = by_deadline(items)
+  chosen = choose(items, capacities, order)
+  stretches = explain(items, capacities, chosen, order)
+  slots = match prefer {
+    :early => schedule_early(items, capacities, chosen, order)
+    :late => schedule_late(items, capacities, chosen)
+  }
+
+  List.filled_by(items.size, index => outcome_of(slots[index], stretches[index]))
+}
+
+// Returns the outcome's slot, or none if the item was refused.
+pub fn Outcome.slot(self) -> Int? {
+  match self {
+    :placed(slot) => slot
+    :refused(_) => none
+  }
+}
+
+// Returns the positions of the items that were placed in this stretch. For a refusal's stretch,
+// those are the items that crowded it out. This looks at every outcome.
+pub fn Stretch.occupants(self, outcomes: [Outcome]) -> List<Int> {
+  var occupants = List<Int>()
+  for index, outcome in outcomes {
+    if outcome is :placed(slot) and @first <= slot <= @last { occupants.push(index) }
+  }
+
+  occupants
+}
+
+fn outcome_of(slot: Int?, stretch: Stretch?) -> Outcome {
+  if slot is some(at) { return :placed(at) }
+  :refused(stretch else panic("an item was left out, though there's room for it"))
 }
 
 fn check_request(items: [Item], capacities: [Int]) fails Problem {

@@ -1,19 +1,94 @@
-fn item(earliest: Int, latest: Int, value: Int) -> Item { Item { earliest, latest, value } }
+import ./model { checked_counts, greatest_total, item, plain_choice, random_request }
+
+fn refused(first: Int, last: Int) -> Outcome { :refused(Stretch { first, last }) }
+
+test "the least valuable delivery is refused, and the rest go early or late" {
+  items = [item(0, 1, 90), item(0, 0, 70), item(1, 1, 20), item(1, 3, 10)]
+  capacities = [1, 1, 2, 2]
+  expect place(items, capacities) == [:placed(1), :placed(0), refused(0, 1), :placed(2)]
+  expect place(items, capacities, :late) == [:placed(1), :placed(0), refused(0, 1), :placed(3)]
+  expect Stretch { first: 0, last: 1 }.occupants(place(items, capacities)) == [0, 1]
+}
+
+test "odd requests" {
+  prefer = each(Preference.all)
+  expect place([], [], prefer).is_empty()
+  expect place([], [3], prefer).is_empty()
+
+  // Slots with no capacity are full of nothing.
+  expect place([item(1, 2, 9)], [1, 0, 0, 0], prefer) == [refused(1, 2)]
+
+  // An item that's worth nothing still gets a slot if there's room.
+  expect place([item(0, 0, 0)], [1], prefer) == [:placed(0)]
+
+  // The first of several equal items wins.
+  same = item(0, 0, 5)
+  expect place([same, same, same], [1], prefer) == [:placed(0), refused(0, 0), refused(0, 0)]
+}
+
+test "the largest values and capacities don't overflow" {
+  most = Int.max_value()
+  items = [item(0, 0, most - 1), item(0, 0, most), item(0, 3, most)]
+  capacities = [1, most, most, most]
+  expect place(items, capacities) == [refused(0, 0), :placed(0), :placed(1)]
+  expect place(items, capacities, :late) == [refused(0, 0), :placed(0), :placed(3)]
+}
+
+test "no placement is worth more" (seed: u32, prefer: Preference) {
+  request = random_request(seed, 7, 4)
+  var total = 0
+  for index, outcome in place(request.items, request.capacities, prefer) {
+    if outcome is :placed(_) { total += request.items[index].value }
+  }
+
+  expect total == greatest_total(request.items, request.capacities)
+}
+
+test "every outcome keeps the rules" (seed: u32, prefer: Preference) {
+  request = random_request(seed, 80, 30)
+  outcomes = place(request.items, request.capacities, prefer)
+  expect outcomes.map(outcome => outcome is :placed(_)) == plain_choice(request)
+
+  counts = checked_counts(request, outcomes.map(outcome => outcome.slot()))
+  for index, subject in request.items {
+    match outcomes[index] {
+      :placed(slot) => {
+        passed = if prefer == :early {
+          (subject.earliest, slot)
+        } else {
+          (slot + 1, subject.latest + 1)
+        }
+
+        expect counts[passed.0..passed.1] == request.capacities[passed.0..passed.1]
+      }
+      :refused(stretch) => {
+        expect stretch.first <= subject.earliest and subject.latest <= stretch.last
+        occupants = stretch.occupants(outcomes)
+        expect occupants.size == request.capacities[stretch.first..stretch.last + 1].sum()
+        for other_index in occupants {
+          other = request.items[other_index]
+          expect stretch.first <= other.earliest and other.latest <= stretch.last
+          expect (other.value, -other_index) > (subject.value, -index)
+        }
+      }
+    }
+  }
+}
 
 test "a bad request names the slot or the item at fault" {
   good = item(0, 1, 0)
-  expect check_request([good], [0, -1]) fails :negative_capacity(1)
-  expect check_request([good, item(1, 0, 5)], [1, 1]) fails :empty_range(1)
-  expect check_request([good, item(-1, 0, 5)], [1, 1]) fails :outside_slots(1)
-  expect check_request([good, item(0, 2, 5)], [1, 1]) fails :outside_slots(1)
-  expect check_request([good, item(0, 1, -1)], [1, 1]) fails :negative_value(1)
-  expect check_request([item(0, 0, 1)], []) fails :outside_slots(0)
+  expect place([good], [0, -1]) fails :negative_capacity(1)
+  expect place([good, item(1, 0, 5)], [1, 1]) fails :empty_range(1)
+  expect place([good, item(-1, 0, 5)], [1, 1]) fails :outside_slots(1)
+  expect place([good, item(0, 2, 5)], [1, 1]) fails :outside_slots(1)
+  expect place([good, item(0, 1, -1)], [1, 1]) fails :negative_value(1)
+  expect place([item(0, 0, 1)], []) fails :outside_slots(0)
 }
 
 test "a bad capacity is reported first, and then the first bad item" {
   items = [item(0, 0, -1), item(1, 0, 1)]
-  expect check_request(items, [-1, -1]) fails :negative_capacity(0)
-  expect check_request(items, [1, 1]) fails :negative_value(0)
+  expect place(items, [-1, -1]) fails :negative_capacity(0)
+  expect place(items, [1, 1]) fails :negative_value(0)
 }
 
 expect "{Problem.negative_capacity(2)}" == "slot 2 has a negative capacity"
