@@ -1,9 +1,12 @@
 // Keeps a balance for each slot, and finds runs of slots whose balances add up to nothing. Changes
 // and searches take logarithmic time.
 
+part proofs/balances
+
 // A segment tree. Slot s is node `slot_count + s`, node n covers nodes 2n and 2n + 1, and node 0 is
 // unused.
-pub type Balances { slot_count: Size, nodes: List<Node> }
+pub type Balances { pub readonly slot_count: Size, nodes: List<Node> }
+  claim is_tree(@nodes, @slot_count)
 
 // Describes a run of slots: the sum of all of them, and the smallest sum of the last one or more.
 // These are i128s so that a caller can give many slots the largest capacity, to mean "no limit".
@@ -13,18 +16,38 @@ data Node { total: i128, least_tail: i128 }
 data Scan { at: Int, sum: i128 }
 
 pub fn Balances.new(balances: [Int]) -> Balances {
+  claim result.slot_count == balances.size
+  claim every slot in 0..balances.size { result.balance(slot) == balances[slot] }
+
   slot_count = balances.size
   var nodes = List.filled(2 * slot_count, leaf(0))
   for slot, balance in balances { nodes[slot_count + slot] = leaf(balance) }
-  for node in reverse 1..slot_count { nodes[node] = join(nodes[2 * node], nodes[2 * node + 1]) }
+  for node in reverse 1..slot_count {
+    invariant nodes.size == 2 * slot_count
+    invariant every slot in 0..slot_count { nodes[slot_count + slot] == leaf(balances[slot]) }
+    invariant every done in node..slot_count { is_joined(nodes, done) }
+
+    nodes[node] = join(nodes[2 * node], nodes[2 * node + 1])
+  }
 
   Balances { slot_count, nodes }
 }
 
 pub fn Balances.add(edit self, slot: Int, amount: Int) {
+  require 0 <= slot < @slot_count
+  claim @slot_count == old @slot_count
+  claim every other in 0..@slot_count {
+    @balance(other) == (old self).balance(other) + if other == slot { amount } else { 0 }
+  }
+
   var node = @slot_count + slot
   @nodes[node] = leaf(@nodes[node].total + amount)
+  spec changed = @nodes
   while node > 1 {
+    invariant 1 <= node < @nodes.size and @nodes.size == changed.size
+    invariant every at in @slot_count..@nodes.size { @nodes[at] == changed[at] }
+    invariant every at in 1..@slot_count { at == node / 2 or is_joined(@nodes, at) }
+
     node /= 2
     @nodes[node] = join(@nodes[2 * node], @nodes[2 * node + 1])
   }
@@ -33,16 +56,38 @@ pub fn Balances.add(edit self, slot: Int, amount: Int) {
 // Looks for a run that ends at `last`, starts at `first` or before, and adds up to 0 or less.
 // Returns the start of the shortest.
 pub fn Balances.spent_from(self, first: Int, last: Int) -> Int? {
+  require 0 <= first <= last < @slot_count
+  claim if result is some(start) { 0 <= start <= first and @run(start, last) <= 0 }
+  claim every start in (result else -1) + 1..=first { @run(start, last) > 0 }
+
   after_first = @slot_count + first + 1
   var scan = Scan { at: after_first, sum: @sum(after_first, @slot_count + last + 1) }
   @scan_left(@slot_count, edit scan)
+  prove every start in 0..=first {
+    @run(start, last)
+      == @nodes[@slot_count + start].least_tail
+        + total(@nodes, @slot_count + start + 1, after_first)
+        + total(@nodes, after_first, @slot_count + last + 1)
+  } by {
+    run_is_total(self, start, last)
+    total_splits(@nodes, @slot_count + start, after_first, @slot_count + last + 1)
+    total_splits(@nodes, @slot_count + start, @slot_count + start + 1, after_first)
+  }
+
   if scan.at > @slot_count { scan.at - 1 - @slot_count } else { none }
 }
 
 // Adds up the nodes in `from..to`.
 fn Balances.sum(self, from: Int, to: Int) -> i128 {
+  require 1 <= from <= to <= @nodes.size
+  claim result == total(@nodes, from, to)
+
   var low = from, high = to, sum: i128 = 0
   while low < high {
+    invariant 1 <= low and high <= @nodes.size
+    invariant sum + total(@nodes, low, high) == total(@nodes, from, to)
+
+    proof total_by_pairs(@nodes, @slot_count, low, high)
     if low % 2 == 1 { sum += @nodes[low].total }
     if high % 2 == 1 { sum += @nodes[high - 1].total }
     low = (low + 1) / 2
@@ -55,18 +100,34 @@ fn Balances.sum(self, from: Int, to: Int) -> i128 {
 // Moves the scan left as far as `low`, but stops before a node in which its sum would drop to 0.
 // The row above skips whole pairs, which leaves at most one node to pass on either side of them.
 fn Balances.scan_left(self, low: Int, edit scan: Scan) {
+  require 1 <= low <= scan.at <= @nodes.size
+  decreases scan.at
+  claim low <= scan.at and has_passed(@nodes, old scan, scan)
+  claim scan.at == low or scan.sum + @nodes[scan.at - 1].least_tail <= 0
+
+  spec start = scan
   if scan.at % 2 == 1 and not @pass_node(low, edit scan) { return }
   if scan.at - low >= 2 {
+    spec before = scan
     scan.at /= 2
+    spec above_before = scan
     @scan_left((low + 1) / 2, edit scan)
+    spec above = scan
     scan.at *= 2
+    proof passing_pairs(@nodes, @slot_count, above_before, above, before, scan)
+    proof passing_adds_up(@nodes, start, before, scan)
   }
 
+  spec before_last = scan
   _ = @pass_node(low, edit scan)
+  proof passing_adds_up(@nodes, start, before_last, scan)
 }
 
 // Moves the scan past one node. Returns false if it has to stop where it is.
 fn Balances.pass_node(self, low: Int, edit scan: Scan) -> Bool {
+  require 1 <= low <= scan.at <= @nodes.size
+  claim has_passed(@nodes, old scan, scan)
+
   if scan.at == low { return false }
   node = @nodes[scan.at - 1]
   if scan.sum + node.least_tail <= 0 { return false }
@@ -81,4 +142,15 @@ fn join(left: Node, right: Node) -> Node {
     total: left.total + right.total,
     least_tail: min(left.least_tail + right.total, right.least_tail),
   }
+}
+
+pub spec fn Balances.balance(self, slot: Int) -> Int {
+  if 0 <= slot < @slot_count { @nodes[@slot_count + slot].total } else { 0 }
+}
+
+// The sum of the balances from `first` to `last`.
+pub spec fn Balances.run(self, first: Int, last: Int) -> Int {
+  decreases last - first + 1
+
+  if last < first { 0 } else { @run(first, last - 1) + @balance(last) }
 }
