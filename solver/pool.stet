@@ -1,11 +1,17 @@
 // Files bids under slots, and finds the weakest in a run of slots. Changes and searches take
 // logarithmic time.
 
+part proofs/pool
+
 // An item's claim to a place. `index` is its position in the request.
 pub data Bid { value: Int, index: Int }
 
 // The nodes are a segment tree, laid out as in Balances. Each holds the weakest bid in its slots.
-pub type Pool { heaps: List<Heap<Bid>>, nodes: List<Bid?> }
+pub type Pool { pub readonly slot_count: Size, heaps: List<Heap<Bid>>, nodes: List<Bid?> }
+  claim @heaps.size == @slot_count and is_tree(@nodes, @slot_count)
+  claim every slot, heap in @heaps {
+    is_heap(heap.items(), is_weaker) and @nodes[@slot_count + slot] == heap.items().first()
+  }
 
 // Between equal values, the item that's listed later loses.
 pub fn is_weaker(a: Bid, b: Bid) -> Bool {
@@ -13,37 +19,94 @@ pub fn is_weaker(a: Bid, b: Bid) -> Bool {
 }
 
 pub fn Pool.new(slot_count: Size) -> Pool {
-  Pool { heaps: List.filled(slot_count, Heap<Bid>()), nodes: List.filled(2 * slot_count, none) }
+  claim result.slot_count == slot_count
+  claim every slot in 0..slot_count { result.bids(slot).size == 0 }
+
+  Pool {
+    slot_count,
+    heaps: List.filled(slot_count, Heap<Bid>()),
+    nodes: List.filled(2 * slot_count, none),
+  }
 }
 
 pub fn Pool.add(edit self, slot: Int, bid: Bid) {
+  require 0 <= slot < @slot_count
+  claim @slot_count == old @slot_count
+  claim is_permutation(@bids(slot), (old self).bids(slot) + [bid])
+  claim every other in 0..@slot_count { other == slot or @bids(other) == (old self).bids(other) }
+
   @heaps[slot].push(bid, is_weaker)
-  set_leaf(edit @nodes, @heaps.size + slot, @heaps[slot].peek())
+  set_leaf(edit @nodes, @slot_count + slot, @heaps[slot].peek())
 }
 
 pub fn Pool.remove_weakest(edit self, slot: Int) {
+  require 0 <= slot < @slot_count
+  claim @slot_count == old @slot_count
+  claim if (old self).bids(slot).first() is some(bid) {
+    is_permutation(@bids(slot) + [bid], (old self).bids(slot))
+  }
+
+  claim every other in 0..@slot_count { other == slot or @bids(other) == (old self).bids(other) }
+
   @heaps[slot].pop(is_weaker)
-  set_leaf(edit @nodes, @heaps.size + slot, @heaps[slot].peek())
+  set_leaf(edit @nodes, @slot_count + slot, @heaps[slot].peek())
 }
 
 // Returns the weakest bid in the slots from `first` to `last`, or none if they have no bids.
 pub fn Pool.weakest(self, first: Int, last: Int) -> Bid? {
-  var low = @heaps.size + first, high = @heaps.size + last + 1, weakest: Bid? = none
+  require 0 <= first <= last < @slot_count
+  claim result is none or any slot in first..=last { @bids(slot).first() == result }
+  claim every slot in first..=last {
+    every bid in @bids(slot) { result is some(found) and not is_weaker(bid, found) }
+  }
+
+  var low = @slot_count + first, high = @slot_count + last + 1, weakest: Bid? = none
   while low < high {
+    invariant 1 <= low and high <= @nodes.size
+    invariant weaker_of(weakest, weakest_node(@nodes, low, high))
+      == weakest_node(@nodes, @slot_count + first, @slot_count + last + 1)
+
+    proof weakest_by_pairs(@nodes, @slot_count, low, high)
     if low % 2 == 1 { weakest = weaker_of(weakest, @nodes[low]) }
     if high % 2 == 1 { weakest = weaker_of(weakest, @nodes[high - 1]) }
     low = (low + 1) / 2
     high /= 2
   }
 
+  proof weakest_node_is_weakest(@nodes, @slot_count + first, @slot_count + last + 1)
+  prove every slot in first..=last {
+    every bid in @bids(slot) { weakest is some(found) and not is_weaker(bid, found) }
+  } by {
+    heap_root_is_minimum(@bids(slot), is_weaker)
+    prove @nodes[@slot_count + slot] == @bids(slot).first()
+  }
+
   weakest
 }
 
 fn set_leaf(edit nodes: [Bid?], leaf: Int, bid: Bid?) {
+  proved require is_tree(nodes, nodes.size / 2) and nodes.size / 2 <= leaf < nodes.size
+  claim is_tree(nodes, nodes.size / 2)
+  claim every at in nodes.size / 2..nodes.size {
+    nodes[at] == if at == leaf { bid } else { (old nodes)[at] }
+  }
+
   var node = leaf, weakest = bid
 
   // The nodes above one that doesn't change are already right.
   while nodes[node] != weakest {
+    invariant 1 <= node < nodes.size
+    invariant every at in 1..nodes.size / 2 { at == node or is_joined(nodes, at) }
+    invariant if node == leaf {
+      weakest == bid
+    } else {
+      node < nodes.size / 2
+        and nodes[leaf] == bid
+        and weakest == weaker_of(nodes[2 * node], nodes[2 * node + 1])
+    }
+
+    invariant every at in nodes.size / 2..nodes.size { at == leaf or nodes[at] == (old nodes)[at] }
+
     nodes[node] = weakest
     if node == 1 { return }
     node /= 2
@@ -55,4 +118,9 @@ fn weaker_of(a: Bid?, b: Bid?) -> Bid? {
   first = a else return b
   second = b else return a
   if is_weaker(second, first) { b } else { a }
+}
+
+// A slot's bids, with the weakest first.
+pub spec fn Pool.bids(self, slot: Int) -> [Bid] {
+  if 0 <= slot < @heaps.size { @heaps[slot].items() } else { [] }
 }

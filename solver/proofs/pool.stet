@@ -1,0 +1,65 @@
+part of pool
+
+spec fn is_tree(nodes: [Bid?], slot_count: Int) -> Bool {
+  nodes.size == 2 * slot_count and every at in 1..slot_count { is_joined(nodes, at) }
+}
+
+spec fn is_joined(nodes: [Bid?], at: Int) -> Bool {
+  0 <= at and 2 * at + 1 < nodes.size and nodes[at] == weaker_of(nodes[2 * at], nodes[2 * at + 1])
+}
+
+spec fn weakest_node(nodes: [Bid?], from: Int, to: Int) -> Bid? {
+  decreases to - from
+
+  if 0 <= from < to <= nodes.size {
+    weaker_of(weakest_node(nodes, from, to - 1), nodes[to - 1])
+  } else {
+    none
+  }
+}
+
+proof fn weakest_node_is_weakest(nodes: [Bid?], from: Int, to: Int) {
+  require 0 <= from <= to <= nodes.size
+  decreases to - from
+
+  spec weakest = weakest_node(nodes, from, to)
+  claim weakest is none or any at in from..to { nodes[at] == weakest }
+  claim every at in from..to { weaker_of(weakest, nodes[at]) == weakest }
+  if from < to { weakest_node_is_weakest(nodes, from, to - 1) }
+}
+
+proof fn weakest_splits(nodes: [Bid?], from: Int, middle: Int, to: Int) {
+  require 0 <= from <= middle <= to <= nodes.size
+  decreases to - middle
+  claim weakest_node(nodes, from, to)
+    == weaker_of(weakest_node(nodes, from, middle), weakest_node(nodes, middle, to))
+
+  if middle < to { weakest_splits(nodes, from, middle, to - 1) }
+}
+
+proof fn weakest_of_row_below(nodes: [Bid?], slot_count: Int, from: Int, to: Int) {
+  require is_tree(nodes, slot_count), 1 <= from <= to <= slot_count
+  decreases to - from
+  claim weakest_node(nodes, 2 * from, 2 * to) == weakest_node(nodes, from, to)
+
+  if from < to {
+    weakest_of_row_below(nodes, slot_count, from, to - 1)
+    prove is_joined(nodes, to - 1)
+    prove weakest_node(nodes, 2 * from, 2 * to - 1)
+      == weaker_of(weakest_node(nodes, 2 * from, 2 * to - 2), nodes[2 * to - 2])
+  }
+}
+
+// A run of nodes is the pairs that the row above covers, and an odd one at either end.
+proof fn weakest_by_pairs(nodes: [Bid?], slot_count: Int, low: Int, high: Int) {
+  require is_tree(nodes, slot_count), 1 <= low < high <= nodes.size
+
+  spec left = if low % 2 == 1 { nodes[low] } else { none }
+  spec right = if high % 2 == 1 { nodes[high - 1] } else { none }
+  claim weakest_node(nodes, low, high)
+    == weaker_of(weaker_of(left, weakest_node(nodes, (low + 1) / 2, high / 2)), right)
+
+  weakest_of_row_below(nodes, slot_count, (low + 1) / 2, high / 2)
+  weakest_splits(nodes, low, 2 * ((low + 1) / 2), 2 * (high / 2))
+  weakest_splits(nodes, low, 2 * (high / 2), high)
+}
