@@ -95,3 +95,16 @@ fn check_request(items: [Item], capacities: [Int]) fails Problem {
     if item.value < 0 { fail :negative_value(index) }
   }
 }
+
+// The claims are written in terms of these definitions, which are never built.
+
+pub spec fn is_well_formed(items: [Item], capacities: [Int]) -> Bool {
+  (every capacity in capacities { capacity >= 0 }) and every item in items {
+    0 <= item.earliest <= item.latest < capacities.size and item.value >= 0
+  }
+}
+
+// Whether an item's whole range is inside the slots from `first` to `last`.
+pub spec fn is_within(item: Item, first: Int, last: Int) -> Bool {
+  first <= item.earliest and item.latest <= last
+}
