@@ -82,6 +82,8 @@ fn outcome_of(slot: Int?, stretch: Stretch?) -> Outcome {
 }
 
 fn check_request(items: [Item], capacities: [Int]) fails Problem {
+  claim succeeds == is_well_formed(items, capacities)
+
   for slot, capacity in capacities {
     if capacity < 0 { fail :negative_capacity(slot) }
   }
@@ -107,4 +109,11 @@ pub spec fn is_well_formed(items: [Item], capacities: [Int]) -> Bool {
 // Whether an item's whole range is inside the slots from `first` to `last`.
 pub spec fn is_within(item: Item, first: Int, last: Int) -> Bool {
   first <= item.earliest and item.latest <= last
+}
+
+// Whether item `a` has the better claim to a place than item `b`.
+pub spec fn outranks(items: [Item], a: Int, b: Int) -> Bool {
+  0 <= a < items.size
+    and 0 <= b < items.size
+    and (items[a].value > items[b].value or (items[a].value == items[b].value and a < b))
 }

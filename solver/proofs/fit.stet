@@ -1,7 +1,7 @@
 // What it means for a choice of items to fit, and facts about full stretches. Nothing here is
 // built.
 
-import ../../slotfit { Item, is_well_formed, is_within }
+import ../../slotfit { Item, is_well_formed, is_within, outranks }
 
 // The capacity of the slots from `first` to `last`.
 pub spec fn capacity(capacities: [Int], first: Int, last: Int) -> Int {
@@ -47,9 +47,55 @@ pub spec fn is_full(
     and confined(items, chosen, first, last) == capacity(capacities, first, last)
 }
 
+// Whether no stretch around an item is full.
+pub spec fn has_room(items: [Item], capacities: [Int], chosen: [Bool], item: Item) -> Bool {
+  every first in 0..=item.earliest {
+    every last in item.latest..capacities.size {
+      not is_full(items, capacities, chosen, first, last)
+    }
+  }
+}
+
+// Whether a stretch around an item is full of items that outrank it.
+pub spec fn crowds_out(
+  items: [Item],
+  capacities: [Int],
+  chosen: [Bool],
+  index: Int,
+  first: Int,
+  last: Int,
+) -> Bool {
+  0 <= index < items.size
+    and is_within(items[index], first, last)
+    and is_full(items, capacities, chosen, first, last)
+    and every other in 0..items.size {
+      if is_confined(items, chosen, other, first, last) { outranks(items, other, index) }
+    }
+}
+
+pub spec fn is_crowded_out(items: [Item], capacities: [Int], chosen: [Bool], index: Int) -> Bool {
+  opaque
+  any first in 0..capacities.size {
+    any last in first..capacities.size { crowds_out(items, capacities, chosen, index, first, last) }
+  }
+}
+
 pub spec fn all_end_by(items: [Item], chosen: [Bool], last: Int) -> Bool {
   chosen.size == items.size and every index, item in items {
     if chosen[index] { item.latest <= last }
+  }
+}
+
+pub proof fn crowded_out_by(
+  items: [Item],
+  capacities: [Int],
+  chosen: [Bool],
+  index: Int,
+  first: Int,
+  last: Int,
+) {
+  claim if crowds_out(items, capacities, chosen, index, first, last) {
+    is_crowded_out(items, capacities, chosen, index)
   }
 }
 
