@@ -1,7 +1,7 @@
 // What it means for a choice of items to fit, and facts about full stretches. Nothing here is
 // built.
 
-import ../../slotfit { Item, is_well_formed, is_within, outranks }
+import ../../slotfit { Item, Stretch, is_well_formed, is_within, outranks }
 
 // The capacity of the slots from `first` to `last`.
 pub spec fn capacity(capacities: [Int], first: Int, last: Int) -> Int {
@@ -78,6 +78,27 @@ pub spec fn is_crowded_out(items: [Item], capacities: [Int], chosen: [Bool], ind
   any first in 0..capacities.size {
     any last in first..capacities.size { crowds_out(items, capacities, chosen, index, first, last) }
   }
+}
+
+// Whether a stretch around an item is full, and is inside every other such stretch.
+pub spec fn is_shortest_full(
+  items: [Item],
+  capacities: [Int],
+  chosen: [Bool],
+  index: Int,
+  stretch: Stretch,
+) -> Bool {
+  opaque
+  0 <= index < items.size
+    and is_within(items[index], stretch.first, stretch.last)
+    and is_full(items, capacities, chosen, stretch.first, stretch.last)
+    and every first in 0..=items[index].earliest {
+      every last in items[index].latest..capacities.size {
+        if is_full(items, capacities, chosen, first, last) {
+          first <= stretch.first and stretch.last <= last
+        }
+      }
+    }
 }
 
 pub spec fn all_end_by(items: [Item], chosen: [Bool], last: Int) -> Bool {
