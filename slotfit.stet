@@ -106,6 +106,36 @@ pub spec fn is_well_formed(items: [Item], capacities: [Int]) -> Bool {
   }
 }
 
+// How many items a slot holds. `slots` has each item's slot, or none if it's left out.
+pub spec fn load(slots: [Int?], slot: Int) -> Int {
+  slots.count(placed => placed is some(at) and at == slot)
+}
+
+// Whether each placed item is within its range, and each slot within its capacity.
+pub spec fn is_placement(items: [Item], capacities: [Int], slots: [Int?]) -> Bool {
+  slots.size == items.size
+    and (every index, item in items {
+      if slots[index] is some(slot) { item.earliest <= slot <= item.latest }
+    })
+    and every slot, capacity in capacities { load(slots, slot) <= capacity }
+}
+
+// Whether every slot that an item would prefer to its own is full.
+pub spec fn is_packed(items: [Item], capacities: [Int], slots: [Int?], prefer: Preference) -> Bool {
+  slots.size == items.size and every index, item in items {
+    if slots[index] is some(slot) {
+      every other, capacity in capacities {
+        is_preferred = match prefer {
+          :early => item.earliest <= other < slot
+          :late => slot < other <= item.latest
+        }
+
+        if is_preferred { load(slots, other) == capacity }
+      }
+    }
+  }
+}
+
 // Whether an item's whole range is inside the slots from `first` to `last`.
 pub spec fn is_within(item: Item, first: Int, last: Int) -> Bool {
   first <= item.earliest and item.latest <= last

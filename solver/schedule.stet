@@ -1,11 +1,18 @@
 // Gives a slot to each chosen item.
 
-import ../slotfit { Item }
-import ./order { by_deadline }
+import ../slotfit { Item, is_packed, is_placement, is_well_formed, load }
+import ./order { arrivals_start_and_end, by_deadline, has_arrived, is_by_deadline, next_arrival }
+import ./proofs/fit {
+  capacity, capacity_splits, confined, confined_after_change, fits, is_confined,
+}
+import ./proofs/loads { is_placed_in, load_by_index, placed_in, stretch_load }
+
+part proofs/schedule
 
 // The capacity that each slot has left. The slots from s up to `skip_to[s]` are full, so a slot
 // with room skips to itself. `skip_to` has one more entry, for the end.
 type Vacancies { left: List<Int>, skip_to: List<Int> }
+  claim skips_are_full(@left, @skip_to)
 
 // Returns each item's slot, or none if it wasn't chosen. `order` is what `by_deadline` returned.
 // The most urgent item goes first, into the first slot of its range that has room.
@@ -15,10 +22,26 @@ pub fn schedule_early(
   chosen: [Bool],
   order: [Int],
 ) -> List<Int?> {
+  proved require fits(items, capacities, chosen) and is_by_deadline(items, order)
+  claim is_placement(items, capacities, result) and is_packed(items, capacities, result, :early)
+  claim every index, slot in result { (slot is not none) == chosen[index] }
+
   var slots = List<Int?>.filled(items.size, none), vacancies = Vacancies(capacities)
-  for index in order {
+  proof arrivals_start_and_end(items, order)
+  prove every slot in 0..capacities.size { load(slots, slot) == 0 }
+  for at, index in order {
+    invariant is_placement(items, capacities, slots) and is_packed(items, capacities, slots, :early)
+    invariant vacancies.are_left_by(capacities, slots)
+    invariant every other, slot in slots {
+      (slot is not none) == (chosen[other] and has_arrived(order, at, other))
+    }
+
+    proof next_arrival(items, order, at)
     if not chosen[index] { continue }
     slot = vacancies.first_from(items[index].earliest)
+    proof range_is_not_full(items, capacities, chosen, slots, index, items[index].earliest)
+    prove slot <= items[index].latest
+    proof loads_after_placing(slots, index, slot)
     vacancies.fill(slot)
     slots[index] = slot
   }
@@ -28,10 +51,17 @@ pub fn schedule_early(
 
 // Schedules the mirror image of the request early, and turns the answer back around.
 pub fn schedule_late(items: [Item], capacities: [Int], chosen: [Bool]) -> List<Int?> {
+  proved require fits(items, capacities, chosen)
+  claim is_placement(items, capacities, result) and is_packed(items, capacities, result, :late)
+  claim every index, slot in result { (slot is not none) == chosen[index] }
+
   last = capacities.size - 1
   mirrored = items.map(item => mirror(item, last))
-  slots = schedule_early(mirrored, capacities.reversed(), chosen, by_deadline(mirrored))
-  slots.map(slot => if slot is some(at) { last - at } else { none })
+  proof mirror_image_fits(items, mirrored, capacities, chosen)
+  early = schedule_early(mirrored, capacities.reversed(), chosen, by_deadline(mirrored))
+  late: List<Int?> = early.map(slot => if slot is some(at) { last - at } else { none })
+  proof mirror_image_is_late(items, mirrored, capacities, early, late)
+  late
 }
 
 fn mirror(item: Item, last: Int) -> Item {
@@ -39,8 +69,16 @@ fn mirror(item: Item, last: Int) -> Item {
 }
 
 fn Vacancies.new(capacities: [Int]) -> Vacancies {
+  proved require every capacity in capacities { capacity >= 0 }
+  claim result.left == capacities
+
   var skip_to = List.filled_by(capacities.size + 1, slot => Int(slot))
   for slot, capacity in capacities {
+    invariant skip_to.size == capacities.size + 1
+    invariant every other, target in skip_to {
+      target == other + Int(other < slot and capacities[other] == 0)
+    }
+
     if capacity == 0 { skip_to[slot] = slot + 1 }
   }
 
@@ -50,8 +88,17 @@ fn Vacancies.new(capacities: [Int]) -> Vacancies {
 // Returns the first slot from `start` on that has room, or the end. It halves the path that it
 // follows, so that long runs of full slots are soon crossed in a few steps.
 fn Vacancies.first_from(edit self, start: Int) -> Int {
+  require 0 <= start <= @left.size
+  claim @left == old @left
+  claim start <= result <= @left.size and (result == @left.size or @left[result] > 0)
+  claim every slot in start..result { @left[slot] == 0 }
+
   var slot = start
   while @skip_to[slot] != slot {
+    invariant skips_are_full(@left, @skip_to) and start <= slot <= @left.size
+    invariant every skipped in start..slot { @left[skipped] == 0 }
+    decreases @left.size - slot
+
     @skip_to[slot] = @skip_to[@skip_to[slot]]
     slot = @skip_to[slot]
   }
@@ -60,6 +107,9 @@ fn Vacancies.first_from(edit self, start: Int) -> Int {
 }
 
 fn Vacancies.fill(edit self, slot: Int) {
+  require 0 <= slot < @left.size, @left[slot] > 0
+  claim @left == (old @left).with_item_at(slot, (old @left)[slot] - 1)
+
   @left[slot] -= 1
   if @left[slot] == 0 { @skip_to[slot] = slot + 1 }
 }
