@@ -6,6 +6,7 @@ pub module
 import ./solver/choose { choose }
 import ./solver/explain { explain }
 import ./solver/order { by_deadline }
+import ./solver/proofs/outcomes { shortest_explains }
 import ./solver/schedule { schedule_early, schedule_late }
 
 // An item takes one unit of a slot's capacity. Slots are numbered from 0, and the item accepts any
@@ -45,6 +46,17 @@ Problem is Shown {
 // that's listed first wins.
 pub fn place(items: [Item], capacities: [Int], prefer: Preference = :early) -> List<Outcome>
     fails Problem {
+  claim succeeds == is_well_formed(items, capacities)
+  claim if succeeds { is_placement(items, capacities, slots_of(result)) }
+  claim if succeeds { is_packed(items, capacities, slots_of(result), prefer) }
+  claim if succeeds {
+    every index, outcome in result {
+      if outcome is :refused(stretch) {
+        explains(items, capacities, slots_of(result), index, stretch)
+      }
+    }
+  }
+
   check_request(items, capacities)
   order = by_deadline(items)
   chosen = choose(items, capacities, order)
@@ -54,7 +66,17 @@ pub fn place(items: [Item], capacities: [Int], prefer: Preference = :early) -> L
     :late => schedule_late(items, capacities, chosen)
   }
 
-  List.filled_by(items.size, index => outcome_of(slots[index], stretches[index]))
+  outcomes = List.filled_by(items.size, index => outcome_of(slots[index], stretches[index]))
+  prove slots_of(outcomes) == slots
+  prove every index, outcome in outcomes {
+    if outcome is :refused(stretch) { explains(items, capacities, slots, index, stretch) }
+  } by {
+    if outcome is :refused(stretch) {
+      shortest_explains(items, capacities, chosen, slots, index, stretch)
+    }
+  }
+
+  outcomes
 }
 
 // Returns the outcome's slot, or none if the item was refused.
@@ -68,8 +90,12 @@ pub fn Outcome.slot(self) -> Int? {
 // Returns the positions of the items that were placed in this stretch. For a refusal's stretch,
 // those are the items that crowded it out. This looks at every outcome.
 pub fn Stretch.occupants(self, outcomes: [Outcome]) -> List<Int> {
+  claim result == range_list(0, outcomes.size).filter(index => @holds(slots_of(outcomes), index))
+
   var occupants = List<Int>()
   for index, outcome in outcomes {
+    invariant occupants == range_list(0, index).filter(other => @holds(slots_of(outcomes), other))
+
     if outcome is :placed(slot) and @first <= slot <= @last { occupants.push(index) }
   }
 
@@ -106,7 +132,12 @@ pub spec fn is_well_formed(items: [Item], capacities: [Int]) -> Bool {
   }
 }
 
-// How many items a slot holds. `slots` has each item's slot, or none if it's left out.
+// Each item's slot, or none if it was refused.
+pub spec fn slots_of(outcomes: [Outcome]) -> [Int?] {
+  outcomes.map(outcome => if outcome is :placed(slot) { some(slot) } else { none })
+}
+
+// How many items a slot holds.
 pub spec fn load(slots: [Int?], slot: Int) -> Int {
   slots.count(placed => placed is some(at) and at == slot)
 }
@@ -134,6 +165,45 @@ pub spec fn is_packed(items: [Item], capacities: [Int], slots: [Int?], prefer: P
       }
     }
   }
+}
+
+// Whether a stretch is the reason for an item's refusal.
+pub spec fn explains(
+  items: [Item],
+  capacities: [Int],
+  slots: [Int?],
+  index: Int,
+  stretch: Stretch,
+) -> Bool {
+  // It covers the item's range, and is filled.
+  0 <= index < items.size
+    and is_within(items[index], stretch.first, stretch.last)
+    and is_filled(items, capacities, slots, stretch)
+    // Every item in it has a better claim to a place.
+    and (every other in 0..items.size {
+      if stretch.holds(slots, other) { outranks(items, other, index) }
+    })
+    // No shorter stretch would do.
+    and every other: Stretch {
+      if is_within(items[index], other.first, other.last)
+          and is_filled(items, capacities, slots, other) {
+        other.first <= stretch.first and stretch.last <= other.last
+      }
+    }
+}
+
+// Whether a stretch's capacity is exactly used up by items that can't leave it.
+pub spec fn is_filled(items: [Item], capacities: [Int], slots: [Int?], stretch: Stretch) -> Bool {
+  0 <= stretch.first <= stretch.last < capacities.size
+    and (every slot in stretch.first..=stretch.last { load(slots, slot) == capacities[slot] })
+    and every index, item in items {
+      if stretch.holds(slots, index) { is_within(item, stretch.first, stretch.last) }
+    }
+}
+
+// Whether an item is placed in this stretch.
+pub spec fn Stretch.holds(self, slots: [Int?], index: Int) -> Bool {
+  0 <= index < slots.size and slots[index] is some(slot) and @first <= slot <= @last
 }
 
 // Whether an item's whole range is inside the slots from `first` to `last`.

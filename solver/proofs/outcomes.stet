@@ -1,0 +1,65 @@
+// Restates what the solver found in the terms that `place` uses. Nothing here is built.
+
+import ../../slotfit { Item, Stretch, explains, is_filled, is_placement, is_within }
+import ./fit { confined, crowds_out, is_confined, is_crowded_out, is_full, is_shortest_full }
+import ./loads { is_placed_in, placed_in, stretch_load }
+
+spec fn places_chosen(items: [Item], capacities: [Int], chosen: [Bool], slots: [Int?]) -> Bool {
+  is_placement(items, capacities, slots)
+    and chosen.size == slots.size
+    and every index, slot in slots { (slot is not none) == chosen[index] }
+}
+
+// A stretch's confined items use up its capacity exactly when they, and no others, fill its slots.
+proof fn full_is_filled(
+  items: [Item],
+  capacities: [Int],
+  chosen: [Bool],
+  slots: [Int?],
+  stretch: Stretch,
+) {
+  require places_chosen(items, capacities, chosen, slots),
+    0 <= stretch.first <= stretch.last < capacities.size
+
+  spec first = stretch.first
+  spec last = stretch.last
+  claim is_full(items, capacities, chosen, first, last)
+    == is_filled(items, capacities, slots, stretch)
+
+  spec visitors = range_list(0, items.size).count(
+    index => is_placed_in(slots, index, first, last)
+      and not is_confined(items, chosen, index, first, last)
+  )
+  stretch_load(items, capacities, slots, first, last)
+  prove confined(items, chosen, first, last) + visitors == placed_in(slots, first, last)
+  prove every index in 0..items.size { range_list(0, items.size)[index] == index }
+  prove (visitors == 0) == every index in 0..items.size {
+    if is_placed_in(slots, index, first, last) { is_within(items[index], first, last) }
+  }
+}
+
+// The shortest full stretch is inside the one that crowded the item out, so its items are better
+// too.
+pub proof fn shortest_explains(
+  items: [Item],
+  capacities: [Int],
+  chosen: [Bool],
+  slots: [Int?],
+  index: Int,
+  stretch: Stretch,
+) {
+  require places_chosen(items, capacities, chosen, slots),
+    is_crowded_out(items, capacities, chosen, index)
+  require is_shortest_full(items, capacities, chosen, index, stretch)
+  claim explains(items, capacities, slots, index, stretch)
+
+  full_is_filled(items, capacities, chosen, slots, stretch)
+  prove crowds_out(items, capacities, chosen, index, stretch.first, stretch.last)
+  prove every other: Stretch {
+    if is_filled(items, capacities, slots, other) {
+      is_full(items, capacities, chosen, other.first, other.last)
+    }
+  } by {
+    full_is_filled(items, capacities, chosen, slots, other)
+  }
+}
