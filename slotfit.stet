@@ -6,6 +6,7 @@ pub module
 import ./solver/choose { choose }
 import ./solver/explain { explain }
 import ./solver/order { by_deadline }
+import ./solver/proofs/greatest { no_placement_is_worth_more }
 import ./solver/proofs/outcomes { shortest_explains }
 import ./solver/schedule { schedule_early, schedule_late }
 
@@ -57,6 +58,14 @@ pub fn place(items: [Item], capacities: [Int], prefer: Preference = :early) -> L
     }
   }
 
+  claim if succeeds {
+    every other: List<Int?> {
+      if is_placement(items, capacities, other) {
+        total_value(items, other) <= total_value(items, slots_of(result))
+      }
+    }
+  }
+
   check_request(items, capacities)
   order = by_deadline(items)
   chosen = choose(items, capacities, order)
@@ -74,6 +83,14 @@ pub fn place(items: [Item], capacities: [Int], prefer: Preference = :early) -> L
     if outcome is :refused(stretch) {
       shortest_explains(items, capacities, chosen, slots, index, stretch)
     }
+  }
+
+  prove every other: List<Int?> {
+    if is_placement(items, capacities, other) {
+      total_value(items, other) <= total_value(items, slots_of(outcomes))
+    }
+  } by {
+    no_placement_is_worth_more(items, capacities, outcomes, other)
   }
 
   outcomes
@@ -149,6 +166,18 @@ pub spec fn is_placement(items: [Item], capacities: [Int], slots: [Int?]) -> Boo
       if slots[index] is some(slot) { item.earliest <= slot <= item.latest }
     })
     and every slot, capacity in capacities { load(slots, slot) <= capacity }
+}
+
+pub spec fn total_value(items: [Item], slots: [Int?]) -> Int {
+  range_list(0, items.size).sum(index => value_placed(items, slots, index))
+}
+
+pub spec fn value_placed(items: [Item], slots: [Int?], index: Int) -> Int {
+  if 0 <= index < min(items.size, slots.size) and slots[index] is not none {
+    items[index].value
+  } else {
+    0
+  }
 }
 
 // Whether every slot that an item would prefer to its own is full.
