@@ -6,6 +6,7 @@ pub module
 import ./solver/choose { choose }
 import ./solver/explain { explain }
 import ./solver/order { by_deadline }
+import ./solver/proofs/earliest { no_rearrangement_is_ahead }
 import ./solver/proofs/greatest { no_placement_is_worth_more }
 import ./solver/proofs/outcomes { shortest_explains }
 import ./solver/schedule { schedule_early, schedule_late }
@@ -66,6 +67,14 @@ pub fn place(items: [Item], capacities: [Int], prefer: Preference = :early) -> L
     }
   }
 
+  claim if succeeds {
+    every other: List<Int?> {
+      if is_rearrangement(items, capacities, slots_of(result), other) {
+        is_never_behind(slots_of(result), other, capacities.size, prefer)
+      }
+    }
+  }
+
   check_request(items, capacities)
   order = by_deadline(items)
   chosen = choose(items, capacities, order)
@@ -91,6 +100,14 @@ pub fn place(items: [Item], capacities: [Int], prefer: Preference = :early) -> L
     }
   } by {
     no_placement_is_worth_more(items, capacities, outcomes, other)
+  }
+
+  prove every other: List<Int?> {
+    if is_rearrangement(items, capacities, slots, other) {
+      is_never_behind(slots, other, capacities.size, prefer)
+    }
+  } by {
+    no_rearrangement_is_ahead(items, capacities, slots, other, prefer)
   }
 
   outcomes
@@ -194,6 +211,37 @@ pub spec fn is_packed(items: [Item], capacities: [Int], slots: [Int?], prefer: P
       }
     }
   }
+}
+
+// Whether `other` is a placement of the same items as `slots`.
+pub spec fn is_rearrangement(
+  items: [Item],
+  capacities: [Int],
+  slots: [Int?],
+  other: [Int?],
+) -> Bool {
+  is_placement(items, capacities, other)
+    and slots.size == other.size
+    and every index, slot in slots { (slot is none) == (other[index] is none) }
+}
+
+// Whether `slots` has placed at least as many items as `other`, by every slot.
+pub spec fn is_never_behind(
+  slots: [Int?],
+  other: [Int?],
+  slot_count: Int,
+  prefer: Preference,
+) -> Bool {
+  every slot in 0..slot_count {
+    placed_by(other, slot, prefer) <= placed_by(slots, slot, prefer)
+  }
+}
+
+// How many items are placed by the time a slot is reached, coming from the preferred end.
+pub spec fn placed_by(slots: [Int?], slot: Int, prefer: Preference) -> Int {
+  slots.count(
+    placed => placed is some(at) and if prefer == :early { at <= slot } else { at >= slot }
+  )
 }
 
 // Whether a stretch is the reason for an item's refusal.
