@@ -48,6 +48,8 @@ Problem is Shown {
 // that's listed first wins.
 pub fn place(items: [Item], capacities: [Int], prefer: Preference = :early) -> List<Outcome>
     fails Problem {
+  claim terminates
+  claim never panics except ["deep recursion"]
   claim succeeds == is_well_formed(items, capacities)
   claim if succeeds { is_placement(items, capacities, slots_of(result)) }
   claim if succeeds { is_packed(items, capacities, slots_of(result), prefer) }
@@ -84,7 +86,16 @@ pub fn place(items: [Item], capacities: [Int], prefer: Preference = :early) -> L
     :late => schedule_late(items, capacities, chosen)
   }
 
-  outcomes = List.filled_by(items.size, index => outcome_of(slots[index], stretches[index]))
+  var outcomes = List<Outcome>()
+  for index, slot in slots {
+    invariant slots_of(outcomes) == slots[..index]
+    invariant every at, outcome in outcomes {
+      if outcome is :refused(stretch) { stretches[at] == stretch }
+    }
+
+    outcomes.push(outcome_of(slot, stretches[index]))
+  }
+
   prove slots_of(outcomes) == slots
   prove every index, outcome in outcomes {
     if outcome is :refused(stretch) { explains(items, capacities, slots, index, stretch) }

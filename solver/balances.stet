@@ -6,7 +6,7 @@ part proofs/balances
 // A segment tree. Slot s is node `slot_count + s`, node n covers nodes 2n and 2n + 1, and node 0 is
 // unused.
 pub type Balances { pub readonly slot_count: Size, nodes: List<Node> }
-  claim is_tree(@nodes, @slot_count)
+  claim is_tree(@nodes, @slot_count) and are_bounded(@nodes)
 
 // Describes a run of slots: the sum of all of them, and the smallest sum of the last one or more.
 // These are i128s so that a caller can give many slots the largest capacity, to mean "no limit".
@@ -23,10 +23,11 @@ pub fn Balances.new(balances: [Int]) -> Balances {
   var nodes = List.filled(2 * slot_count, leaf(0))
   for slot, balance in balances { nodes[slot_count + slot] = leaf(balance) }
   for node in reverse 1..slot_count {
-    invariant nodes.size == 2 * slot_count
+    invariant nodes.size == 2 * slot_count and are_bounded(nodes)
     invariant every slot in 0..slot_count { nodes[slot_count + slot] == leaf(balances[slot]) }
     invariant every done in node..slot_count { is_joined(nodes, done) }
 
+    proof shares_add_up(node)
     nodes[node] = join(nodes[2 * node], nodes[2 * node + 1])
   }
 
@@ -35,6 +36,7 @@ pub fn Balances.new(balances: [Int]) -> Balances {
 
 pub fn Balances.add(edit self, slot: Int, amount: Int) {
   require 0 <= slot < @slot_count
+  proved require Int.min_value() <= @balance(slot) + amount <= Int.max_value()
   claim @slot_count == old @slot_count
   claim every other in 0..@slot_count {
     @balance(other) == (old self).balance(other) + if other == slot { amount } else { 0 }
@@ -44,11 +46,12 @@ pub fn Balances.add(edit self, slot: Int, amount: Int) {
   @nodes[node] = leaf(@nodes[node].total + amount)
   spec changed = @nodes
   while node > 1 {
-    invariant 1 <= node < @nodes.size and @nodes.size == changed.size
+    invariant 1 <= node < @nodes.size and @nodes.size == changed.size and are_bounded(@nodes)
     invariant every at in @slot_count..@nodes.size { @nodes[at] == changed[at] }
     invariant every at in 1..@slot_count { at == node / 2 or is_joined(@nodes, at) }
 
     node /= 2
+    proof shares_add_up(node)
     @nodes[node] = join(@nodes[2 * node], @nodes[2 * node + 1])
   }
 }
@@ -62,6 +65,7 @@ pub fn Balances.spent_from(self, first: Int, last: Int) -> Int? {
 
   after_first = @slot_count + first + 1
   var scan = Scan { at: after_first, sum: @sum(after_first, @slot_count + last + 1) }
+  proof scan_starts_small(@nodes, @slot_count, scan, @slot_count + last + 1)
   @scan_left(@slot_count, edit scan)
   prove every start in 0..=first {
     @run(start, last)
@@ -79,15 +83,17 @@ pub fn Balances.spent_from(self, first: Int, last: Int) -> Int? {
 
 // Adds up the nodes in `from..to`.
 fn Balances.sum(self, from: Int, to: Int) -> i128 {
-  require 1 <= from <= to <= @nodes.size
+  require 1 <= from <= to <= @nodes.size, to <= 2 * from
   claim result == total(@nodes, from, to)
 
   var low = from, high = to, sum: i128 = 0
   while low < high {
-    invariant 1 <= low and high <= @nodes.size
+    invariant 1 <= low and high <= @nodes.size and high <= 2 * low
     invariant sum + total(@nodes, low, high) == total(@nodes, from, to)
 
     proof total_by_pairs(@nodes, @slot_count, low, high)
+    proof row_is_bounded(@nodes, from, to)
+    proof row_is_bounded(@nodes, low, high)
     if low % 2 == 1 { sum += @nodes[low].total }
     if high % 2 == 1 { sum += @nodes[high - 1].total }
     low = (low + 1) / 2
@@ -101,6 +107,7 @@ fn Balances.sum(self, from: Int, to: Int) -> i128 {
 // The row above skips whole pairs, which leaves at most one node to pass on either side of them.
 fn Balances.scan_left(self, low: Int, edit scan: Scan) {
   require 1 <= low <= scan.at <= @nodes.size
+  proved require stays_small(@nodes, low, scan)
   decreases scan.at
   claim low <= scan.at and has_passed(@nodes, old scan, scan)
   claim scan.at == low or scan.sum + @nodes[scan.at - 1].least_tail <= 0
@@ -111,6 +118,7 @@ fn Balances.scan_left(self, low: Int, edit scan: Scan) {
     spec before = scan
     scan.at /= 2
     spec above_before = scan
+    proof stays_small_above(@nodes, @slot_count, low, start, before, scan)
     @scan_left((low + 1) / 2, edit scan)
     spec above = scan
     scan.at *= 2
@@ -126,6 +134,7 @@ fn Balances.scan_left(self, low: Int, edit scan: Scan) {
 // Moves the scan past one node. Returns false if it has to stop where it is.
 fn Balances.pass_node(self, low: Int, edit scan: Scan) -> Bool {
   require 1 <= low <= scan.at <= @nodes.size
+  proved require is_small(scan.sum)
   claim has_passed(@nodes, old scan, scan)
 
   if scan.at == low { return false }

@@ -8,7 +8,7 @@ import ./proofs/fit {
   all_end_by, capacity, confined, confined_after_change, crowded_out_by, crowds_out, fits,
   full_overlap, has_room, is_confined, is_crowded_out, is_full, nothing_fits,
 }
-import ./proofs/room { spent_is_full, tracks, tracks_change, tracks_nothing }
+import ./proofs/room { balance_fits, spent_is_full, tracks, tracks_change, tracks_nothing }
 
 part proofs/choose
 
@@ -96,6 +96,7 @@ fn Choice.admit(edit self, items: [Item], capacities: ProofOnly<[Int]>, bid: Bid
   claim @is_in_step(items, capacities) and @chosen == (old @chosen).with_item_at(bid.index, true)
 
   spec before = self
+  proof balance_fits(@room, items, capacities, @chosen, bid.index)
   slot = items[bid.index].earliest
   @chosen[bid.index] = true
   @room.add(slot, -1)
@@ -113,6 +114,7 @@ fn Choice.release(edit self, items: [Item], capacities: ProofOnly<[Int]>, bid: B
   claim @is_in_step(items, capacities) and @chosen == (old @chosen).with_item_at(bid.index, false)
 
   spec before = self
+  proof balance_fits(@room, items, capacities, @chosen, bid.index)
   slot = items[bid.index].earliest
   @chosen[bid.index] = false
   @room.add(slot, 1)

@@ -7,7 +7,7 @@ import ./proofs/fit {
   all_end_by, confined, confined_after_change, fits, full_overlap, is_confined, is_crowded_out,
   is_full, is_shortest_full,
 }
-import ./proofs/room { spent_is_full, tracks, tracks_change, tracks_nothing }
+import ./proofs/room { balance_fits, spent_is_full, tracks, tracks_change, tracks_nothing }
 
 part proofs/explain
 
@@ -60,6 +60,7 @@ pub fn explain(items: [Item], capacities: [Int], chosen: [Bool], order: [Int]) -
     item = items[index]
     if chosen[index] {
       spec before = room
+      proof balance_fits(room, items, capacities, counted, index)
       room.add(item.earliest, -1)
       proof tracks_change(before, room, items, capacities, counted, index)
     } else {

@@ -108,3 +108,98 @@ proof fn run_is_total(balances: Balances, first: Int, last: Int) {
 
   if first <= last { run_is_total(balances, first, last - 1) }
 }
+
+// The rest shows that no sum overflows. Node n holds at most an nth of `bound`, which leaves room
+// for any Int at a leaf.
+
+spec fn bound() -> Int { 1 << 121 }
+
+spec fn share(at: Int) -> Int {
+  opaque
+
+  claim 0 <= result <= bound()
+  claim if 1 <= at <= Size.largest() { result >= 1 << 63 }
+
+  bound() / max(at, 1)
+}
+
+spec fn are_bounded(nodes: [Node]) -> Bool {
+  every at in 1..nodes.size {
+    -share(at) <= nodes[at].total <= share(at) and -share(at) <= nodes[at].least_tail <= share(at)
+  }
+}
+
+spec fn is_small(sum: Int) -> Bool { -2 * bound() <= sum <= 2 * bound() }
+
+// Whether a scan's sum is small wherever it may stop.
+spec fn stays_small(nodes: [Node], low: Int, scan: Scan) -> Bool {
+  every at in low..=scan.at { is_small(scan.sum + total(nodes, at, scan.at)) }
+}
+
+proof fn shares_add_up(at: Int) {
+  require at >= 1
+  claim share(2 * at) + share(2 * at + 1) <= share(at)
+
+  shares_shrink(2 * at, 2 * at + 1)
+  prove 2 * at * share(2 * at) <= bound()
+}
+
+proof fn shares_shrink(first: Int, second: Int) {
+  require 1 <= first <= second
+  claim share(second) <= share(first)
+}
+
+proof fn total_is_bounded(nodes: [Node], from: Int, to: Int) {
+  require are_bounded(nodes), 1 <= from <= to <= nodes.size
+  decreases to - from
+  claim -(to - from) * share(from) <= total(nodes, from, to) <= (to - from) * share(from)
+
+  if from < to {
+    total_is_bounded(nodes, from, to - 1)
+    shares_shrink(from, to - 1)
+  }
+}
+
+proof fn row_is_bounded(nodes: [Node], from: Int, to: Int) {
+  require are_bounded(nodes), 1 <= from <= to <= nodes.size, to <= 2 * from
+  claim -bound() <= total(nodes, from, to) <= bound()
+
+  total_is_bounded(nodes, from, to)
+  prove (to - from) * share(from) <= from * share(from)
+  prove from * share(from) <= bound()
+}
+
+proof fn scan_starts_small(nodes: [Node], slot_count: Int, scan: Scan, end: Int) {
+  require are_bounded(nodes),
+    nodes.size == 2 * slot_count,
+    1 <= slot_count <= scan.at <= end <= nodes.size
+  require scan.sum == total(nodes, scan.at, end)
+  claim stays_small(nodes, slot_count, scan)
+
+  row_is_bounded(nodes, scan.at, end)
+  prove every at in slot_count..=scan.at { is_small(scan.sum + total(nodes, at, scan.at)) } by {
+    row_is_bounded(nodes, at, scan.at)
+  }
+}
+
+proof fn stays_small_above(
+  nodes: [Node],
+  slot_count: Int,
+  low: Int,
+  start: Scan,
+  below: Scan,
+  above: Scan,
+) {
+  require is_tree(nodes, slot_count),
+    stays_small(nodes, low, start),
+    has_passed(nodes, start, below)
+  require 1 <= low <= below.at, below.at == 2 * above.at, below.sum == above.sum
+  claim stays_small(nodes, (low + 1) / 2, above)
+
+  prove every at in (low + 1) / 2..=above.at {
+    is_small(above.sum + total(nodes, at, above.at))
+  } by {
+    total_of_row_below(nodes, slot_count, at, above.at)
+    total_splits(nodes, 2 * at, below.at, start.at)
+  }
+}

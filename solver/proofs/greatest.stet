@@ -9,16 +9,7 @@ import ../../slotfit {
   Item, Outcome, explains, is_placement, is_well_formed, load, slots_of, total_value, value_placed,
 }
 import ./loads { is_placed_in, load_by_index, placed_in }
-
-spec fn are_explained(items: [Item], capacities: [Int], outcomes: [Outcome]) -> Bool {
-  is_well_formed(items, capacities)
-    and is_placement(items, capacities, slots_of(outcomes))
-    and every index, outcome in outcomes {
-      if outcome is :refused(stretch) {
-        explains(items, capacities, slots_of(outcomes), index, stretch)
-      }
-    }
-}
+import ./outcomes { are_explained }
 
 spec fn is_refused_over(outcomes: [Outcome], index: Int, slot: Int) -> Bool {
   0 <= index < outcomes.size

@@ -1,8 +1,20 @@
 // Restates what the solver found in the terms that `place` uses. Nothing here is built.
 
-import ../../slotfit { Item, Stretch, explains, is_filled, is_placement, is_within }
+import ../../slotfit {
+  Item, Outcome, Stretch, explains, is_filled, is_placement, is_well_formed, is_within, slots_of,
+}
 import ./fit { confined, crowds_out, is_confined, is_crowded_out, is_full, is_shortest_full }
 import ./loads { is_placed_in, placed_in, stretch_load }
+
+pub spec fn are_explained(items: [Item], capacities: [Int], outcomes: [Outcome]) -> Bool {
+  is_well_formed(items, capacities)
+    and is_placement(items, capacities, slots_of(outcomes))
+    and every index, outcome in outcomes {
+      if outcome is :refused(stretch) {
+        explains(items, capacities, slots_of(outcomes), index, stretch)
+      }
+    }
+}
 
 spec fn places_chosen(items: [Item], capacities: [Int], chosen: [Bool], slots: [Int?]) -> Bool {
   is_placement(items, capacities, slots)
@@ -11,7 +23,7 @@ spec fn places_chosen(items: [Item], capacities: [Int], chosen: [Bool], slots: [
 }
 
 // A stretch's confined items use up its capacity exactly when they, and no others, fill its slots.
-proof fn full_is_filled(
+pub proof fn full_is_filled(
   items: [Item],
   capacities: [Int],
   chosen: [Bool],

@@ -1,6 +1,6 @@
 // Connects a Balances to the choice of items that it's counting. Nothing here is built.
 
-import ../../slotfit { Item }
+import ../../slotfit { Item, is_well_formed }
 import ../balances { Balances }
 import ./fit { all_end_by, capacity, confined, fits, full_without_tail, is_full }
 
@@ -30,6 +30,25 @@ pub proof fn tracks_nothing(room: Balances, items: [Item], capacities: [Int], ch
   claim tracks(room, items, capacities, chosen)
 
   prove every slot in 0..capacities.size { starting(items, chosen, slot, slot) == 0 }
+}
+
+// Adding an item or taking it out leaves its slot's balance inside an Int.
+pub proof fn balance_fits(
+  room: Balances,
+  items: [Item],
+  capacities: [Int],
+  chosen: [Bool],
+  index: Int,
+) {
+  require tracks(room, items, capacities, chosen),
+    is_well_formed(items, capacities),
+    0 <= index < items.size
+
+  spec slot = items[index].earliest
+  claim -items.size <= room.balance(slot) <= capacities[slot] - Int(chosen[index])
+
+  prove range_list(0, items.size)[index] == index
+  count_range(range_list(0, items.size), at => starts_in(items, chosen, at, slot, slot))
 }
 
 pub proof fn tracks_change(

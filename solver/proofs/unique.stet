@@ -1,0 +1,90 @@
+// Shows that two answers whose refusals are all explained refuse the same items, with the same
+// stretches. Nothing here is built.
+
+import ../../slotfit { Item, Outcome, is_filled, outranks, slots_of }
+import ./loads { is_placed_in, placed_in, stretch_load }
+import ./outcomes { are_explained, full_is_filled }
+
+pub proof fn refusals_are_unique(items: [Item], capacities: [Int], a: [Outcome], b: [Outcome]) {
+  require are_explained(items, capacities, a), are_explained(items, capacities, b)
+  claim every index in 0..items.size {
+    (a[index] is :placed(_) and b[index] is :placed(_)) or a[index] == b[index]
+  } by {
+    if a[index] is :refused(in_a) and b[index] is :refused(in_b) {
+      spec chosen = a.map(outcome => outcome is :placed(_))
+      full_is_filled(items, capacities, chosen, slots_of(a), in_a)
+      full_is_filled(items, capacities, chosen, slots_of(b), in_a)
+      full_is_filled(items, capacities, chosen, slots_of(a), in_b)
+      full_is_filled(items, capacities, chosen, slots_of(b), in_b)
+      prove is_filled(items, capacities, slots_of(b), in_a)
+        and is_filled(items, capacities, slots_of(a), in_b)
+    }
+  }
+
+  prove every index in 0..items.size { (a[index] is :placed(_)) == (b[index] is :placed(_)) } by {
+    refused_in_both(items, capacities, a, b, index)
+    refused_in_both(items, capacities, b, a, index)
+  }
+}
+
+spec fn rank(items: [Item], index: Int) -> Int {
+  range_list(0, items.size).count(other => outranks(items, other, index))
+}
+
+// By induction on rank, `b` places all the items that fill the stretch in `a`, and has no room for
+// more.
+proof fn refused_in_both(items: [Item], capacities: [Int], a: [Outcome], b: [Outcome], index: Int) {
+  require are_explained(items, capacities, a),
+    are_explained(items, capacities, b),
+    0 <= index < items.size
+  decreases rank(items, index)
+  claim a[index] is :placed(_) or b[index] is :refused(_)
+
+  if a[index] is :refused(stretch) and b[index] is :placed(_) {
+    spec first = stretch.first
+    spec last = stretch.last
+    prove every other in 0..items.size {
+      if is_placed_in(slots_of(a), other, first, last) {
+        is_placed_in(slots_of(b), other, first, last)
+      }
+    } by {
+      prove stretch.holds(slots_of(a), other)
+      better_ranks_lower(items, other, index)
+      refused_in_both(items, capacities, b, a, other)
+    }
+
+    stretch_load(items, capacities, slots_of(a), first, last)
+    stretch_load(items, capacities, slots_of(b), first, last)
+    count_grows(
+      items.size,
+      index,
+      at => is_placed_in(slots_of(a), at, first, last),
+      at => is_placed_in(slots_of(b), at, first, last),
+    )
+  }
+}
+
+proof fn better_ranks_lower(items: [Item], better: Int, worse: Int) {
+  require outranks(items, better, worse)
+  claim 0 <= rank(items, better) < rank(items, worse)
+
+  count_grows(
+    items.size,
+    better,
+    other => outranks(items, other, better),
+    other => outranks(items, other, worse),
+  )
+}
+
+proof fn count_grows(size: Int, extra: Int, few: fn(Int) -> Bool, more: fn(Int) -> Bool) {
+  require 0 <= extra < size,
+    more(extra) and not few(extra),
+    every at in 0..size {
+      if few(at) { more(at) }
+    }
+
+  claim range_list(0, size).count(few) < range_list(0, size).count(more)
+
+  count_differs_at(range_list(0, size), extra, few, at => few(at) or at == extra)
+  prove range_list(0, size).count(at => few(at) or at == extra) <= range_list(0, size).count(more)
+}
