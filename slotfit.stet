@@ -89,9 +89,6 @@ pub fn place(items: [Item], capacities: [Int], prefer: Preference = :early) -> L
   var outcomes = List<Outcome>()
   for index, slot in slots {
     invariant slots_of(outcomes) == slots[..index]
-    invariant every at, outcome in outcomes {
-      if outcome is :refused(stretch) { stretches[at] == stretch }
-    }
 
     outcomes.push(outcome_of(slot, stretches[index]))
   }
@@ -139,8 +136,6 @@ pub fn Stretch.occupants(self, outcomes: [Outcome]) -> List<Int> {
 
   var occupants = List<Int>()
   for index, outcome in outcomes {
-    invariant occupants == range_list(0, index).filter(other => @holds(slots_of(outcomes), other))
-
     if outcome is :placed(slot) and @first <= slot <= @last { occupants.push(index) }
   }
 

@@ -24,8 +24,6 @@ pub fn Balances.new(balances: [Int]) -> Balances {
   for slot, balance in balances { nodes[slot_count + slot] = leaf(balance) }
   for node in reverse 1..slot_count {
     invariant nodes.size == 2 * slot_count and are_bounded(nodes)
-    invariant every slot in 0..slot_count { nodes[slot_count + slot] == leaf(balances[slot]) }
-    invariant every done in node..slot_count { is_joined(nodes, done) }
 
     proof shares_add_up(node)
     nodes[node] = join(nodes[2 * node], nodes[2 * node + 1])
@@ -44,10 +42,8 @@ pub fn Balances.add(edit self, slot: Int, amount: Int) {
 
   var node = @slot_count + slot
   @nodes[node] = leaf(@nodes[node].total + amount)
-  spec changed = @nodes
   while node > 1 {
-    invariant 1 <= node < @nodes.size and @nodes.size == changed.size and are_bounded(@nodes)
-    invariant every at in @slot_count..@nodes.size { @nodes[at] == changed[at] }
+    invariant 1 <= node < @nodes.size and @nodes.size == 2 * @slot_count and are_bounded(@nodes)
     invariant every at in 1..@slot_count { at == node / 2 or is_joined(@nodes, at) }
 
     node /= 2
@@ -88,7 +84,6 @@ fn Balances.sum(self, from: Int, to: Int) -> i128 {
 
   var low = from, high = to, sum: i128 = 0
   while low < high {
-    invariant 1 <= low and high <= @nodes.size and high <= 2 * low
     invariant sum + total(@nodes, low, high) == total(@nodes, from, to)
 
     proof total_by_pairs(@nodes, @slot_count, low, high)
@@ -126,9 +121,7 @@ fn Balances.scan_left(self, low: Int, edit scan: Scan) {
     proof passing_adds_up(@nodes, start, before, scan)
   }
 
-  spec before_last = scan
   _ = @pass_node(low, edit scan)
-  proof passing_adds_up(@nodes, start, before_last, scan)
 }
 
 // Moves the scan past one node. Returns false if it has to stop where it is.

@@ -3,12 +3,12 @@
 import ../slotfit { Item, is_well_formed, is_within, outranks }
 import ./balances { Balances }
 import ./pool { Bid, Pool, is_weaker }
-import ./order { arrivals_start_and_end, has_arrived, is_by_deadline, next_arrival }
+import ./order { has_arrived, is_by_deadline, next_arrival }
 import ./proofs/fit {
   all_end_by, capacity, confined, confined_after_change, crowded_out_by, crowds_out, fits,
   full_overlap, has_room, is_confined, is_crowded_out, is_full, nothing_fits,
 }
-import ./proofs/room { balance_fits, spent_is_full, tracks, tracks_change, tracks_nothing }
+import ./proofs/room { balance_fits, spent_is_full, tracks, tracks_change }
 
 part proofs/choose
 
@@ -36,11 +36,9 @@ pub fn choose(items: [Item], capacities: [Int], order: [Int]) -> List<Bool> {
   }
 
   proof nothing_fits(items, capacities, choice.chosen)
-  proof tracks_nothing(choice.room, items, capacities, choice.chosen)
-  proof files_nothing(choice.rivals, items, choice.chosen)
-  proof arrivals_start_and_end(items, order)
 
   for at, index in order {
+    // The choice so far fits, and each item that it leaves out is crowded out by better ones.
     invariant choice.is_in_step(items, capacities) and fits(items, capacities, choice.chosen)
     invariant every other in 0..items.size {
       if has_arrived(order, at, other) {
@@ -53,7 +51,6 @@ pub fn choose(items: [Item], capacities: [Int], order: [Int]) -> List<Bool> {
     proof next_arrival(items, order, at)
     item = items[index]
     bid = Bid { value: item.value, index }
-    prove all_end_by(items, choice.chosen, item.latest)
     full_from = choice.room.spent_from(item.earliest, item.latest)
     proof spent_is_full(
       choice.room, items, capacities, choice.chosen, item.earliest, item.latest, full_from,
@@ -67,12 +64,6 @@ pub fn choose(items: [Item], capacities: [Int], order: [Int]) -> List<Bool> {
       rival = weakest else continue
       if is_weaker(bid, rival) { continue }
       proof room_after_removal(items, capacities, choice.chosen, rival.index, index)
-      proof fits_after_adding(
-        items,
-        capacities,
-        choice.chosen.with_item_at(rival.index, false),
-        index,
-      )
       proof refusals_survive_exchange(
         items, capacities, choice.chosen, rival.index, index, start, item.latest,
       )
@@ -96,13 +87,11 @@ fn Choice.admit(edit self, items: [Item], capacities: ProofOnly<[Int]>, bid: Bid
   claim @is_in_step(items, capacities) and @chosen == (old @chosen).with_item_at(bid.index, true)
 
   spec before = self
-  proof balance_fits(@room, items, capacities, @chosen, bid.index)
   slot = items[bid.index].earliest
   @chosen[bid.index] = true
   @room.add(slot, -1)
   @rivals.add(slot, bid)
   proof tracks_change(before.room, @room, items, capacities, before.chosen, bid.index)
-  proof files_change(before.rivals, @rivals, items, before.chosen, slot, bid)
 }
 
 fn Choice.release(edit self, items: [Item], capacities: ProofOnly<[Int]>, bid: Bid) {
@@ -120,6 +109,4 @@ fn Choice.release(edit self, items: [Item], capacities: ProofOnly<[Int]>, bid: B
   @room.add(slot, 1)
   @rivals.remove_weakest(slot)
   proof tracks_change(before.room, @room, items, capacities, before.chosen, bid.index)
-  proof files_change(@rivals, before.rivals, items, @chosen, slot, bid)
-  prove @chosen.with_item_at(bid.index, true) == before.chosen
 }

@@ -2,12 +2,11 @@
 
 import ../slotfit { Item, Stretch, is_within }
 import ./balances { Balances }
-import ./order { arrivals_start_and_end, has_arrived, is_by_deadline, next_arrival }
+import ./order { has_arrived, is_by_deadline, next_arrival }
 import ./proofs/fit {
-  all_end_by, confined, confined_after_change, fits, full_overlap, is_confined, is_crowded_out,
-  is_full, is_shortest_full,
+  confined, fits, full_overlap, is_confined, is_crowded_out, is_full, is_shortest_full,
 }
-import ./proofs/room { balance_fits, spent_is_full, tracks, tracks_change, tracks_nothing }
+import ./proofs/room { spent_is_full, tracks, tracks_change }
 
 part proofs/explain
 
@@ -35,8 +34,6 @@ pub fn explain(items: [Item], capacities: [Int], chosen: [Bool], order: [Int]) -
   var stretches = List<Stretch?>.filled(items.size, none)
   var room = Balances(capacities), waiting = Heap<Waiting>()
   spec var counted = chosen.map(_ => false)
-  proof tracks_nothing(room, items, capacities, counted)
-  proof arrivals_start_and_end(items, order)
 
   for at, index in order {
     invariant tracks(room, items, capacities, counted) and is_heap(waiting.items(), starts_later)
@@ -60,7 +57,6 @@ pub fn explain(items: [Item], capacities: [Int], chosen: [Bool], order: [Int]) -
     item = items[index]
     if chosen[index] {
       spec before = room
-      proof balance_fits(room, items, capacities, counted, index)
       room.add(item.earliest, -1)
       proof tracks_change(before, room, items, capacities, counted, index)
     } else {
@@ -69,12 +65,10 @@ pub fn explain(items: [Item], capacities: [Int], chosen: [Bool], order: [Int]) -
     }
 
     spec counted = counted.with_item_at(index, chosen[index])
-    prove all_end_by(items, counted, item.latest) and is_part(counted, chosen)
     proof part_fits(items, capacities, counted, chosen)
 
     // If no full stretch reaches back to the one that starts last, none reaches the others.
     while waiting.peek() is some(refused) {
-      invariant is_heap(waiting.items(), starts_later)
       invariant every other in waiting.items() { has_arrived(order, at + 1, other.index) }
       invariant all_wait(waiting.items(), items, capacities, counted, item.latest, item.latest)
       invariant is_accounted_for(

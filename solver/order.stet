@@ -5,9 +5,7 @@ pub fn by_deadline(items: [Item]) -> List<Int> {
   claim is_by_deadline(items, result)
 
   var order = List.filled_by(items.size, index => Int(index))
-  spec unsorted = order
   order.sort_by_int(index => items[index].latest)
-  prove every index in 0..items.size { order.has(index) } by { prove unsorted[index] == index }
   order
 }
 
@@ -27,14 +25,6 @@ pub spec fn is_by_deadline(items: [Item], order: [Int]) -> Bool {
 pub spec fn has_arrived(order: [Int], count: Int, index: Int) -> Bool {
   opaque
   any at in 0..min(count, order.size) { order[at] == index }
-}
-
-pub proof fn arrivals_start_and_end(items: [Item], order: [Int]) {
-  require is_by_deadline(items, order)
-  claim order.size == items.size
-  claim every index in 0..items.size {
-    not has_arrived(order, 0, index) and has_arrived(order, order.size, index)
-  }
 }
 
 // The next item is new, and none that has arrived ends after it.

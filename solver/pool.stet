@@ -62,7 +62,6 @@ pub fn Pool.weakest(self, first: Int, last: Int) -> Bid? {
 
   var low = @slot_count + first, high = @slot_count + last + 1, weakest: Bid? = none
   while low < high {
-    invariant 1 <= low and high <= @nodes.size
     invariant weaker_of(weakest, weakest_node(@nodes, low, high))
       == weakest_node(@nodes, @slot_count + first, @slot_count + last + 1)
 
@@ -78,7 +77,6 @@ pub fn Pool.weakest(self, first: Int, last: Int) -> Bid? {
     every bid in @bids(slot) { weakest is some(found) and not is_weaker(bid, found) }
   } by {
     heap_root_is_minimum(@bids(slot), is_weaker)
-    prove @nodes[@slot_count + slot] == @bids(slot).first()
   }
 
   weakest
@@ -95,7 +93,6 @@ fn set_leaf(edit nodes: [Bid?], leaf: Int, bid: Bid?) {
 
   // The nodes above one that doesn't change are already right.
   while nodes[node] != weakest {
-    invariant 1 <= node < nodes.size
     invariant every at in 1..nodes.size / 2 { at == node or is_joined(nodes, at) }
     invariant if node == leaf {
       weakest == bid
@@ -104,8 +101,6 @@ fn set_leaf(edit nodes: [Bid?], leaf: Int, bid: Bid?) {
         and nodes[leaf] == bid
         and weakest == weaker_of(nodes[2 * node], nodes[2 * node + 1])
     }
-
-    invariant every at in nodes.size / 2..nodes.size { at == leaf or nodes[at] == (old nodes)[at] }
 
     nodes[node] = weakest
     if node == 1 { return }

@@ -1,11 +1,9 @@
 // Gives a slot to each chosen item.
 
 import ../slotfit { Item, is_packed, is_placement, is_well_formed, load }
-import ./order { arrivals_start_and_end, by_deadline, has_arrived, is_by_deadline, next_arrival }
-import ./proofs/fit {
-  capacity, capacity_splits, confined, confined_after_change, fits, is_confined,
-}
-import ./proofs/loads { is_placed_in, load_by_index, placed_in, stretch_load }
+import ./order { by_deadline, has_arrived, is_by_deadline, next_arrival }
+import ./proofs/fit { capacity, confined, confined_after_change, fits }
+import ./proofs/loads { placed_in, stretch_load }
 
 part proofs/schedule
 
@@ -27,8 +25,6 @@ pub fn schedule_early(
   claim every index, slot in result { (slot is not none) == chosen[index] }
 
   var slots = List<Int?>.filled(items.size, none), vacancies = Vacancies(capacities)
-  proof arrivals_start_and_end(items, order)
-  prove every slot in 0..capacities.size { load(slots, slot) == 0 }
   for at, index in order {
     invariant is_placement(items, capacities, slots) and is_packed(items, capacities, slots, :early)
     invariant vacancies.are_left_by(capacities, slots)
@@ -40,8 +36,9 @@ pub fn schedule_early(
     if not chosen[index] { continue }
     slot = vacancies.first_from(items[index].earliest)
     proof range_is_not_full(items, capacities, chosen, slots, index, items[index].earliest)
+
+    // The chosen items fit, so this needs no test.
     prove slot <= items[index].latest
-    proof loads_after_placing(slots, index, slot)
     vacancies.fill(slot)
     slots[index] = slot
   }
@@ -74,11 +71,6 @@ fn Vacancies.new(capacities: [Int]) -> Vacancies {
 
   var skip_to = List.filled_by(capacities.size + 1, slot => Int(slot))
   for slot, capacity in capacities {
-    invariant skip_to.size == capacities.size + 1
-    invariant every other, target in skip_to {
-      target == other + Int(other < slot and capacities[other] == 0)
-    }
-
     if capacity == 0 { skip_to[slot] = slot + 1 }
   }
 
@@ -95,8 +87,6 @@ fn Vacancies.first_from(edit self, start: Int) -> Int {
 
   var slot = start
   while @skip_to[slot] != slot {
-    invariant skips_are_full(@left, @skip_to) and start <= slot <= @left.size
-    invariant every skipped in start..slot { @left[skipped] == 0 }
     decreases @left.size - slot
 
     @skip_to[slot] = @skip_to[@skip_to[slot]]

@@ -42,12 +42,7 @@ proof fn total_of_row_below(nodes: [Node], slot_count: Int, from: Int, to: Int) 
   decreases to - from
   claim total(nodes, 2 * from, 2 * to) == total(nodes, from, to)
 
-  if from < to {
-    total_of_row_below(nodes, slot_count, from, to - 1)
-    prove is_joined(nodes, to - 1)
-    prove total(nodes, 2 * from, 2 * to - 1)
-      == total(nodes, 2 * from, 2 * to - 2) + nodes[2 * to - 2].total
-  }
+  if from < to { total_of_row_below(nodes, slot_count, from, to - 1) }
 }
 
 // A run of nodes is the pairs that the row above covers, and an odd one at either end.
@@ -57,10 +52,6 @@ proof fn total_by_pairs(nodes: [Node], slot_count: Int, low: Int, high: Int) {
     == total(nodes, (low + 1) / 2, high / 2)
       + (if low % 2 == 1 { nodes[low].total } else { 0 })
       + (if high % 2 == 1 { nodes[high - 1].total } else { 0 })
-
-  total_of_row_below(nodes, slot_count, (low + 1) / 2, high / 2)
-  total_splits(nodes, low, 2 * ((low + 1) / 2), 2 * (high / 2))
-  total_splits(nodes, low, 2 * (high / 2), high)
 }
 
 proof fn passing_pairs(
@@ -77,27 +68,17 @@ proof fn passing_pairs(
   require end.at == 2 * above_end.at, end.sum == above_end.sum
   claim has_passed(nodes, start, end)
 
-  total_of_row_below(nodes, slot_count, above_end.at, above_start.at)
   prove every at in end.at..start.at {
     start.sum + total(nodes, at + 1, start.at) + nodes[at].least_tail > 0
   } by {
-    prove is_joined(nodes, at / 2)
     prove start.sum + total(nodes, at / 2 + 1, above_start.at) + nodes[at / 2].least_tail > 0
     total_of_row_below(nodes, slot_count, at / 2 + 1, above_start.at)
-    total_splits(nodes, at + 1, 2 * (at / 2 + 1), start.at)
   }
 }
 
 proof fn passing_adds_up(nodes: [Node], start: Scan, middle: Scan, end: Scan) {
   require has_passed(nodes, start, middle), has_passed(nodes, middle, end)
   claim has_passed(nodes, start, end)
-
-  total_splits(nodes, end.at, middle.at, start.at)
-  prove every at in end.at..middle.at {
-    start.sum + total(nodes, at + 1, start.at) + nodes[at].least_tail > 0
-  } by {
-    total_splits(nodes, at + 1, middle.at, start.at)
-  }
 }
 
 proof fn run_is_total(balances: Balances, first: Int, last: Int) {
@@ -139,9 +120,6 @@ spec fn stays_small(nodes: [Node], low: Int, scan: Scan) -> Bool {
 proof fn shares_add_up(at: Int) {
   require at >= 1
   claim share(2 * at) + share(2 * at + 1) <= share(at)
-
-  shares_shrink(2 * at, 2 * at + 1)
-  prove 2 * at * share(2 * at) <= bound()
 }
 
 proof fn shares_shrink(first: Int, second: Int) {
@@ -165,8 +143,6 @@ proof fn row_is_bounded(nodes: [Node], from: Int, to: Int) {
   claim -bound() <= total(nodes, from, to) <= bound()
 
   total_is_bounded(nodes, from, to)
-  prove (to - from) * share(from) <= from * share(from)
-  prove from * share(from) <= bound()
 }
 
 proof fn scan_starts_small(nodes: [Node], slot_count: Int, scan: Scan, end: Int) {
@@ -177,9 +153,6 @@ proof fn scan_starts_small(nodes: [Node], slot_count: Int, scan: Scan, end: Int)
   claim stays_small(nodes, slot_count, scan)
 
   row_is_bounded(nodes, scan.at, end)
-  prove every at in slot_count..=scan.at { is_small(scan.sum + total(nodes, at, scan.at)) } by {
-    row_is_bounded(nodes, at, scan.at)
-  }
 }
 
 proof fn stays_small_above(

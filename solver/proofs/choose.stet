@@ -23,39 +23,6 @@ spec fn belongs(items: [Item], chosen: [Bool], slot: Int, bid: Bid) -> Bool {
     and items[bid.index].earliest == slot
 }
 
-proof fn files_nothing(rivals: Pool, items: [Item], chosen: [Bool]) {
-  require every slot in 0..rivals.slot_count { rivals.bids(slot).size == 0 }
-  require every is_chosen in chosen { not is_chosen }
-  claim files(rivals, items, chosen)
-}
-
-// `more` is `fewer` with one more bid, which is filed under `slot`.
-proof fn files_change(
-  fewer: Pool,
-  more: Pool,
-  items: [Item],
-  without: [Bool],
-  slot: Int,
-  bid: Bid,
-) {
-  require without.size == items.size, 0 <= bid.index < items.size, not without[bid.index]
-  require items[bid.index].value == bid.value, items[bid.index].earliest == slot
-  require fewer.slot_count == more.slot_count,
-    is_permutation(more.bids(slot), fewer.bids(slot) + [bid])
-  require every other in 0..more.slot_count {
-    other == slot or more.bids(other) == fewer.bids(other)
-  }
-
-  claim files(fewer, items, without) == files(more, items, without.with_item_at(bid.index, true))
-
-  prove every other in 0..more.slot_count {
-    every each_bid: Bid {
-      more.bids(other).count_of(each_bid)
-        == fewer.bids(other).count_of(each_bid) + Int(other == slot and each_bid == bid)
-    }
-  }
-}
-
 // What `Pool.weakest` found is the weakest of the items that are confined to the stretch.
 proof fn weakest_is_confined(
   rivals: Pool,
@@ -88,15 +55,6 @@ proof fn weakest_is_confined(
   } by {
     spec bid = Bid { value: items[index].value, index }
     prove rivals.bids(items[index].earliest).count_of(bid) == 1
-    count_of_positive(rivals.bids(items[index].earliest), bid)
-  }
-
-  if found is some(bid) {
-    prove every slot in first..=last {
-      if rivals.bids(slot).first() == found { belongs(items, chosen, slot, bid) }
-    } by {
-      count_of_positive(rivals.bids(slot), bid)
-    }
   }
 }
 
@@ -129,10 +87,6 @@ proof fn room_after_removal(
     }
   } by {
     confined_after_change(items, chosen, rival, false, first, last)
-    prove if is_within(items[index], first, last)
-        and is_full(items, capacities, chosen, first, last) {
-      is_within(items[rival], first, last)
-    }
   }
 }
 
@@ -143,17 +97,6 @@ proof fn fits_after_adding(items: [Item], capacities: [Int], chosen: [Bool], ind
 
   spec changed = chosen.with_item_at(index, true)
   claim fits(items, capacities, changed)
-
-  prove every first in 0..capacities.size {
-    every last in first..capacities.size {
-      confined(items, changed, first, last) <= capacity(capacities, first, last)
-    }
-  } by {
-    confined_after_change(items, chosen, index, true, first, last)
-    prove if is_within(items[index], first, last) {
-      not is_full(items, capacities, chosen, first, last)
-    }
-  }
 }
 
 // An item that had room isn't in any stretch that explains a refusal, so those all still stand.
@@ -166,17 +109,6 @@ proof fn refusals_survive_adding(items: [Item], capacities: [Int], chosen: [Bool
   claim every refused in 0..items.size {
     if is_crowded_out(items, capacities, chosen, refused) {
       is_crowded_out(items, capacities, changed, refused)
-    }
-  } by {
-    prove every first in 0..capacities.size {
-      every last in first..capacities.size {
-        if crowds_out(items, capacities, chosen, refused, first, last) {
-          is_crowded_out(items, capacities, changed, refused)
-        }
-      }
-    } by {
-      confined_after_change(items, chosen, index, true, first, last)
-      crowded_out_by(items, capacities, changed, refused, first, last)
     }
   }
 }
@@ -250,7 +182,6 @@ proof fn refusals_survive_exchange(
   spec changed = exchanged(chosen, rival, index)
   claim is_crowded_out(items, capacities, changed, rival) by {
     confined_after_exchange(items, chosen, rival, index, start, end)
-    crowded_out_by(items, capacities, changed, rival, start, end)
   }
 
   claim every refused in 0..items.size {
@@ -268,11 +199,9 @@ proof fn refusals_survive_exchange(
       if is_within(items[rival], first, last) {
         full_overlap(items, capacities, chosen, first, last, start, end)
         confined_after_exchange(items, chosen, rival, index, min(first, start), max(last, end))
-        prove outranks(items, rival, refused)
         crowded_out_by(items, capacities, changed, refused, min(first, start), max(last, end))
       } else {
         confined_after_exchange(items, chosen, rival, index, first, last)
-        prove not is_within(items[index], first, last)
         crowded_out_by(items, capacities, changed, refused, first, last)
       }
     }

@@ -71,8 +71,6 @@ proof fn none_is_earlier(
     prove every index in 0..items.size {
       if is_placed_in(other, index, 0, first - 1) { is_placed_in(slots, index, 0, first - 1) }
     }
-
-    prove placed_in(other, 0, first - 1) <= placed_in(slots, 0, first - 1)
   }
 }
 

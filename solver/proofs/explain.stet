@@ -63,12 +63,6 @@ spec fn is_accounted_for(
 proof fn part_fits(items: [Item], capacities: [Int], counted: [Bool], chosen: [Bool]) {
   require fits(items, capacities, chosen), is_part(counted, chosen)
   claim fits(items, capacities, counted)
-
-  prove every first in 0..capacities.size {
-    every last in first..capacities.size {
-      confined(items, counted, first, last) <= confined(items, chosen, first, last)
-    }
-  }
 }
 
 // Counting an item can only fill stretches that reach its deadline.
@@ -85,15 +79,6 @@ proof fn counting_fills_later(
   claim every refused in 0..items.size {
     if refused == index or has_room_before(items, capacities, counted, refused, capacities.size) {
       has_room_before(items, capacities, changed, refused, items[index].latest)
-    }
-  } by {
-    prove every first in 0..=items[refused].earliest {
-      every last in items[refused].latest..min(items[index].latest, capacities.size) {
-        not is_full(items, capacities, changed, first, last)
-      }
-    } by {
-      confined_after_change(items, counted, index, is_counted, first, last)
-      prove not is_full(items, capacities, counted, first, last)
     }
   }
 }
@@ -128,8 +113,6 @@ proof fn still_waiting(
     every refused in waiting {
       has_room_before(items, capacities, counted, refused.index, capacities.size)
     }
-  } by {
-    heap_root_is_minimum(waiting, starts_later)
   }
 }
 
@@ -156,12 +139,9 @@ proof fn first_full_is_shortest(
   )
   prove confined(items, counted, start, deadline) + uncounted
     == confined(items, chosen, start, deadline)
-  prove is_full(items, capacities, chosen, start, deadline) and uncounted == 0
   prove every other in 0..items.size {
     is_confined(items, chosen, other, start, deadline)
       == is_confined(items, counted, other, start, deadline)
-  } by {
-    prove range_list(0, items.size)[other] == other
   }
 
   prove every first in 0..=items[index].earliest {
@@ -173,8 +153,6 @@ proof fn first_full_is_shortest(
     spec from = max(first, start)
     spec to = min(last, deadline)
     prove confined(items, counted, from, to) == confined(items, chosen, from, to)
-    prove is_full(items, capacities, counted, from, to)
-    prove to == deadline
   }
 }
 

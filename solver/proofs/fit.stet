@@ -129,27 +129,10 @@ pub proof fn capacity_splits(capacities: [Int], first: Int, middle: Int, last: I
   if middle < last { capacity_splits(capacities, first, middle, last - 1) }
 }
 
-pub proof fn capacity_is_not_negative(capacities: [Int], first: Int, last: Int) {
-  require every each_capacity in capacities { each_capacity >= 0 }
-  decreases last - first + 1
-  claim capacity(capacities, first, last) >= 0
-
-  if first <= last { capacity_is_not_negative(capacities, first, last - 1) }
-}
-
 pub proof fn nothing_fits(items: [Item], capacities: [Int], chosen: [Bool]) {
   require is_well_formed(items, capacities), chosen.size == items.size
   require every is_chosen in chosen { not is_chosen }
   claim fits(items, capacities, chosen)
-
-  prove every first in 0..capacities.size {
-    every last in first..capacities.size {
-      confined(items, chosen, first, last) <= capacity(capacities, first, last)
-    }
-  } by {
-    capacity_is_not_negative(capacities, first, last)
-    prove confined(items, chosen, first, last) == 0
-  }
 }
 
 pub proof fn confined_after_change(
@@ -173,25 +156,6 @@ pub proof fn confined_after_change(
     at => is_confined(items, changed, at, first, last),
     at => is_confined(items, chosen, at, first, last),
   )
-}
-
-// A full stretch is still full without the slots that no chosen item reaches.
-pub proof fn full_without_tail(
-  items: [Item],
-  capacities: [Int],
-  chosen: [Bool],
-  first: Int,
-  deadline: Int,
-  last: Int,
-) {
-  require fits(items, capacities, chosen), all_end_by(items, chosen, deadline)
-  require first <= deadline <= last, is_full(items, capacities, chosen, first, last)
-  claim is_full(items, capacities, chosen, first, deadline)
-
-  prove confined(items, chosen, first, last) == confined(items, chosen, first, deadline)
-
-  capacity_splits(capacities, first, deadline, last)
-  capacity_is_not_negative(capacities, deadline + 1, last)
 }
 
 // If the full stretches from a to b and from c to d overlap, their union and their intersection are
@@ -224,6 +188,4 @@ pub proof fn full_overlap(
     == confined(items, chosen, min(a, c), max(b, d)) + confined(items, chosen, max(a, c), min(b, d))
   capacity_splits(capacities, min(a, c), max(a, c) - 1, b)
   capacity_splits(capacities, min(a, c), max(a, c) - 1, d)
-  prove straddling == 0
-  prove every index in 0..items.size { range_list(0, items.size)[index] == index }
 }

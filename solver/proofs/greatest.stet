@@ -5,9 +5,7 @@
 // it does, and only full slots have a price, so no other placement pays more. The total value is
 // the gains plus the payments.
 
-import ../../slotfit {
-  Item, Outcome, explains, is_placement, is_well_formed, load, slots_of, total_value, value_placed,
-}
+import ../../slotfit { Item, Outcome, is_placement, load, slots_of, total_value, value_placed }
 import ./loads { is_placed_in, load_by_index, placed_in }
 import ./outcomes { are_explained }
 
@@ -72,6 +70,8 @@ pub proof fn no_placement_is_worth_more(
   claim total_value(items, other) <= total_value(items, ours)
 
   spec end = capacities.size
+
+  // This is the heart of the argument, and the only place that needs the items to be confined.
   prove every index in 0..items.size {
     gain(items, outcomes, other, index, end) <= gain(items, outcomes, ours, index, end)
   } by {
@@ -143,16 +143,13 @@ proof fn no_placement_pays_more(
   spec ours = slots_of(outcomes)
   claim payments(items, outcomes, other, end) <= payments(items, outcomes, ours, end)
 
-  if end == 0 {
-    prove payments(items, outcomes, other, 0) == 0 and payments(items, outcomes, ours, 0) == 0
-  } else {
+  if end > 0 {
     spec slot = end - 1
     spec slot_price = price(items, outcomes, slot, items.size)
     no_placement_pays_more(items, capacities, outcomes, other, slot)
     payments_by_slot(items, outcomes, other, slot)
     payments_by_slot(items, outcomes, ours, slot)
     prove slot_price == 0 or load(ours, slot) == capacities[slot]
-    prove slot_price * load(other, slot) <= slot_price * load(ours, slot)
   }
 }
 

@@ -24,8 +24,6 @@ pub proof fn stretch_load(items: [Item], capacities: [Int], slots: [Int?], first
     load_by_index(slots, last)
     prove placed_in(slots, first, last)
       == placed_in(slots, first, last - 1) + placed_in(slots, last, last)
-  } else {
-    prove placed_in(slots, first, last) == 0
   }
 }
 

@@ -3,7 +3,7 @@
 import ../../slotfit {
   Item, Outcome, Stretch, explains, is_filled, is_placement, is_well_formed, is_within, slots_of,
 }
-import ./fit { confined, crowds_out, is_confined, is_crowded_out, is_full, is_shortest_full }
+import ./fit { confined, is_confined, is_crowded_out, is_full, is_shortest_full }
 import ./loads { is_placed_in, placed_in, stretch_load }
 
 pub spec fn are_explained(items: [Item], capacities: [Int], outcomes: [Outcome]) -> Bool {
@@ -66,12 +66,9 @@ pub proof fn shortest_explains(
   claim explains(items, capacities, slots, index, stretch)
 
   full_is_filled(items, capacities, chosen, slots, stretch)
-  prove crowds_out(items, capacities, chosen, index, stretch.first, stretch.last)
   prove every other: Stretch {
     if is_filled(items, capacities, slots, other) {
       is_full(items, capacities, chosen, other.first, other.last)
     }
-  } by {
-    full_is_filled(items, capacities, chosen, slots, other)
   }
 }

@@ -42,12 +42,7 @@ proof fn weakest_of_row_below(nodes: [Bid?], slot_count: Int, from: Int, to: Int
   decreases to - from
   claim weakest_node(nodes, 2 * from, 2 * to) == weakest_node(nodes, from, to)
 
-  if from < to {
-    weakest_of_row_below(nodes, slot_count, from, to - 1)
-    prove is_joined(nodes, to - 1)
-    prove weakest_node(nodes, 2 * from, 2 * to - 1)
-      == weaker_of(weakest_node(nodes, 2 * from, 2 * to - 2), nodes[2 * to - 2])
-  }
+  if from < to { weakest_of_row_below(nodes, slot_count, from, to - 1) }
 }
 
 // A run of nodes is the pairs that the row above covers, and an odd one at either end.
@@ -61,5 +56,4 @@ proof fn weakest_by_pairs(nodes: [Bid?], slot_count: Int, low: Int, high: Int) {
 
   weakest_of_row_below(nodes, slot_count, (low + 1) / 2, high / 2)
   weakest_splits(nodes, low, 2 * ((low + 1) / 2), 2 * (high / 2))
-  weakest_splits(nodes, low, 2 * (high / 2), high)
 }

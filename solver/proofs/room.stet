@@ -2,7 +2,7 @@
 
 import ../../slotfit { Item, is_well_formed }
 import ../balances { Balances }
-import ./fit { all_end_by, capacity, confined, fits, full_without_tail, is_full }
+import ./fit { all_end_by, capacity, confined, fits, is_full }
 
 // Each slot's balance is its capacity, less the chosen items whose range starts there.
 pub spec fn tracks(room: Balances, items: [Item], capacities: [Int], chosen: [Bool]) -> Bool {
@@ -23,15 +23,6 @@ spec fn starting(items: [Item], chosen: [Bool], first: Int, last: Int) -> Int {
   range_list(0, items.size).count(index => starts_in(items, chosen, index, first, last))
 }
 
-pub proof fn tracks_nothing(room: Balances, items: [Item], capacities: [Int], chosen: [Bool]) {
-  require room.slot_count == capacities.size, chosen.size == items.size
-  require every slot in 0..capacities.size { room.balance(slot) == capacities[slot] }
-  require every is_chosen in chosen { not is_chosen }
-  claim tracks(room, items, capacities, chosen)
-
-  prove every slot in 0..capacities.size { starting(items, chosen, slot, slot) == 0 }
-}
-
 // Adding an item or taking it out leaves its slot's balance inside an Int.
 pub proof fn balance_fits(
   room: Balances,
@@ -48,7 +39,6 @@ pub proof fn balance_fits(
   claim -items.size <= room.balance(slot) <= capacities[slot] - Int(chosen[index])
 
   prove range_list(0, items.size)[index] == index
-  count_range(range_list(0, items.size), at => starts_in(items, chosen, at, slot, slot))
 }
 
 pub proof fn tracks_change(
@@ -103,7 +93,6 @@ pub proof fn spent_is_full(
       if is_full(items, capacities, chosen, from, to) { from <= (found else -1) }
     }
   } by {
-    full_without_tail(items, capacities, chosen, from, last, to)
     run_is_spare(room, items, capacities, chosen, from, last)
   }
 
@@ -124,7 +113,6 @@ proof fn run_is_spare(
     == capacity(capacities, first, last) - confined(items, chosen, first, last)
 
   run_counts_starts(room, items, capacities, chosen, first, last)
-  prove starting(items, chosen, first, last) == confined(items, chosen, first, last)
 }
 
 proof fn run_counts_starts(
@@ -142,7 +130,5 @@ proof fn run_counts_starts(
 
   if first < last {
     run_counts_starts(room, items, capacities, chosen, first, last - 1)
-    prove starting(items, chosen, first, last)
-      == starting(items, chosen, first, last - 1) + starting(items, chosen, last, last)
   }
 }

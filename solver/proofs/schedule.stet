@@ -46,18 +46,8 @@ proof fn range_is_not_full(
     spec others = chosen.with_item_at(index, false)
     stretch_load(items, capacities, slots, first, last)
     confined_after_change(items, chosen, index, false, first, last)
-    prove every other in 0..items.size {
-      if is_placed_in(slots, other, first, last) { is_confined(items, others, other, first, last) }
-    }
 
     prove placed_in(slots, first, last) <= confined(items, others, first, last)
-  }
-}
-
-proof fn loads_after_placing(slots: [Int?], index: Int, slot: Int) {
-  require 0 <= index < slots.size, slots[index] is none, Int.min_value() <= slot <= Int.max_value()
-  claim every other: Int {
-    load(slots.with_item_at(index, slot), other) == load(slots, other) + Int(other == slot)
   }
 }
 
@@ -77,10 +67,7 @@ proof fn mirrored_capacity(capacities: [Int], first: Int, last: Int) {
   claim capacity(capacities.reversed(), first, last)
     == capacity(capacities, end - last, end - first)
 
-  if first <= last {
-    mirrored_capacity(capacities, first, last - 1)
-    capacity_splits(capacities, end - last, end - last, end - first)
-  }
+  if first <= last { mirrored_capacity(capacities, first, last - 1) }
 }
 
 proof fn mirror_image_fits(items: [Item], mirrored: [Item], capacities: [Int], chosen: [Bool]) {
@@ -96,8 +83,6 @@ proof fn mirror_image_fits(items: [Item], mirrored: [Item], capacities: [Int], c
     }
   } by {
     mirrored_capacity(capacities, first, last)
-    prove confined(mirrored, chosen, first, last)
-      == confined(items, chosen, end - last, end - first)
   }
 }
 
@@ -124,12 +109,4 @@ proof fn mirror_image_is_late(
   }
 
   claim is_placement(items, capacities, late) and is_packed(items, capacities, late, :late)
-
-  prove every slot in 0..capacities.size { load(late, slot) == load(early, end - slot) } by {
-    load_by_index(late, slot)
-    load_by_index(early, end - slot)
-    prove placed_in(late, slot, slot) == placed_in(early, end - slot, end - slot)
-  }
-
-  prove every slot in 0..capacities.size { capacities.reversed()[end - slot] == capacities[slot] }
 }

@@ -1,8 +1,8 @@
 // Shows that two answers whose refusals are all explained refuse the same items, with the same
 // stretches. Nothing here is built.
 
-import ../../slotfit { Item, Outcome, is_filled, outranks, slots_of }
-import ./loads { is_placed_in, placed_in, stretch_load }
+import ../../slotfit { Item, Outcome, outranks, slots_of }
+import ./loads { is_placed_in, stretch_load }
 import ./outcomes { are_explained, full_is_filled }
 
 pub proof fn refusals_are_unique(items: [Item], capacities: [Int], a: [Outcome], b: [Outcome]) {
@@ -14,16 +14,11 @@ pub proof fn refusals_are_unique(items: [Item], capacities: [Int], a: [Outcome],
       spec chosen = a.map(outcome => outcome is :placed(_))
       full_is_filled(items, capacities, chosen, slots_of(a), in_a)
       full_is_filled(items, capacities, chosen, slots_of(b), in_a)
-      full_is_filled(items, capacities, chosen, slots_of(a), in_b)
-      full_is_filled(items, capacities, chosen, slots_of(b), in_b)
-      prove is_filled(items, capacities, slots_of(b), in_a)
-        and is_filled(items, capacities, slots_of(a), in_b)
     }
   }
 
   prove every index in 0..items.size { (a[index] is :placed(_)) == (b[index] is :placed(_)) } by {
     refused_in_both(items, capacities, a, b, index)
-    refused_in_both(items, capacities, b, a, index)
   }
 }
 
@@ -48,8 +43,6 @@ proof fn refused_in_both(items: [Item], capacities: [Int], a: [Outcome], b: [Out
         is_placed_in(slots_of(b), other, first, last)
       }
     } by {
-      prove stretch.holds(slots_of(a), other)
-      better_ranks_lower(items, other, index)
       refused_in_both(items, capacities, b, a, other)
     }
 
@@ -64,18 +57,6 @@ proof fn refused_in_both(items: [Item], capacities: [Int], a: [Outcome], b: [Out
   }
 }
 
-proof fn better_ranks_lower(items: [Item], better: Int, worse: Int) {
-  require outranks(items, better, worse)
-  claim 0 <= rank(items, better) < rank(items, worse)
-
-  count_grows(
-    items.size,
-    better,
-    other => outranks(items, other, better),
-    other => outranks(items, other, worse),
-  )
-}
-
 proof fn count_grows(size: Int, extra: Int, few: fn(Int) -> Bool, more: fn(Int) -> Bool) {
   require 0 <= extra < size,
     more(extra) and not few(extra),
@@ -86,5 +67,4 @@ proof fn count_grows(size: Int, extra: Int, few: fn(Int) -> Bool, more: fn(Int) 
   claim range_list(0, size).count(few) < range_list(0, size).count(more)
 
   count_differs_at(range_list(0, size), extra, few, at => few(at) or at == extra)
-  prove range_list(0, size).count(at => few(at) or at == extra) <= range_list(0, size).count(more)
 }
