@@ -75,6 +75,32 @@ test "every outcome keeps the rules" (seed: u32, prefer: Preference) {
   }
 }
 
+test "of items with the same deadline, the first listed picks first" {
+  items = [item(0, 1, 1), item(0, 1, 9)]
+  expect place(items, [1, 1]) == [:placed(0), :placed(1)]
+  expect place(items, [1, 1], :late) == [:placed(1), :placed(0)]
+}
+
+// The next two would take minutes if an item's work grew with the length of its range or stretch.
+const many = 100_000
+
+test "many items compete for one long range" {
+  set_time_limit(120s)
+  items = List.filled_by(2 * many, at => item(0, many - 1, at))
+  for at, outcome in place(items, List.filled(many, 1)) {
+    expect outcome == if at < many { refused(0, many - 1) } else { :placed(at - many) }
+  }
+}
+
+test "many refusals reach back along one long chain" {
+  set_time_limit(120s)
+  chain = List.filled_by(many, at => item(max(at - 1, 0), at, 2))
+  extras = List.filled_by(many, at => item(at, at, 1))
+  for at, outcome in place(chain + extras, List.filled(many, 1), :late) {
+    expect outcome == if at < many { :placed(at) } else { refused(0, at - many) }
+  }
+}
+
 test "a bad request names the slot or the item at fault" {
   good = item(0, 1, 0)
   expect place([good], [0, -1]) fails :negative_capacity(1)
