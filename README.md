@@ -1,3 +1,90 @@
 # slotfit
 
-Places items into ordered slots when each item accepts only a consecutive range of them.
+Places items into ordered slots when each item accepts only a consecutive range of them, as when
+deliveries have an earliest and a latest day, and each day can take only so many. It keeps the most
+valuable items, and points to the overcrowded stretch of slots behind each refusal.
+
+Add it to your project with `stet add PATH/TO/slotfit local/slotfit`, and then:
+
+```stet
+import local/slotfit { Item }
+
+fn main() {
+  items = [
+    Item { earliest: 0, latest: 1, value: 90 },
+    Item { earliest: 0, latest: 0, value: 70 },
+    Item { earliest: 1, latest: 1, value: 20 },
+    Item { earliest: 1, latest: 3, value: 10 },
+  ]
+
+  outcomes = slotfit.place(items, [1, 1, 2, 2], prefer: :late)
+  for index, outcome in outcomes {
+    match outcome {
+      :placed(slot) => Console.print("item {index}: slot {slot}")
+      :refused(stretch) => {
+        rivals = stretch.occupants(outcomes)
+        Console.print("item {index}: items {rivals} fill slots {stretch.first} to {stretch.last}")
+      }
+    }
+  }
+}
+```
+```text
+item 0: slot 1
+item 1: slot 0
+item 2: items [0, 1] fill slots 0 to 1
+item 3: slot 3
+```
+
+demo/main.stet books a week of deliveries. Build it with `stet build demo/main.stet -o tmp/demo`.
+
+## Calls
+
+| Call | What it returns |
+|-|-|
+| `place(items, capacities, prefer)` | An `Outcome` for each item, in order: `:placed(slot)` or `:refused(stretch)`. `prefer` is `:early`, the default, or `:late`. |
+| `outcome.slot()` | The slot, or none for a refusal. |
+| `stretch.occupants(outcomes)` | The positions of the items placed in a stretch. It reads every outcome, so to list the occupants of very many stretches, group the items by slot once. |
+
+- Slots are numbered from 0, and ranges and stretches include both of their ends. Each item takes
+  one unit of capacity. Give a closed slot a capacity of 0, and an unlimited one `Int.max_value()`.
+- Between items of equal value, the one that's listed first is kept. An item worth 0 is placed if
+  there's room.
+- Among the items that are kept, urgency decides who picks a slot first, and value doesn't. Going
+  early, that's the lowest `latest`, and going late the highest `earliest`. Ties go in list order.
+- `place` fails with a `Problem` that names the slot or the item if a capacity or a value is
+  negative, or a range is empty or runs outside the slots.
+
+For n items and m slots, time grows as (n + m) log (n + m) and memory as n + m. A million items took
+1 to 4 seconds in bench/main.stet, and the whole benchmark needed under 150 MB.
+
+## What's proved
+
+These hold for every input, and nothing is rechecked at run time to make them so. The claims are on
+`place` in slotfit.stet, apart from the last, which is in proved.stet.
+
+- Every placed item is within its range, and no slot is over its capacity.
+- No other placement, of any of the items, has a greater total value.
+- Each refusal cites a stretch that covers the item's range. Every slot in it is full, and every item
+  in it has its whole range inside it. It's the shortest such stretch.
+- Every item in that stretch is worth more than the refused one, or the same and is listed earlier.
+  `occupants` returns exactly those items.
+- Going early, every slot that an item passed over is full, and no rearrangement of the kept items
+  has more of them placed by any slot. The same holds from the other end when going late.
+- `place` fails exactly for the faults that are listed above. Otherwise it ends with an outcome for
+  each item, and with no overflow or other panic, unless memory or the stack runs out. Its one
+  recursion is about log2(m) calls deep.
+- The preference changes neither which items are refused nor their stretches.
+
+Only tested: which `Problem` is reported and its text, which of the kept items picks first, and
+`outcome.slot()`. Speed and memory are only measured. The tests also compare the answers with a
+search of every placement, and with a plain matching algorithm.
+
+## How it works
+
+Each step is in solver/, and its lemmas are in solver/proofs/.
+
+1. choose.stet takes the items in order of deadline. When one would overfill a stretch, the least
+   valuable item in that stretch is dropped.
+2. explain.stet replays the final choice, and notes the first stretch to fill up around each refusal.
+3. schedule.stet gives each kept item the first slot with room, most urgent first.

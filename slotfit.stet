@@ -48,11 +48,15 @@ Problem is Shown {
 // that's listed first wins.
 pub fn place(items: [Item], capacities: [Int], prefer: Preference = :early) -> List<Outcome>
     fails Problem {
+  // Every well-formed request is answered. The one recursion goes a level up a binary tree.
   claim terminates
   claim never panics except ["deep recursion"]
   claim succeeds == is_well_formed(items, capacities)
+
+  // Each placed item is within its range, and no slot is over its capacity.
   claim if succeeds { is_placement(items, capacities, slots_of(result)) }
-  claim if succeeds { is_packed(items, capacities, slots_of(result), prefer) }
+
+  // Each refusal cites a stretch that's filled by better items, which can't leave it.
   claim if succeeds {
     every index, outcome in result {
       if outcome is :refused(stretch) {
@@ -61,6 +65,7 @@ pub fn place(items: [Item], capacities: [Int], prefer: Preference = :early) -> L
     }
   }
 
+  // No other placement is worth more.
   claim if succeeds {
     every other: List<Int?> {
       if is_placement(items, capacities, other) {
@@ -69,6 +74,8 @@ pub fn place(items: [Item], capacities: [Int], prefer: Preference = :early) -> L
     }
   }
 
+  // No item could move to a slot that it prefers, and no shuffle of them all would do better.
+  claim if succeeds { is_packed(items, capacities, slots_of(result), prefer) }
   claim if succeeds {
     every other: List<Int?> {
       if is_rearrangement(items, capacities, slots_of(result), other) {

@@ -81,7 +81,7 @@ test "of items with the same deadline, the first listed picks first" {
   expect place(items, [1, 1], :late) == [:placed(1), :placed(0)]
 }
 
-// The next two would take minutes if an item's work grew with the length of its range or stretch.
+// Ranges and stretches this long would make a solver that walks along them quadratic.
 const many = 100_000
 
 test "many items compete for one long range" {
