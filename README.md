@@ -60,8 +60,8 @@ For n items and m slots, time grows as (n + m) log (n + m) and memory as n + m. 
 
 ## What's proved
 
-These hold for every input, and nothing is rechecked at run time to make them so. The claims are on
-`place` in slotfit.stet, apart from the last, which is in proved.stet.
+These hold for every input, given that the standard library does what it claims, and no answer is
+rechecked at run time. The claims are in slotfit.stet, apart from the last, which is in proved.stet.
 
 - Every placed item is within its range, and no slot is over its capacity.
 - No other placement, of any of the items, has a greater total value.
