@@ -1,7 +1,7 @@
 // Slow, plain versions of the rules, and requests to try them on. None of this calls the solver.
 
 import random
-import ./slotfit { Item, Stretch }
+import ./slotfit { Item, Outcome, Preference, Stretch }
 
 pub data Request { items: List<Item>, capacities: List<Int> }
 
@@ -115,4 +115,44 @@ pub fn plain_stretch(request: Request, chosen: [Bool], refused: Item) -> Stretch
   }
 
   none
+}
+
+// Lets the chosen items pick one at a time, most urgent first, and then in list order. Each walks
+// along its range from the preferred end, and takes the first slot that has room.
+fn plain_slots(request: Request, chosen: [Bool], prefer: Preference) -> List<Int?> {
+  var slots = List<Int?>.filled(request.items.size, none), left = copy request.capacities
+  indexes = List.filled_by(request.items.size, index => Int(index))
+  turns = match prefer {
+    :early => indexes.sorted_by(index => (request.items[index].latest, index))
+    :late => indexes.sorted_by(index => (-request.items[index].earliest, index))
+  }
+
+  for index in turns.filter(turn => chosen[turn]) {
+    picker = request.items[index]
+    var slot = if prefer == :early { picker.earliest } else { picker.latest }
+    while left[slot] == 0 {
+      slot += if prefer == :early { 1 } else { -1 }
+    }
+
+    left[slot] -= 1
+    slots[index] = slot
+  }
+
+  slots
+}
+
+// The whole answer to a well-formed request.
+pub fn plain_outcomes(request: Request, prefer: Preference) -> List<Outcome> {
+  chosen = plain_choice(request)
+  var outcomes = List<Outcome>()
+  for index, placement in plain_slots(request, chosen, prefer) {
+    if placement is some(slot) {
+      outcomes.push(:placed(slot))
+    } else {
+      stretch = plain_stretch(request, chosen, request.items[index])
+      outcomes.push(:refused(stretch else panic("no full stretch explains a refusal")))
+    }
+  }
+
+  outcomes
 }

@@ -1,4 +1,7 @@
-import ./model { checked_counts, greatest_total, item, plain_choice, random_request }
+import random
+import ./model {
+  Request, checked_counts, greatest_total, item, plain_choice, plain_outcomes, random_request,
+}
 
 fn refused(first: Int, last: Int) -> Outcome { :refused(Stretch { first, last }) }
 
@@ -79,6 +82,44 @@ test "of items with the same deadline, the first listed picks first" {
   items = [item(0, 1, 1), item(0, 1, 9)]
   expect place(items, [1, 1]) == [:placed(0), :placed(1)]
   expect place(items, [1, 1], :late) == [:placed(1), :placed(0)]
+}
+
+fn expect_plain_outcomes(request: Request) {
+  for prefer in Preference.all {
+    expect place(request.items, request.capacities, prefer) == plain_outcomes(request, prefer)
+  }
+}
+
+test "each item gets the very slot or stretch that the plain version gives it" (seed: u32) {
+  expect_plain_outcomes(random_request(seed, 80, 30))
+}
+
+// A sort may treat a long list differently from a short one, and has to keep its ties in both.
+test "hundreds of equally urgent items pick in list order" {
+  var rng = random.new(1), items = List<Item>()
+  for _ in 0..600 {
+    items.push(item(rng.below(3), 7 + rng.below(3), rng.below(9)))
+  }
+
+  expect_plain_outcomes(Request { items, capacities: List.filled(10, 59) })
+}
+
+test "every request of three items and three slots gets the plain version's answer" {
+  capacities = [each(0..3), each(0..3), each(0..3)]
+  var kinds = List<Item>()
+  for latest in 0..3 {
+    for earliest in 0..=latest {
+      kinds += [item(earliest, latest, 0), item(earliest, latest, 1)]
+    }
+  }
+
+  for first in kinds {
+    for second in kinds {
+      for third in kinds {
+        expect_plain_outcomes(Request { items: [first, second, third], capacities })
+      }
+    }
+  }
 }
 
 // Ranges and stretches this long would make a solver that walks along them quadratic.
