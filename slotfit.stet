@@ -84,6 +84,9 @@ pub fn place(items: [Item], capacities: [Int], prefer: Preference = :early) -> L
     }
   }
 
+  // A slot that an item would prefer to its own went only to items whose turn came first.
+  claim if succeeds { respects_turns(items, slots_of(result), prefer) }
+
   check_request(items, capacities)
   order = by_deadline(items)
   chosen = choose(items, capacities, order)
@@ -215,14 +218,38 @@ pub spec fn is_packed(items: [Item], capacities: [Int], slots: [Int?], prefer: P
   slots.size == items.size and every index, item in items {
     if slots[index] is some(slot) {
       every other, capacity in capacities {
-        is_preferred = match prefer {
-          :early => item.earliest <= other < slot
-          :late => slot < other <= item.latest
-        }
-
-        if is_preferred { load(slots, other) == capacity }
+        if would_prefer(item, other, slot, prefer) { load(slots, other) == capacity }
       }
     }
+  }
+}
+
+// Whether each item that's in a slot which another would prefer had its turn before that one.
+pub spec fn respects_turns(items: [Item], slots: [Int?], prefer: Preference) -> Bool {
+  slots.size == items.size and every index, item in items {
+    every other in 0..items.size {
+      if slots[index] is some(own) and slots[other] is some(taken) {
+        if would_prefer(item, taken, own, prefer) { picks_before(items, other, index, prefer) }
+      }
+    }
+  }
+}
+
+// Whether an item that's in the slot `own` would rather be in `other`.
+pub spec fn would_prefer(item: Item, other: Int, own: Int, prefer: Preference) -> Bool {
+  match prefer {
+    :early => item.earliest <= other < own
+    :late => own < other <= item.latest
+  }
+}
+
+// Whether item `a` picks its slot before item `b`. It does if it's more urgent, or is just as
+// urgent and is listed first.
+pub spec fn picks_before(items: [Item], a: Int, b: Int, prefer: Preference) -> Bool {
+  0 <= a < items.size and 0 <= b < items.size and match prefer {
+    :early => items[a].latest < items[b].latest or (items[a].latest == items[b].latest and a < b)
+    :late =>
+      items[a].earliest > items[b].earliest or (items[a].earliest == items[b].earliest and a < b)
   }
 }
 

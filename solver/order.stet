@@ -1,4 +1,4 @@
-import ../slotfit { Item }
+import ../slotfit { Item, picks_before }
 
 // Returns the items' positions, in order of their latest slots. Ties keep the request's order.
 pub fn by_deadline(items: [Item]) -> List<Int> {
@@ -15,9 +15,7 @@ pub spec fn is_by_deadline(items: [Item], order: [Int]) -> Bool {
     and (every index in order { 0 <= index < items.size })
     and (every index in 0..items.size { order.has(index) })
     and every at, index in order {
-      every before in order[..at] {
-        before != index and items[before].latest <= items[index].latest
-      }
+      every before in order[..at] { picks_before(items, before, index, :early) }
     }
 }
 
@@ -27,7 +25,7 @@ pub spec fn has_arrived(order: [Int], count: Int, index: Int) -> Bool {
   any at in 0..min(count, order.size) { order[at] == index }
 }
 
-// The next item is new, and none that has arrived ends after it.
+// The next item is new, and each that has arrived ends before it, or ties and is listed first.
 pub proof fn next_arrival(items: [Item], order: [Int], at: Int) {
   require is_by_deadline(items, order), 0 <= at < order.size
   claim 0 <= order[at] < items.size and not has_arrived(order, at, order[at])
@@ -36,6 +34,6 @@ pub proof fn next_arrival(items: [Item], order: [Int], at: Int) {
   }
 
   claim every index in 0..items.size {
-    if has_arrived(order, at, index) { items[index].latest <= items[order[at]].latest }
+    if has_arrived(order, at, index) { picks_before(items, index, order[at], :early) }
   }
 }

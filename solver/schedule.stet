@@ -1,6 +1,6 @@
 // Gives a slot to each chosen item.
 
-import ../slotfit { Item, is_packed, is_placement, is_well_formed, load }
+import ../slotfit { Item, is_packed, is_placement, is_well_formed, load, respects_turns }
 import ./order { by_deadline, has_arrived, is_by_deadline, next_arrival }
 import ./proofs/fit { capacity, confined, confined_after_change, fits }
 import ./proofs/loads { placed_in, stretch_load }
@@ -22,11 +22,13 @@ pub fn schedule_early(
 ) -> List<Int?> {
   proved require fits(items, capacities, chosen) and is_by_deadline(items, order)
   claim is_placement(items, capacities, result) and is_packed(items, capacities, result, :early)
+  claim respects_turns(items, result, :early)
   claim every index, slot in result { (slot is not none) == chosen[index] }
 
   var slots = List<Int?>.filled(items.size, none), vacancies = Vacancies(capacities)
   for at, index in order {
     invariant is_placement(items, capacities, slots) and is_packed(items, capacities, slots, :early)
+    invariant respects_turns(items, slots, :early)
     invariant vacancies.are_left_by(capacities, slots)
     invariant every other, slot in slots {
       (slot is not none) == (chosen[other] and has_arrived(order, at, other))
@@ -50,6 +52,7 @@ pub fn schedule_early(
 pub fn schedule_late(items: [Item], capacities: [Int], chosen: [Bool]) -> List<Int?> {
   proved require fits(items, capacities, chosen)
   claim is_placement(items, capacities, result) and is_packed(items, capacities, result, :late)
+  claim respects_turns(items, result, :late)
   claim every index, slot in result { (slot is not none) == chosen[index] }
 
   last = capacities.size - 1

@@ -99,7 +99,8 @@ proof fn mirror_image_is_late(
     is_well_formed(items, capacities),
     late.size == early.size
   require is_placement(mirrored, capacities.reversed(), early),
-    is_packed(mirrored, capacities.reversed(), early, :early)
+    is_packed(mirrored, capacities.reversed(), early, :early),
+    respects_turns(mirrored, early, :early)
   require every index, slot in early {
     if slot is some(at) {
       late[index] is some(image) and image == end - at
@@ -109,4 +110,5 @@ proof fn mirror_image_is_late(
   }
 
   claim is_placement(items, capacities, late) and is_packed(items, capacities, late, :late)
+  claim respects_turns(items, late, :late)
 }
