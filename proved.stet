@@ -1,6 +1,7 @@
 // Laws about more than one call. Nothing here is built, and the package's users can't import it.
 
-import ./slotfit { Item, place }
+import ./slotfit { Item, Preference, place, slots_of }
+import ./solver/proofs/turns { have_same_ranges, keep_same_items, slots_are_unique }
 import ./solver/proofs/unique { refusals_are_unique }
 
 pub proof fn the_preference_changes_no_refusal(items: [Item], capacities: [Int]) {
@@ -14,5 +15,26 @@ pub proof fn the_preference_changes_no_refusal(items: [Item], capacities: [Int])
   if place(items, capacities, :early) returns early
       and place(items, capacities, :late) returns late {
     refusals_are_unique(items, capacities, early, late)
+  }
+}
+
+// Values only decide which items are kept. If other values keep the same items, none of them moves.
+pub proof fn values_change_no_slot(
+  items: [Item],
+  revalued: [Item],
+  capacities: [Int],
+  prefer: Preference,
+) {
+  require have_same_ranges(items, revalued)
+  claim if place(items, capacities, prefer) returns before
+      and place(revalued, capacities, prefer) returns after
+      and keep_same_items(slots_of(before), slots_of(after)) {
+    slots_of(before) == slots_of(after)
+  }
+
+  if place(items, capacities, prefer) returns before
+      and place(revalued, capacities, prefer) returns after
+      and keep_same_items(slots_of(before), slots_of(after)) {
+    slots_are_unique(items, revalued, capacities, slots_of(before), slots_of(after), prefer)
   }
 }

@@ -57,7 +57,7 @@ proof fn refused_in_both(items: [Item], capacities: [Int], a: [Outcome], b: [Out
   }
 }
 
-proof fn count_grows(size: Int, extra: Int, few: fn(Int) -> Bool, more: fn(Int) -> Bool) {
+pub proof fn count_grows(size: Int, extra: Int, few: fn(Int) -> Bool, more: fn(Int) -> Bool) {
   require 0 <= extra < size,
     more(extra) and not few(extra),
     every at in 0..size {

@@ -1,0 +1,94 @@
+// Shows that the claims on `place` leave a kept item only one possible slot. Nothing here is built.
+
+import ../../slotfit {
+  Item, Preference, is_packed, is_placement, is_well_formed, picks_before, respects_turns,
+  would_prefer,
+}
+import ./loads { is_placed_in, load_by_index }
+import ./unique { count_grows }
+
+// Whether two lists of items differ only in their values, if at all.
+pub spec fn have_same_ranges(items: [Item], others: [Item]) -> Bool {
+  items.size == others.size and every index, item in items {
+    others[index].earliest == item.earliest and others[index].latest == item.latest
+  }
+}
+
+pub spec fn keep_same_items(a: [Int?], b: [Int?]) -> Bool {
+  a.size == b.size and every index, slot in a { (slot is none) == (b[index] is none) }
+}
+
+spec fn is_schedule(items: [Item], capacities: [Int], slots: [Int?], prefer: Preference) -> Bool {
+  is_placement(items, capacities, slots)
+    and is_packed(items, capacities, slots, prefer)
+    and respects_turns(items, slots, prefer)
+}
+
+pub proof fn slots_are_unique(
+  items: [Item],
+  revalued: [Item],
+  capacities: [Int],
+  a: [Int?],
+  b: [Int?],
+  prefer: Preference,
+) {
+  require is_well_formed(items, capacities),
+    have_same_ranges(items, revalued),
+    keep_same_items(a, b)
+  require is_schedule(items, capacities, a, prefer), is_schedule(revalued, capacities, b, prefer)
+  claim a == b
+
+  prove is_schedule(items, capacities, b, prefer)
+  prove every index in 0..items.size { a[index] == b[index] } by {
+    is_no_better(items, capacities, a, b, prefer, index)
+    is_no_better(items, capacities, b, a, prefer, index)
+  }
+}
+
+spec fn turn(items: [Item], index: Int, prefer: Preference) -> Int {
+  range_list(0, items.size).count(other => picks_before(items, other, index, prefer))
+}
+
+// By induction on turns, the items that fill a better slot in `b` are there in `a` too, which
+// leaves no room for this one.
+proof fn is_no_better(
+  items: [Item],
+  capacities: [Int],
+  a: [Int?],
+  b: [Int?],
+  prefer: Preference,
+  index: Int,
+) {
+  require is_well_formed(items, capacities), keep_same_items(a, b), 0 <= index < items.size
+  require is_schedule(items, capacities, a, prefer), is_schedule(items, capacities, b, prefer)
+  decreases turn(items, index, prefer)
+  claim if a[index] is some(in_a) and b[index] is some(in_b) {
+    not would_prefer(items[index], in_a, in_b, prefer)
+  }
+
+  if a[index] is some(in_a)
+      and b[index] is some(in_b)
+      and would_prefer(items[index], in_a, in_b, prefer) {
+    prove every other in 0..items.size {
+      if is_placed_in(b, other, in_a, in_a) { is_placed_in(a, other, in_a, in_a) }
+    } by {
+      count_grows(
+        items.size,
+        other,
+        at => picks_before(items, at, other, prefer),
+        at => picks_before(items, at, index, prefer),
+      )
+      is_no_better(items, capacities, a, b, prefer, other)
+      is_no_better(items, capacities, b, a, prefer, other)
+    }
+
+    load_by_index(a, in_a)
+    load_by_index(b, in_a)
+    count_grows(
+      items.size,
+      index,
+      at => is_placed_in(b, at, in_a, in_a),
+      at => is_placed_in(a, at, in_a, in_a),
+    )
+  }
+}
