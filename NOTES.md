@@ -21,3 +21,5 @@
 
 ## Other rules
 - When a request has several faults, the first bad capacity is reported, or else the first bad item.
+- When that item has several, an empty range is reported first, then a range outside the slots, and
+  then a negative value.

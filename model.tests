@@ -1,7 +1,7 @@
 // Slow, plain versions of the rules, and requests to try them on. None of this calls the solver.
 
 import random
-import ./slotfit { Item, Outcome, Preference, Stretch }
+import ./slotfit { Item, Outcome, Preference, Problem, Stretch }
 
 pub data Request { items: List<Item>, capacities: List<Int> }
 
@@ -155,4 +155,21 @@ pub fn plain_outcomes(request: Request, prefer: Preference) -> List<Outcome> {
   }
 
   outcomes
+}
+
+// Lists everything that's wrong with a request, in the order in which it should be reported.
+pub fn plain_faults(request: Request) -> List<Problem> {
+  var faults = List<Problem>()
+  for slot, capacity in request.capacities {
+    if capacity < 0 { faults.push(:negative_capacity(slot)) }
+  }
+
+  for index, subject in request.items {
+    ends = [subject.earliest, subject.latest]
+    if not ends.is_sorted() { faults.push(:empty_range(index)) }
+    if ends.any(end => request.capacities.get(end) is none) { faults.push(:outside_slots(index)) }
+    if subject.value < 0 { faults.push(:negative_value(index)) }
+  }
+
+  faults
 }

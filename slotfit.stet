@@ -53,6 +53,9 @@ pub fn place(items: [Item], capacities: [Int], prefer: Preference = :early) -> L
   claim never panics except ["deep recursion"]
   claim succeeds == is_well_formed(items, capacities)
 
+  // Any other is rejected for a fault that it really has, and has none before that one.
+  claim if fails problem { is_first_fault(items, capacities, problem) }
+
   // Each placed item is within its range, and no slot is over its capacity.
   claim if succeeds { is_placement(items, capacities, slots_of(result)) }
 
@@ -159,6 +162,7 @@ fn outcome_of(slot: Int?, stretch: Stretch?) -> Outcome {
 
 fn check_request(items: [Item], capacities: [Int]) fails Problem {
   claim succeeds == is_well_formed(items, capacities)
+  claim if fails problem { is_first_fault(items, capacities, problem) }
 
   for slot, capacity in capacities {
     if capacity < 0 { fail :negative_capacity(slot) }
@@ -179,6 +183,34 @@ fn check_request(items: [Item], capacities: [Int]) fails Problem {
 pub spec fn is_well_formed(items: [Item], capacities: [Int]) -> Bool {
   (every capacity in capacities { capacity >= 0 }) and every item in items {
     0 <= item.earliest <= item.latest < capacities.size and item.value >= 0
+  }
+}
+
+// Whether a request has this fault, and none that should be reported before it.
+pub spec fn is_first_fault(items: [Item], capacities: [Int], problem: Problem) -> Bool {
+  has_fault(items, capacities, problem) and every other: Problem {
+    if has_fault(items, capacities, other) { report_order(problem) <= report_order(other) }
+  }
+}
+
+// Whether the slot or the item that a problem names exists, and is wrong in the way that it says.
+pub spec fn has_fault(items: [Item], capacities: [Int], problem: Problem) -> Bool {
+  match problem {
+    :negative_capacity(slot) => capacities.get(slot) is some(capacity) and capacity < 0
+    :empty_range(index) => items.get(index) is some(item) and item.earliest > item.latest
+    :outside_slots(index) => items.get(index) is some(item)
+      and not (0 <= item.earliest < capacities.size and 0 <= item.latest < capacities.size)
+    :negative_value(index) => items.get(index) is some(item) and item.value < 0
+  }
+}
+
+// Faults are ordered by list (the slots come first), then by position, and then by kind.
+pub spec fn report_order(problem: Problem) -> (Int, Int, Int) {
+  match problem {
+    :negative_capacity(slot) => (0, slot, 0)
+    :empty_range(index) => (1, index, 0)
+    :outside_slots(index) => (1, index, 1)
+    :negative_value(index) => (1, index, 2)
   }
 }
 

@@ -1,6 +1,7 @@
 import random
 import ./model {
-  Request, checked_counts, greatest_total, item, plain_choice, plain_outcomes, random_request,
+  Request, checked_counts, greatest_total, item, plain_choice, plain_faults, plain_outcomes,
+  random_request,
 }
 
 fn refused(first: Int, last: Int) -> Outcome { :refused(Stretch { first, last }) }
@@ -156,6 +157,53 @@ test "a bad capacity is reported first, and then the first bad item" {
   items = [item(0, 0, -1), item(1, 0, 1)]
   expect place(items, [-1, -1]) fails :negative_capacity(0)
   expect place(items, [1, 1]) fails :negative_value(0)
+}
+
+test "an item with several faults is reported for an empty range first, and its value last" {
+  expect place([item(5, -1, -1)], [1]) fails :empty_range(0)
+  expect place([item(-1, 5, -1)], [1]) fails :outside_slots(0)
+}
+
+fn expect_first_fault_or_answer(request: Request, prefer: Preference) {
+  if plain_faults(request).first() is some(fault) {
+    expect place(request.items, request.capacities, prefer) fails fault
+  } else {
+    expect place(request.items, request.capacities, prefer) == plain_outcomes(request, prefer)
+  }
+}
+
+type Field = capacity | earliest | latest | value
+
+// These lie on both sides of each limit, in a request of up to 6 slots.
+type Nearby = Int where -2 <= it <= 7
+data Damage { field: Field, pick: u8, number: Nearby }
+
+test "a damaged request is rejected for its first fault, if it has one" (
+  seed: u32,
+  damages: List<Damage>,
+  prefer: Preference,
+) {
+  var request = random_request(seed, 12, 6)
+  request.items.push(item(0, 0, 0))  // So that there's always an item to damage.
+  for damage in damages {
+    slot = Int(damage.pick) % request.capacities.size
+    index = Int(damage.pick) % request.items.size
+    match damage.field {
+      :capacity => request.capacities[slot] = damage.number
+      :earliest => request.items[index].earliest = damage.number
+      :latest => request.items[index].latest = damage.number
+      :value => request.items[index].value = damage.number
+    }
+
+    expect_first_fault_or_answer(request, prefer)
+  }
+}
+
+test "the most extreme numbers are rejected or answered like any others" {
+  numbers = [Int.min_value(), -1, 0, 1, 2, Int.max_value()]
+  items = [item(0, 1, 1), item(each(numbers), each(numbers), each(numbers))]
+  capacities = [1, each(Int.min_value(), 1, Int.max_value())]
+  expect_first_fault_or_answer(Request { items, capacities }, each(Preference.all))
 }
 
 expect "{Problem.negative_capacity(2)}" == "slot 2 has a negative capacity"
