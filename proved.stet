@@ -1,8 +1,14 @@
 // Laws about more than one call. Nothing here is built, and the package's users can't import it.
 
-import ./slotfit { Item, Preference, place, slots_of }
+import ./slotfit { Item, Outcome, Preference, place, slots_of }
 import ./solver/proofs/turns { have_same_ranges, keep_same_items, slots_are_unique }
 import ./solver/proofs/unique { refusals_are_unique }
+
+// The claims on `place` speak of `slots_of`, so this makes them hold of the slots that callers
+// read.
+pub proof fn callers_read_the_proved_slots(outcomes: [Outcome]) {
+  claim outcomes.map(outcome => outcome.slot()) == slots_of(outcomes)
+}
 
 pub proof fn the_preference_changes_no_refusal(items: [Item], capacities: [Int]) {
   claim if place(items, capacities, :early) returns early

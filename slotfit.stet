@@ -136,6 +136,9 @@ pub fn place(items: [Item], capacities: [Int], prefer: Preference = :early) -> L
 
 // Returns the outcome's slot, or none if the item was refused.
 pub fn Outcome.slot(self) -> Int? {
+  claim never panics
+  claim [result] == slots_of([self])
+
   match self {
     :placed(slot) => slot
     :refused(_) => none
@@ -145,6 +148,7 @@ pub fn Outcome.slot(self) -> Int? {
 // Returns the positions of the items that were placed in this stretch. For a refusal's stretch,
 // those are the items that crowded it out. This looks at every outcome.
 pub fn Stretch.occupants(self, outcomes: [Outcome]) -> List<Int> {
+  claim never panics
   claim result == range_list(0, outcomes.size).filter(index => @holds(slots_of(outcomes), index))
 
   var occupants = List<Int>()

@@ -14,6 +14,9 @@ test "the least valuable delivery is refused, and the rest go early or late" {
   expect Stretch { first: 0, last: 1 }.occupants(place(items, capacities)) == [0, 1]
 }
 
+expect Outcome.placed(3).slot() == 3
+expect refused(3, 3).slot() is none
+
 test "odd requests" {
   prefer = each(Preference.all)
   expect place([], [], prefer).is_empty()
