@@ -1,6 +1,9 @@
 // Keeps a balance for each slot, and finds runs of slots whose balances add up to nothing. Changes
 // and searches take logarithmic time.
 
+import cost
+import ./proofs/levels { levels, levels_grow }
+
 part proofs/balances
 
 // A segment tree. Slot s is node `slot_count + s`, node n covers nodes 2n and 2n + 1, and node 0 is
@@ -40,11 +43,15 @@ pub fn Balances.add(edit self, slot: Int, amount: Int) {
     @balance(other) == (old self).balance(other) + if other == slot { amount } else { 0 }
   }
 
+  claim cost.steps() <= levels(2 * @slot_count)
+
+  proof levels_grow(@slot_count + slot, 2 * @slot_count)
   var node = @slot_count + slot
   @nodes[node] = leaf(@nodes[node].total + amount)
   while node > 1 {
     invariant 1 <= node < @nodes.size and @nodes.size == 2 * @slot_count and are_bounded(@nodes)
     invariant every at in 1..@slot_count { at == node / 2 or is_joined(@nodes, at) }
+    invariant cost.steps() + levels(node) <= levels(2 * @slot_count)
 
     node /= 2
     proof shares_add_up(node)
@@ -58,7 +65,10 @@ pub fn Balances.spent_from(self, first: Int, last: Int) -> Int? {
   require 0 <= first <= last < @slot_count
   claim if result is some(start) { 0 <= start <= first and @run(start, last) <= 0 }
   claim every start in (result else -1) + 1..=first { @run(start, last) > 0 }
+  claim cost.steps() <= 2 * levels(2 * @slot_count)
 
+  proof levels_grow(@slot_count + first + 1, 2 * @slot_count)
+  proof levels_grow(@slot_count + last + 1, 2 * @slot_count)
   after_first = @slot_count + first + 1
   var scan = Scan { at: after_first, sum: @sum(after_first, @slot_count + last + 1) }
   proof scan_starts_small(@nodes, @slot_count, scan, @slot_count + last + 1)
@@ -81,10 +91,12 @@ pub fn Balances.spent_from(self, first: Int, last: Int) -> Int? {
 fn Balances.sum(self, from: Int, to: Int) -> i128 {
   require 1 <= from <= to <= @nodes.size, to <= 2 * from
   claim result == total(@nodes, from, to)
+  claim cost.steps() <= levels(to)
 
   var low = from, high = to, sum: i128 = 0
   while low < high {
     invariant sum + total(@nodes, low, high) == total(@nodes, from, to)
+    invariant cost.steps() + levels(high) <= levels(to)
 
     proof total_by_pairs(@nodes, @slot_count, low, high)
     proof row_is_bounded(@nodes, from, to)
@@ -106,6 +118,7 @@ fn Balances.scan_left(self, low: Int, edit scan: Scan) {
   decreases scan.at
   claim low <= scan.at and has_passed(@nodes, old scan, scan)
   claim scan.at == low or scan.sum + @nodes[scan.at - 1].least_tail <= 0
+  claim cost.steps() <= levels((old scan).at)
 
   spec start = scan
   if scan.at % 2 == 1 and not @pass_node(low, edit scan) { return }
