@@ -100,11 +100,7 @@ pub fn place(items: [Item], capacities: [Int], prefer: Preference = :early) -> L
   }
 
   var outcomes = List<Outcome>()
-  for index, slot in slots {
-    invariant slots_of(outcomes) == slots[..index]
-
-    outcomes.push(outcome_of(slot, stretches[index]))
-  }
+  for index, slot in slots { outcomes.push(outcome_of(slot, stretches[index])) }
 
   prove slots_of(outcomes) == slots
   prove every index, outcome in outcomes {

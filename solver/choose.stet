@@ -6,7 +6,7 @@ import ./pool { Bid, Pool, is_weaker }
 import ./order { has_arrived, is_by_deadline, next_arrival }
 import ./proofs/fit {
   all_end_by, capacity, confined, confined_after_change, crowded_out_by, crowds_out, fits,
-  full_overlap, has_room, is_confined, is_crowded_out, is_full, nothing_fits,
+  full_overlap, has_room, is_confined, is_crowded_out, is_full,
 }
 import ./proofs/room { balance_fits, spent_is_full, tracks, tracks_change }
 
@@ -34,8 +34,6 @@ pub fn choose(items: [Item], capacities: [Int], order: [Int]) -> List<Bool> {
     room: Balances(capacities),
     rivals: Pool(capacities.size),
   }
-
-  proof nothing_fits(items, capacities, choice.chosen)
 
   for at, index in order {
     // The choice so far fits, and each item that it leaves out is crowded out by better ones.

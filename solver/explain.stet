@@ -61,7 +61,6 @@ pub fn explain(items: [Item], capacities: [Int], chosen: [Bool], order: [Int]) -
       proof tracks_change(before, room, items, capacities, counted, index)
     } else {
       waiting.push(Waiting { earliest: item.earliest, index }, starts_later)
-      prove counted.with_item_at(index, false) == counted
     }
 
     spec counted = counted.with_item_at(index, chosen[index])
@@ -69,7 +68,6 @@ pub fn explain(items: [Item], capacities: [Int], chosen: [Bool], order: [Int]) -
 
     // If no full stretch reaches back to the one that starts last, none reaches the others.
     while waiting.peek() is some(refused) {
-      invariant every other in waiting.items() { has_arrived(order, at + 1, other.index) }
       invariant all_wait(waiting.items(), items, capacities, counted, item.latest, item.latest)
       invariant is_accounted_for(
         stretches,

@@ -28,6 +28,8 @@ pub fn schedule_early(
   var slots = List<Int?>.filled(items.size, none), vacancies = Vacancies(capacities)
   for at, index in order {
     invariant is_placement(items, capacities, slots) and is_packed(items, capacities, slots, :early)
+
+    // The slots that an item passes over are already full, so no later item gets into one.
     invariant respects_turns(items, slots, :early)
     invariant vacancies.are_left_by(capacities, slots)
     invariant every other, slot in slots {

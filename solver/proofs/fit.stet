@@ -129,12 +129,6 @@ pub proof fn capacity_splits(capacities: [Int], first: Int, middle: Int, last: I
   if middle < last { capacity_splits(capacities, first, middle, last - 1) }
 }
 
-pub proof fn nothing_fits(items: [Item], capacities: [Int], chosen: [Bool]) {
-  require is_well_formed(items, capacities), chosen.size == items.size
-  require every is_chosen in chosen { not is_chosen }
-  claim fits(items, capacities, chosen)
-}
-
 pub proof fn confined_after_change(
   items: [Item],
   chosen: [Bool],

@@ -75,6 +75,7 @@ pub proof fn no_placement_is_worth_more(
   prove every index in 0..items.size {
     gain(items, outcomes, other, index, end) <= gain(items, outcomes, ours, index, end)
   } by {
+    // This gives the reason, first for a refused item and then for a placed one.
     no_item_gains_more(items, capacities, outcomes, other, index)
   }
 

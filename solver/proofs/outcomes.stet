@@ -66,9 +66,4 @@ pub proof fn shortest_explains(
   claim explains(items, capacities, slots, index, stretch)
 
   full_is_filled(items, capacities, chosen, slots, stretch)
-  prove every other: Stretch {
-    if is_filled(items, capacities, slots, other) {
-      is_full(items, capacities, chosen, other.first, other.last)
-    }
-  }
 }

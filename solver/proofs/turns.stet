@@ -38,7 +38,6 @@ pub proof fn slots_are_unique(
   require is_schedule(items, capacities, a, prefer), is_schedule(revalued, capacities, b, prefer)
   claim a == b
 
-  prove is_schedule(items, capacities, b, prefer)
   prove every index in 0..items.size { a[index] == b[index] } by {
     is_no_better(items, capacities, a, b, prefer, index)
     is_no_better(items, capacities, b, a, prefer, index)
@@ -72,12 +71,6 @@ proof fn is_no_better(
     prove every other in 0..items.size {
       if is_placed_in(b, other, in_a, in_a) { is_placed_in(a, other, in_a, in_a) }
     } by {
-      count_grows(
-        items.size,
-        other,
-        at => picks_before(items, at, other, prefer),
-        at => picks_before(items, at, index, prefer),
-      )
       is_no_better(items, capacities, a, b, prefer, other)
       is_no_better(items, capacities, b, a, prefer, other)
     }
