@@ -18,6 +18,9 @@
 5. An item never loses its place to one that's worth less, or to an equal one that's listed later.
 6. The items are placed as early as they can be, or as late, whichever was asked for.
 7. Every well-formed request gets an answer for each of its items.
+8. Kept items pick their slots most urgent first, and then in list order. Value plays no part.
+9. A `Problem` names a slot or an item that really has that fault.
+10. For n items and m slots, time grows no faster than (n + m) log (n + m), and memory than n + m.
 
 ## Other rules
 - When a request has several faults, the first bad capacity is reported, or else the first bad item.

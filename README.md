@@ -61,24 +61,42 @@ For n items and m slots, time grows as (n + m) log (n + m) and memory as n + m. 
 ## What's proved
 
 These hold for every input, given that the standard library does what it claims, and no answer is
-rechecked at run time. The claims are in slotfit.stet, apart from the last, which is in proved.stet.
+rechecked at run time. The claims are in slotfit.stet and proved.stet, apart from the last, which is
+in solver/.
 
 - Every placed item is within its range, and no slot is over its capacity.
 - No other placement, of any of the items, has a greater total value.
-- Each refusal cites a stretch that covers the item's range. Every slot in it is full, and every item
-  in it has its whole range inside it. It's the shortest such stretch.
+- Each refusal cites a stretch that covers the item's range. Every slot in it is full, and every
+  item in it has its whole range inside it. It's the shortest such stretch.
 - Every item in that stretch is worth more than the refused one, or the same and is listed earlier.
   `occupants` returns exactly those items.
 - Going early, every slot that an item passed over is full, and no rearrangement of the kept items
   has more of them placed by any slot. The same holds from the other end when going late.
-- `place` fails exactly for the faults that are listed above. Otherwise it ends with an outcome for
-  each item, and with no overflow or other panic, unless memory or the stack runs out. Its one
-  recursion is about log2(m) calls deep.
+- A slot that an item passed over holds only items that are more urgent, or as urgent and listed
+  earlier. That leaves each kept item just one possible slot, so if other values keep the same
+  items, none of them moves.
 - The preference changes neither which items are refused nor their stretches.
+- `outcome.slot()` returns the slot that these rules speak of, and none for a refusal.
+- `place` fails exactly for the faults that are listed above. Otherwise it ends with an outcome for
+  each item, and with no overflow or other panic, unless memory or the stack runs out.
+- The slot or item that a `Problem` names is at fault in the way that it says. It's the first bad
+  capacity, or if there's none, the first bad item.
+- One search or update of the solver's trees of slots takes at most about 2 log2(m) steps, as Stet
+  counts them, and the one recursion is at most about log2(m) calls deep. This leaves out the heaps
+  of items, and doesn't bound the time of a whole call.
 
-Only tested: which `Problem` is reported and its text, which of the kept items picks first, and
-`outcome.slot()`. Speed and memory are only measured. The tests also compare the answers with a
-search of every placement, and with a plain matching algorithm.
+## What's only tested
+
+- **Time and memory of a whole call.** test/growth.stet counts the work and the memory for ten
+  shapes of request (shapes.tests), early and late, at two sizes that are 64 times apart. It fails
+  if either outgrows its promise by more than a tenth. It wouldn't notice a step that's only slow on
+  another shape, or code that's slower by the same factor at every size. The seconds and megabytes
+  above were measured by hand.
+- **The text of a `Problem`,** and that `prefer` is `:early` by default.
+
+The tests also compare every slot, stretch and `Problem` with a plain version (model.tests), on
+generated requests both good and bad, and compare the total value with a search of every placement.
+Run them with `stet test --thorough --scripts`, and the proofs with `stet prove --thorough`.
 
 ## How it works
 
