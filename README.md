@@ -81,9 +81,9 @@ in solver/.
   each item, and with no overflow or other panic, unless memory or the stack runs out.
 - The slot or item that a `Problem` names is at fault in the way that it says. It's the first bad
   capacity, or if there's none, the first bad item.
-- One search or update of the solver's trees of slots takes at most about 2 log2(m) steps, as Stet
-  counts them, and the one recursion is at most about log2(m) calls deep. This leaves out the heaps
-  of items, and doesn't bound the time of a whole call.
+- Each loop that walks up one of the solver's trees of slots makes at most about log2(m) passes, and
+  the one recursion is at most about that many calls deep. This says nothing of the work in each
+  pass, or of the time of a whole call.
 
 ## What's only tested
 

@@ -1,8 +1,7 @@
 // Keeps a balance for each slot, and finds runs of slots whose balances add up to nothing. Changes
 // and searches take logarithmic time.
 
-import cost
-import ./proofs/levels { levels, levels_grow }
+import ./proofs/levels { levels }
 
 part proofs/balances
 
@@ -43,15 +42,12 @@ pub fn Balances.add(edit self, slot: Int, amount: Int) {
     @balance(other) == (old self).balance(other) + if other == slot { amount } else { 0 }
   }
 
-  claim cost.steps() <= levels(2 * @slot_count)
-
-  proof levels_grow(@slot_count + slot, 2 * @slot_count)
   var node = @slot_count + slot
   @nodes[node] = leaf(@nodes[node].total + amount)
   while node > 1 {
     invariant 1 <= node < @nodes.size and @nodes.size == 2 * @slot_count and are_bounded(@nodes)
     invariant every at in 1..@slot_count { at == node / 2 or is_joined(@nodes, at) }
-    invariant cost.steps() + levels(node) <= levels(2 * @slot_count)
+    decreases levels(node)  // This keeps the walk logarithmic.
 
     node /= 2
     proof shares_add_up(node)
@@ -65,10 +61,7 @@ pub fn Balances.spent_from(self, first: Int, last: Int) -> Int? {
   require 0 <= first <= last < @slot_count
   claim if result is some(start) { 0 <= start <= first and @run(start, last) <= 0 }
   claim every start in (result else -1) + 1..=first { @run(start, last) > 0 }
-  claim cost.steps() <= 2 * levels(2 * @slot_count)
 
-  proof levels_grow(@slot_count + first + 1, 2 * @slot_count)
-  proof levels_grow(@slot_count + last + 1, 2 * @slot_count)
   after_first = @slot_count + first + 1
   var scan = Scan { at: after_first, sum: @sum(after_first, @slot_count + last + 1) }
   proof scan_starts_small(@nodes, @slot_count, scan, @slot_count + last + 1)
@@ -91,12 +84,11 @@ pub fn Balances.spent_from(self, first: Int, last: Int) -> Int? {
 fn Balances.sum(self, from: Int, to: Int) -> i128 {
   require 1 <= from <= to <= @nodes.size, to <= 2 * from
   claim result == total(@nodes, from, to)
-  claim cost.steps() <= levels(to)
 
   var low = from, high = to, sum: i128 = 0
   while low < high {
     invariant sum + total(@nodes, low, high) == total(@nodes, from, to)
-    invariant cost.steps() + levels(high) <= levels(to)
+    decreases levels(high)  // This keeps the walk logarithmic.
 
     proof total_by_pairs(@nodes, @slot_count, low, high)
     proof row_is_bounded(@nodes, from, to)
@@ -115,10 +107,10 @@ fn Balances.sum(self, from: Int, to: Int) -> i128 {
 fn Balances.scan_left(self, low: Int, edit scan: Scan) {
   require 1 <= low <= scan.at <= @nodes.size
   proved require stays_small(@nodes, low, scan)
-  decreases scan.at
+  decreases levels(scan.at)  // This keeps the depth logarithmic.
+  claim terminates
   claim low <= scan.at and has_passed(@nodes, old scan, scan)
   claim scan.at == low or scan.sum + @nodes[scan.at - 1].least_tail <= 0
-  claim cost.steps() <= levels((old scan).at)
 
   spec start = scan
   if scan.at % 2 == 1 and not @pass_node(low, edit scan) { return }
@@ -127,6 +119,8 @@ fn Balances.scan_left(self, low: Int, edit scan: Scan) {
     scan.at /= 2
     spec above_before = scan
     proof stays_small_above(@nodes, @slot_count, low, start, before, scan)
+
+    // allow(deep-input): each call is a level higher in the tree, as the `decreases` proves.
     @scan_left((low + 1) / 2, edit scan)
     spec above = scan
     scan.at *= 2

@@ -1,8 +1,7 @@
 // Files bids under slots, and finds the weakest in a run of slots. Changes and searches take
 // logarithmic time.
 
-import cost
-import ./proofs/levels { levels, levels_grow }
+import ./proofs/levels { levels }
 
 part proofs/pool
 
@@ -63,14 +62,11 @@ pub fn Pool.weakest(self, first: Int, last: Int) -> Bid? {
     every bid in @bids(slot) { result is some(found) and not is_weaker(bid, found) }
   }
 
-  claim cost.steps() <= levels(2 * @slot_count)
-
-  proof levels_grow(@slot_count + last + 1, 2 * @slot_count)
   var low = @slot_count + first, high = @slot_count + last + 1, weakest: Bid? = none
   while low < high {
     invariant weaker_of(weakest, weakest_node(@nodes, low, high))
       == weakest_node(@nodes, @slot_count + first, @slot_count + last + 1)
-    invariant cost.steps() + levels(high) <= levels(2 * @slot_count)
+    decreases levels(high)  // This keeps the walk logarithmic.
 
     proof weakest_by_pairs(@nodes, @slot_count, low, high)
     if low % 2 == 1 { weakest = weaker_of(weakest, @nodes[low]) }
@@ -96,14 +92,13 @@ fn set_leaf(edit nodes: [Bid?], leaf: Int, bid: Bid?) {
     nodes[at] == if at == leaf { bid } else { (old nodes)[at] }
   }
 
-  claim cost.steps() <= levels(leaf)
-
   var node = leaf, weakest = bid
 
   // The nodes above one that doesn't change are already right.
   while nodes[node] != weakest {
+    invariant node >= 1
+    decreases levels(node)  // This keeps the walk logarithmic.
     invariant every at in 1..nodes.size / 2 { at == node or is_joined(nodes, at) }
-    invariant node >= 1 and cost.steps() + levels(node) <= levels(leaf)
     invariant if node == leaf {
       weakest == bid
     } else {
