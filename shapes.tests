@@ -16,6 +16,7 @@ pub type Shape =
   | backlog
   | closed_slots
   | long_wait
+  | contested_slots
 
 // The request has up to `2 * size` items and slots. `size` has to be at least 8.
 fn Shape.request(self, size: Size) -> Request {
@@ -68,6 +69,12 @@ fn Shape.request(self, size: Size) -> Request {
         + List.filled_by(size, at => item(at, at, 1)),
       capacities: ones,
     }
+
+    // Two items want each slot, so there are many refusals, and each has just one rival.
+    :contested_slots => Request {
+      items: List.filled_by(2 * size, at => item(at / 2, at / 2, at)),
+      capacities: ones,
+    }
   }
 }
 
@@ -86,6 +93,19 @@ fn scattered(count: Size, slot_count: Size, width_limit: Size) -> List<Item> {
 pub fn place_shape(shape: Shape, size: Size, prefer: Preference) -> Int {
   request = shape.request(size)
   place(request.items, request.capacities, prefer).size + request.capacities.size
+}
+
+// Lists the rivals of each refusal, as README.md's example does, and returns n + m.
+pub fn list_rivals(shape: Shape, size: Size, prefer: Preference) -> Int {
+  request = shape.request(size)
+  outcomes = place(request.items, request.capacities, prefer)
+  var listed = 0
+  for outcome in outcomes {
+    if outcome is :refused(stretch) { listed += stretch.occupants(outcomes).size }
+  }
+
+  expect listed == size
+  outcomes.size + request.capacities.size
 }
 
 test "each shape gets the plain version's answer" {

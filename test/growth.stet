@@ -5,12 +5,13 @@ import exec
 import json { Json }
 
 // The second size is 64 times the first, so quadratic work would outgrow the promise about 40-fold.
-const cases_to_run = "place_shape(each(Shape.all), each(256, 16384), each(Preference.all))"
+const placing = "place_shape(each(Shape.all), each(256, 16384), each(Preference.all))"
+const listing = "list_rivals(each([Shape.contested_slots]), each(256, 16384), each(Preference.all))"
 
 // How far a cost may outgrow its promise. One more factor of log (n + m) would make it about 1.6.
 const most_growth = 1.1
 
-// The parts of the report that are used here. `choices` are the arguments of `place_shape`.
+// The parts of the report that are used here. `choices` are the arguments of the call.
 data Report is Json { lines: List<Line> }
 data Line is Json { cases: List<Case>, is_complete: Bool }
 
@@ -23,14 +24,14 @@ data Case is Json {
 }
 
 fn Case.size(self) -> F64 {
-  (@results.first() else "").to_float() else panic("`place_shape` returned no size")
+  (@results.first() else "").to_float() else panic("the call returned no size")
 }
 
 fn Case.work_rate(self) -> F64 { F64(@work) / (@size() * @size().ln()) }
 
 fn Case.memory_rate(self) -> F64 { F64(@peak_bytes) / @size() }
 
-fn measure() -> List<Case> {
+fn measure(cases_to_run: Str) -> List<Case> {
   run = exec.run("stet eval shapes.tests --cost --json --for 5m {exec.any_argument(cases_to_run)}")
   output = run.output_if_ok() else panic("`stet eval` failed: {run.unchecked_output.utf8_lossy()}")
   [line] = json.decode<Report>(output).lines else panic("the report should have one line")
@@ -42,9 +43,12 @@ fn measure() -> List<Case> {
   line.cases
 }
 
-fn main() -> u8 {
+// Prints how the costs grew for each shape, and returns whether all of them kept the promise.
+fn check_growth(cases_to_run: Str) -> Bool {
+  Console.print(cases_to_run)
+  measured = measure(cases_to_run)
   var keeps_promise = true
-  for (shape, prefer), cases in measure().group_by(case => (case.choices.0, case.choices.2)) {
+  for (shape, prefer), cases in measured.group_by(case => (case.choices.0, case.choices.2)) {
     [small, large] = cases else panic("{shape} should have run at two sizes")
     work = large.work_rate() / small.work_rate()
     memory = large.memory_rate() / small.memory_rate()
@@ -56,5 +60,10 @@ fn main() -> u8 {
     if not is_within_promise { keeps_promise = false }
   }
 
-  if keeps_promise { 0 } else { 1 }
+  keeps_promise
+}
+
+fn main() -> u8 {
+  verdicts = [check_growth(placing), check_growth(listing)]
+  if verdicts.has(false) { 1 } else { 0 }
 }
