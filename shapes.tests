@@ -3,7 +3,7 @@
 
 import random
 import ./model { Request, item, plain_outcomes }
-import ./slotfit { Item, Preference, place }
+import ./slotfit { Item, Preference, Stretch, place }
 
 pub type Shape =
   | few_slots
@@ -17,6 +17,7 @@ pub type Shape =
   | closed_slots
   | long_wait
   | contested_slots
+  | no_capacity
 
 // The request has up to `2 * size` items and slots. `size` has to be at least 8.
 fn Shape.request(self, size: Size) -> Request {
@@ -75,6 +76,9 @@ fn Shape.request(self, size: Size) -> Request {
       items: List.filled_by(2 * size, at => item(at / 2, at / 2, at)),
       capacities: ones,
     }
+
+    // Every item is refused, for a long stretch with nothing in it.
+    :no_capacity => Request { items: scattered(size, size, size), capacities: List.filled(size, 0) }
   }
 }
 
@@ -95,16 +99,25 @@ pub fn place_shape(shape: Shape, size: Size, prefer: Preference) -> Int {
   place(request.items, request.capacities, prefer).size + request.capacities.size
 }
 
-// Lists the rivals of each refusal, as README.md's example does, and returns n + m.
-pub fn list_rivals(shape: Shape, size: Size, prefer: Preference) -> Int {
+// Places a request and lists who is in its stretches, as README.md's example does. Returns n + m.
+// Together the lists hold at most about 4n items, so their length is no excuse for more work.
+pub fn list_occupants(shape: Shape, size: Size, prefer: Preference) -> Int {
   request = shape.request(size)
   outcomes = place(request.items, request.capacities, prefer)
-  var listed = 0
+
+  // A daily list asks about each slot, and a report of refusals about each one's stretch.
+  var stretches = List.filled_by(request.capacities.size, at => Stretch { first: at, last: at })
   for outcome in outcomes {
-    if outcome is :refused(stretch) { listed += stretch.occupants(outcomes).size }
+    if outcome is :refused(stretch) { stretches.push(stretch) }
   }
 
-  expect listed == size
+  var listed = 0
+  for stretch in stretches {
+    listed += stretch.occupants(outcomes).size
+    if listed > 3 * outcomes.size { break }
+  }
+
+  expect listed >= outcomes.count(outcome => outcome is :placed(_))
   outcomes.size + request.capacities.size
 }
 

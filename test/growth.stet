@@ -1,12 +1,13 @@
 // Checks README.md's promise that work grows as (n + m) log (n + m), and memory as n + m, on each
-// shape in shapes.tests. `stet eval --cost` counts the work, so the machine's speed doesn't matter.
+// shape in shapes.tests, both to place its items and to list who is where. `stet eval --cost`
+// counts the work, so the machine's speed doesn't matter.
 
 import exec
 import json { Json }
 
 // The second size is 64 times the first, so quadratic work would outgrow the promise about 40-fold.
 const placing = "place_shape(each(Shape.all), each(256, 16384), each(Preference.all))"
-const listing = "list_rivals(each([Shape.contested_slots]), each(256, 16384), each(Preference.all))"
+const listing = "list_occupants(each(Shape.all), each(256, 16384), each(Preference.all))"
 
 // How far a cost may outgrow its promise. One more factor of log (n + m) would make it about 1.6.
 const most_growth = 1.1
