@@ -21,6 +21,7 @@
 8. Kept items pick their slots most urgent first, and then in list order. Value plays no part.
 9. A `Problem` names a slot or an item that really has that fault.
 10. For n items and m slots, time grows no faster than (n + m) log (n + m), and memory than n + m.
+11. A roster lists a stretch of k items in time that grows no faster than log n + k log k.
 
 ## Other rules
 - When a request has several faults, the first bad capacity is reported, or else the first bad item.

@@ -7,7 +7,7 @@ valuable items, and points to the overcrowded stretch of slots behind each refus
 Add it to your project with `stet add PATH/TO/slotfit local/slotfit`, and then:
 
 ```stet
-import local/slotfit { Item }
+import local/slotfit { Item, Roster }
 
 fn main() {
   items = [
@@ -18,11 +18,12 @@ fn main() {
   ]
 
   outcomes = slotfit.place(items, [1, 1, 2, 2], prefer: :late)
+  roster = Roster(outcomes)
   for index, outcome in outcomes {
     match outcome {
       :placed(slot) => Console.print("item {index}: slot {slot}")
       :refused(stretch) => {
-        rivals = stretch.occupants(outcomes)
+        rivals = roster.occupants(stretch)
         Console.print("item {index}: items {rivals} fill slots {stretch.first} to {stretch.last}")
       }
     }
@@ -44,7 +45,9 @@ demo/main.stet books a week of deliveries. Build it with `stet build demo/main.s
 |-|-|
 | `place(items, capacities, prefer)` | An `Outcome` for each item, in order: `:placed(slot)` or `:refused(stretch)`. `prefer` is `:early`, the default, or `:late`. |
 | `outcome.slot()` | The slot, or none for a refusal. |
-| `stretch.occupants(outcomes)` | The positions of the items placed in a stretch. It reads every outcome, so to list the occupants of very many stretches, group the items by slot once. |
+| `Roster(outcomes)` | The placed items, sorted by slot. Make one for each answer. |
+| `roster.occupants(stretch)` | The positions of the items placed in a stretch, in list order. It's empty for a refusal whose slots are all closed. |
+| `stretch.occupants(outcomes)` | The same without a roster. It reads every outcome, so it's for one stretch, and not for a loop. |
 
 - Slots are numbered from 0, and ranges and stretches include both of their ends. Each item takes
   one unit of capacity. Give a closed slot a capacity of 0, and an unlimited one `Int.max_value()`.
@@ -56,20 +59,22 @@ demo/main.stet books a week of deliveries. Build it with `stet build demo/main.s
   negative, or a range is empty or runs outside the slots.
 
 For n items and m slots, time grows as (n + m) log (n + m) and memory as n + m. A million items took
-1 to 4 seconds in bench/main.stet, and the whole benchmark needed under 150 MB.
+1 to 4 seconds in bench/main.stet, and the whole benchmark needed under 150 MB. Making a roster
+takes n log n, and listing a stretch of k items takes log n + k log k. Many refusals can cite one
+crowded stretch, so in a large report, list each different stretch once.
 
 ## What's proved
 
 These hold for every input, given that the standard library does what it claims, and no answer is
-rechecked at run time. The claims are in slotfit.stet and proved.stet, apart from the last, which is
-in solver/.
+rechecked at run time. The claims are in slotfit.stet, roster.stet and proved.stet, apart from the
+last, which is in solver/.
 
 - Every placed item is within its range, and no slot is over its capacity.
 - No other placement, of any of the items, has a greater total value.
 - Each refusal cites a stretch that covers the item's range. Every slot in it is full, and every
   item in it has its whole range inside it. It's the shortest such stretch.
 - Every item in that stretch is worth more than the refused one, or the same and is listed earlier.
-  `occupants` returns exactly those items.
+  Both forms of `occupants` return exactly those items.
 - Going early, every slot that an item passed over is full, and no rearrangement of the kept items
   has more of them placed by any slot. The same holds from the other end when going late.
 - A slot that an item passed over holds only items that are more urgent, or as urgent and listed
@@ -87,11 +92,11 @@ in solver/.
 
 ## What's only tested
 
-- **Time and memory of a whole call.** test/growth.stet counts the work and the memory for ten
-  shapes of request (shapes.tests), early and late, at two sizes that are 64 times apart. It fails
-  if either outgrows its promise by more than a tenth. It wouldn't notice a step that's only slow on
-  another shape, or code that's slower by the same factor at every size. The seconds and megabytes
-  above were measured by hand.
+- **Time and memory of a whole call.** test/growth.stet counts the work and the memory of placing
+  twelve shapes of request (shapes.tests), and of listing their stretches with a roster, early and
+  late, at two sizes that are 64 times apart. It fails if either count outgrows its promise by more
+  than a tenth. It wouldn't notice a step that's only slow on another shape, or code that's slower
+  by the same factor at every size. The seconds and megabytes above were measured by hand.
 - **The text of a `Problem`,** and that `prefer` is `:early` by default.
 
 The tests also compare every slot, stretch and `Problem` with a plain version (model.tests), on

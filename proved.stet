@@ -1,6 +1,6 @@
 // Laws about more than one call. Nothing here is built, and the package's users can't import it.
 
-import ./slotfit { Item, Outcome, Preference, place, slots_of }
+import ./slotfit { Item, Outcome, Preference, Roster, Stretch, place, slots_of }
 import ./solver/proofs/turns { have_same_ranges, keep_same_items, slots_are_unique }
 import ./solver/proofs/unique { refusals_are_unique }
 
@@ -43,4 +43,9 @@ pub proof fn values_change_no_slot(
       and keep_same_items(slots_of(before), slots_of(after)) {
     slots_are_unique(items, revalued, capacities, slots_of(before), slots_of(after), prefer)
   }
+}
+
+// The quick way to list a stretch gives just what reading every outcome does.
+pub proof fn a_roster_lists_the_same_occupants(outcomes: [Outcome], stretch: Stretch) {
+  claim Roster(outcomes).occupants(stretch) == stretch.occupants(outcomes)
 }

@@ -3,7 +3,7 @@
 
 import random
 import ./model { Request, item, plain_outcomes }
-import ./slotfit { Item, Preference, Stretch, place }
+import ./slotfit { Item, Preference, Roster, Stretch, place }
 
 pub type Shape =
   | few_slots
@@ -111,9 +111,10 @@ pub fn list_occupants(shape: Shape, size: Size, prefer: Preference) -> Int {
     if outcome is :refused(stretch) { stretches.push(stretch) }
   }
 
+  roster = Roster(outcomes)
   var listed = 0
   for stretch in stretches {
-    listed += stretch.occupants(outcomes).size
+    listed += roster.occupants(stretch).size
     if listed > 3 * outcomes.size { break }
   }
 

@@ -3,6 +3,7 @@
 
 pub module
 
+import ./roster
 import ./solver/choose { choose }
 import ./solver/explain { explain }
 import ./solver/order { by_deadline }
@@ -24,6 +25,9 @@ pub type Preference = early | late
 // An item gets a slot, or else the shortest stretch that covers its range and is filled by items
 // that can't leave it.
 pub type Outcome = placed(Int) | refused(Stretch)
+
+// `Roster(outcomes)` sorts an answer by slot once, and its `occupants` then lists any stretch.
+pub type Roster = roster.Roster
 
 // What's wrong with a request. Each case holds the position of the slot or the item at fault.
 pub type Problem =
@@ -142,7 +146,8 @@ pub fn Outcome.slot(self) -> Int? {
 }
 
 // Returns the positions of the items that were placed in this stretch. For a refusal's stretch,
-// those are the items that crowded it out. This looks at every outcome.
+// those are the items that crowded it out. This looks at every outcome, so to ask about many
+// stretches, use a Roster.
 pub fn Stretch.occupants(self, outcomes: [Outcome]) -> List<Int> {
   claim never panics
   claim result == range_list(0, outcomes.size).filter(index => @holds(slots_of(outcomes), index))

@@ -1,5 +1,5 @@
 // Books a week of deliveries into a depot, and says why any of them didn't fit.
-import slotfit { Item, Preference }
+import slotfit { Item, Preference, Roster }
 
 data Delivery { name: Text, item: Item }
 
@@ -12,13 +12,14 @@ fn delivery(name: Text, earliest: Int, latest: Int, value: Int) -> Delivery {
 
 fn print_week(deliveries: [Delivery], prefer: Preference) {
   outcomes = slotfit.place(deliveries.map(delivery => delivery.item), capacities, prefer)
+  roster = Roster(outcomes)
   Console.print("As {prefer.name} as possible:")
   for index, outcome in outcomes {
     name = deliveries[index].name
     match outcome {
       :placed(day) => Console.print("  {name}: {days[day]}")
       :refused(stretch) => {
-        rivals = stretch.occupants(outcomes).map(rival => deliveries[rival].name).join(", ")
+        rivals = roster.occupants(stretch).map(rival => deliveries[rival].name).join(", ")
         Console.print(
           "  {name}: no room, as {days[stretch.first]} to {days[stretch.last]} is taken by {rivals}"
         )
