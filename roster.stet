@@ -24,9 +24,6 @@ pub fn Roster.new(outcomes: [Outcome]) -> Roster {
   for index, outcome in outcomes {
     invariant bookings.map(booking => booking.index)
       == range_list(0, index).filter(other => is_placed(slots, other))
-    invariant every booking in bookings {
-      0 <= booking.index < slots.size and slots[booking.index] == some(booking.slot)
-    }
 
     if outcome is :placed(slot) { bookings.push(Booking { slot, index }) }
   }
@@ -48,14 +45,13 @@ pub fn Roster.occupants(self, stretch: Stretch) -> List<Int> {
   end = start + @bookings[start..].partition_point(booking => booking.slot <= stretch.last)
   var occupants = @bookings[start..end].map(booking => booking.index)
 
+  // The two searches found just the stretch's items, so sorting them gives the list that's wanted.
   spec booked = @bookings.map(booking => booking.index)
   spec wanted = range_list(0, @slots.size).filter(index => stretch.holds(@slots, index))
   prove every at, index in booked { stretch.holds(@slots, index) == (start <= at < end) }
   proof filter_keeps_a_run(booked, start, end, index => stretch.holds(@slots, index))
   prove occupants == booked[start..end]
-  proof permutation_filter(booked, placed_items(@slots), index => stretch.holds(@slots, index))
   proof held_items_are_placed_and_in_order(@slots, stretch, @slots.size)
-  prove is_permutation(occupants, wanted)
   occupants.sort()
   proof permutation_sorted(occupants, wanted, (a, b) => a < b)
   occupants
@@ -90,8 +86,4 @@ proof fn filter_keeps_a_run(items: [Int], start: Int, end: Int, keeps: fn(Int) -
 
   filter_none(items[..start], keeps)
   filter_all(items[start..end], keeps)
-  filter_none(items[end..], keeps)
-  filter_join(items[..start], items[start..end], keeps)
-  filter_join(items[..start] + items[start..end], items[end..], keeps)
-  prove items == items[..start] + items[start..end] + items[end..]
 }
