@@ -86,9 +86,14 @@ last, which is in solver/.
   each item, and with no overflow or other panic, unless memory or the stack runs out.
 - The slot or item that a `Problem` names is at fault in the way that it says. It's the first bad
   capacity, or if there's none, the first bad item.
-- Each loop that walks up one of the solver's trees of slots makes at most about log2(m) passes, and
-  the one recursion is at most about that many calls deep. This says nothing of the work in each
-  pass, or of the time of a whole call.
+- Each loop that walks up one of the solver's two segment trees makes at most about log2(m) passes,
+  and the one recursion is at most about that many calls deep. This says nothing of the work in each
+  pass, or of the time of a whole call. The search for a slot with room is only proved to end within
+  m passes. That it's quick over a whole call is only tested.
+
+A module that says `must not panic` can't call `place`, since that line doesn't accept this
+package's proof. Write `must only panic explicitly` there, and on your own function
+`claim never panics except ["deep recursion"]`.
 
 ## What's only tested
 
