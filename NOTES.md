@@ -3,11 +3,14 @@
 ## Open questions about the spec
 - **Negative values.** The greatest total would leave such an item out even where there's room, and
   then no full stretch could explain its refusal. The two rules can't both hold, so a negative value
-  is rejected as bad input.
+  is rejected as bad input, which fails the whole request. Should that item be left out instead,
+  with an outcome of its own that cites no stretch?
 - **"As early or as late as the caller prefers"** is read as one preference for the whole call. It
-  decides where the chosen items go, and never which items are chosen.
+  decides where the chosen items go, and never which items are chosen. Should each item have its own
+  preference instead? That would need a rule for which item gives way.
 - **A range that runs past the slots** is rejected, and isn't trimmed. A trimmed item could be
-  refused for a stretch that it's in fact free to leave.
+  refused for a stretch that it's in fact free to leave. So one delivery that's due after the last
+  day fails the whole request. Should its range be trimmed instead?
 
 ## Rules that must always hold
 1. An item that's placed is in a slot of its own range.
