@@ -1,7 +1,7 @@
 // Slow, plain versions of the rules, and requests to try them on. None of this calls the solver.
 
 import random
-import ./slotfit { Item, Outcome, Preference, Problem, Stretch }
+import ./slotfit { Item, Outcome, Preference, Problem, ReplanProblem, Standing, Stretch }
 
 pub data Request { items: List<Item>, capacities: List<Int> }
 
@@ -24,6 +24,23 @@ pub fn random_request(seed: u32, max_items: Int, max_slots: Int) -> Request {
   }
 
   request
+}
+
+// Gives each item a standing. Most bookings are in their own ranges, though they may overfill a
+// slot, and the others are anywhere.
+pub fn random_standings(seed: u32, request: Request) -> List<Standing> {
+  var rng = random.new(~seed), standings = List<Standing>()
+  booked_share = rng.below(12)
+  for subject in request.items {
+    standings.push(match rng.below(4 + booked_share) {
+      0 | 1 => :open
+      2 => :promised
+      3 => :booked(rng.below(request.capacities.size))
+      else => :booked(subject.earliest + rng.below(subject.latest - subject.earliest + 1))
+    })
+  }
+
+  standings
 }
 
 // Tries every slot for every item, and leaving it out.
@@ -172,4 +189,30 @@ pub fn plain_faults(request: Request) -> List<Problem> {
   }
 
   faults
+}
+
+// The same for a replan that has a standing for each item.
+pub fn plain_replan_faults(request: Request, standings: [Standing]) -> List<ReplanProblem> {
+  var faults = plain_faults(request).map(fault => ReplanProblem.request(fault))
+  for index, standing in standings {
+    if standing is :booked(slot) and request.capacities.get(slot) is none {
+      faults.push(:booked_outside_slots(index))
+    }
+  }
+
+  faults.sorted_by(fault => match fault {
+    :request(:negative_capacity(_)) | :wrong_standing_count => -1
+    :request(:empty_range(index) | :outside_slots(index) | :negative_value(index)) => index
+    :booked_outside_slots(index) => index
+  })
+}
+
+// Replaces each item's value with the number of items that it outranks in a replan.
+pub fn plain_ranking(request: Request, standings: [Standing]) -> Request {
+  var ranked = copy request
+  indexes = List.filled_by(request.items.size, index => Int(index))
+  weakest_first =
+    indexes.sorted_by(index => (standings[index] != :open, request.items[index].value, -index))
+  for rank, index in weakest_first { ranked.items[index].value = rank }
+  ranked
 }

@@ -12,6 +12,8 @@ import ./solver/proofs/greatest { no_placement_is_worth_more }
 import ./solver/proofs/outcomes { shortest_explains }
 import ./solver/schedule { schedule_early, schedule_late }
 
+part replan
+
 // An item takes one unit of a slot's capacity. Slots are numbered from 0, and the item accepts any
 // from `earliest` to `latest`, including both.
 pub data Item { earliest: Int, latest: Int, value: Int }
@@ -169,18 +171,23 @@ fn check_request(items: [Item], capacities: [Int]) fails Problem {
   claim succeeds == is_well_formed(items, capacities)
   claim if fails problem { is_first_fault(items, capacities, problem) }
 
+  check_capacities(capacities)
+  for index, item in items { check_item(item, index, capacities.size) }
+}
+
+fn check_capacities(capacities: [Int]) fails Problem {
   for slot, capacity in capacities {
     if capacity < 0 { fail :negative_capacity(slot) }
   }
+}
 
-  for index, item in items {
-    if item.earliest > item.latest { fail :empty_range(index) }
-    if item.earliest < 0 or item.latest >= capacities.size { fail :outside_slots(index) }
+fn check_item(item: Item, index: Int, slot_count: Int) fails Problem {
+  if item.earliest > item.latest { fail :empty_range(index) }
+  if item.earliest < 0 or item.latest >= slot_count { fail :outside_slots(index) }
 
-    // The best plan would leave such an item out even where there's room, and no full stretch
-    // could explain that.
-    if item.value < 0 { fail :negative_value(index) }
-  }
+  // The best plan would leave such an item out even where there's room, and no full stretch could
+  // explain that.
+  if item.value < 0 { fail :negative_value(index) }
 }
 
 // The claims are written in terms of these definitions, which are never built.
