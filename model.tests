@@ -1,5 +1,6 @@
 // Slow, plain versions of the rules, and requests to try them on. None of this calls the solver.
 
+import graph
 import random
 import ./slotfit { Item, Outcome, Preference, Problem, ReplanProblem, Standing, Stretch }
 
@@ -215,4 +216,61 @@ pub fn plain_ranking(request: Request, standings: [Standing]) -> Request {
     indexes.sorted_by(index => (standings[index] != :open, request.items[index].value, -index))
   for rank, index in weakest_first { ranked.items[index].value = rank }
   ranked
+}
+
+pub fn count_moves(standings: [Standing], slots: [Int?]) -> Int {
+  var moves = 0
+  for index, standing in standings {
+    if standing is :booked(from) and slots[index] is some(to) and from != to { moves += 1 }
+  }
+
+  moves
+}
+
+// Tries every slot for every chosen item. Returns none if they don't fit.
+pub fn searched_fewest_moves(
+  items: [Item],
+  standings: [Standing],
+  capacities: [Int],
+  chosen: [Bool],
+) -> Int? {
+  first = items.first() else return 0
+  if not chosen[0] {
+    return searched_fewest_moves(items[1..], standings[1..], capacities, chosen[1..])
+  }
+
+  var totals = List<Int>(), left = copy capacities
+  for slot in first.earliest..=first.latest {
+    if left[slot] == 0 { continue }
+    left[slot] -= 1
+    if searched_fewest_moves(items[1..], standings[1..], left, chosen[1..]) is some(rest) {
+      totals.push(rest + count_moves(standings[..1], [slot]))
+    }
+
+    left[slot] += 1
+  }
+
+  totals.min()
+}
+
+// The same for larger requests, as a textbook assignment problem. It has a row for each chosen
+// item, and a column for each unit of capacity.
+pub fn plain_fewest_moves(request: Request, standings: [Standing], chosen: [Bool]) -> Int {
+  var columns = List<Int>(), costs = List<u32>()
+  for slot, capacity in request.capacities { columns += List.filled(capacity, Int(slot)) }
+  for index, subject in request.items {
+    if not chosen[index] { continue }
+    for slot in columns {
+      is_allowed = subject.earliest <= slot <= subject.latest
+      costs.push(if is_allowed { u32(count_moves([standings[index]], [slot])) } else { 1_000_000 })
+    }
+  }
+
+  var moves = 0
+  rows = chosen.count(is_chosen => is_chosen)
+  for row, column in graph.min_cost_assignment(rows, columns.size, costs) {
+    moves += costs[row * columns.size + (column else panic("the chosen items don't fit"))]
+  }
+
+  moves
 }

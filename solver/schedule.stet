@@ -66,6 +66,20 @@ pub fn schedule_late(items: [Item], capacities: [Int], chosen: [Bool]) -> List<I
   late
 }
 
+// Puts each chosen item in its range, as `schedule_early` does, even if they don't fit together.
+// One that finds no room overfills its latest slot.
+pub fn squeeze_in(items: [Item], capacities: [Int], chosen: [Bool]) -> List<Int?> {
+  var slots = List<Int?>.filled(items.size, none), vacancies = Vacancies(capacities)
+  for index in by_deadline(items) {
+    if not chosen[index] { continue }
+    slot = vacancies.first_from(items[index].earliest)
+    if slot <= items[index].latest { vacancies.fill(slot) }
+    slots[index] = min(slot, items[index].latest)
+  }
+
+  slots
+}
+
 fn mirror(item: Item, last: Int) -> Item {
   Item { ..item, earliest: last - item.latest, latest: last - item.earliest }
 }

@@ -8,6 +8,11 @@ test "the more urgent item goes first, and a slot with no capacity is skipped" {
   expect schedule_late(items, capacities, chosen) == [3, 2, none]
 }
 
+test "an item that finds no room is squeezed into its latest slot" {
+  items = [item(0, 1, 1), item(0, 1, 1), item(0, 1, 1), item(0, 2, 1), item(0, 0, 1)]
+  expect squeeze_in(items, [1, 1, 1], [true, true, true, true, false]) == [0, 1, 1, 2, none]
+}
+
 test "by every slot, as many items are placed as could be" (seed: u32) {
   request = random_request(seed, 30, 12)
   chosen = plain_choice(request)
