@@ -2,7 +2,9 @@
 
 import graph
 import random
-import ./slotfit { Item, Outcome, Preference, Problem, ReplanProblem, Standing, Stretch }
+import ./slotfit {
+  Item, Move, Outcome, Plan, Preference, Problem, ReplanProblem, Standing, Stretch,
+}
 
 pub data Request { items: List<Item>, capacities: List<Int> }
 
@@ -273,4 +275,45 @@ pub fn plain_fewest_moves(request: Request, standings: [Standing], chosen: [Bool
   }
 
   moves
+}
+
+// The whole answer to a well-formed replan, given the positions of the items that move. Any set of
+// the right size may do so, which leaves that the one thing that the rules don't settle.
+pub fn plain_plan(
+  request: Request,
+  standings: [Standing],
+  moved: [Int],
+  prefer: Preference,
+) -> Plan {
+  var outcomes = plain_outcomes(plain_ranking(request, standings), prefer)
+
+  // The bookings that stay take their slots, and the other kept items pick from what's left.
+  var rest = copy request, picks = outcomes.map(outcome => outcome is :placed(_))
+  for index, standing in standings {
+    if picks[index] and standing is :booked(slot) and not moved.has(index) {
+      outcomes[index] = :placed(slot)
+      rest.capacities[slot] -= 1
+      picks[index] = false
+    }
+  }
+
+  var moves = List<Move>(), broken_promises = List<Int>()
+  for index, placement in plain_slots(rest, picks, prefer) {
+    if placement is some(to) {
+      outcomes[index] = :placed(to)
+      if standings[index] is :booked(from) { moves.push(Move { item: index, from, to }) }
+    }
+
+    if outcomes[index] is :refused(_) and standings[index] != :open { broken_promises.push(index) }
+  }
+
+  Plan { outcomes, moves, broken_promises }
+}
+
+// Checks a replan against the plain versions of all its rules.
+pub fn expect_plain_plan(request: Request, standings: [Standing], prefer: Preference, plan: Plan) {
+  expect plan == plain_plan(request, standings, plan.moves.map(move => move.item), prefer)
+  _ = checked_counts(request, plan.outcomes.map(outcome => outcome.slot()))
+  chosen = plan.outcomes.map(outcome => outcome is :placed(_))
+  expect plan.moves.size == plain_fewest_moves(request, standings, chosen)
 }

@@ -6,9 +6,12 @@ part of slotfit
 // it will get this one.
 pub type Standing = open | promised | booked(Int)
 
+// A booked item that was placed in another slot. `item` is its position in the request.
+pub data Move { item: Int, from: Int, to: Int }
+
 // `outcomes` has one for each item, as from `place`. `broken_promises` holds the positions of the
-// promised and booked items that were refused, in list order.
-pub data Plan { outcomes: List<Outcome>, broken_promises: List<Int> }
+// promised and booked items that were refused. All three are in list order.
+pub data Plan { outcomes: List<Outcome>, moves: List<Move>, broken_promises: List<Int> }
 
 // What's wrong with a replan. Problem can't have these cases, since callers of `place` match on all
 // of its own.
@@ -24,8 +27,8 @@ ReplanProblem is Shown {
   }
 }
 
-// Places items as `place` does, but keeps promised and booked ones ahead of every open one.
-// `standings` has one for each item.
+// Places items as `place` does, but keeps promised and booked ones ahead of every open one, and
+// moves as few bookings as it can. `standings` has one for each item.
 pub fn replan(
   items: [Item],
   standings: [Standing],
@@ -37,18 +40,21 @@ pub fn replan(
   order = by_deadline(ranked)
   chosen = choose(ranked, capacities, order)
   stretches = explain(ranked, capacities, chosen, order)
+
+  // With the bookings that stay pinned to their slots, the rest pick from the room that's left.
+  pinned = pin_unmoved(items, standings, fewest_moves(items, standings, capacities, chosen))
   slots = match prefer {
-    :early => schedule_early(ranked, capacities, chosen, order)
-    :late => schedule_late(ranked, capacities, chosen)
+    :early => schedule_early(pinned, capacities, chosen, by_deadline(pinned))
+    :late => schedule_late(pinned, capacities, chosen)
   }
 
-  var plan = Plan { outcomes: [], broken_promises: [] }
-  for index, slot in slots {
-    plan.outcomes.push(outcome_of(slot, stretches[index]))
-    if slot is none and standings[index] != :open { plan.broken_promises.push(index) }
-  }
+  plan_of(standings, slots, stretches)
+}
 
-  plan
+// Returns the standings for the round after an answer, which may come from `place` or `replan`.
+// Placed items are booked where they are, and refused ones are open.
+pub fn next_standings(outcomes: [Outcome]) -> List<Standing> {
+  outcomes.map(outcome => if outcome is :placed(slot) { Standing.booked(slot) } else { :open })
 }
 
 // Shifts the open items' values below 0, where they keep their order and lose to every promise. A
@@ -60,6 +66,34 @@ fn rank_promises_first(items: [Item], standings: [Standing]) -> List<Item> {
   }
 
   ranked
+}
+
+// Narrows the range of each item that's placed where it's booked to that one slot.
+fn pin_unmoved(items: [Item], standings: [Standing], slots: [Int?]) -> List<Item> {
+  var pinned = copy items
+  for index, standing in standings {
+    if standing is :booked(slot) and slots[index] == slot {
+      pinned[index] = Item { ..items[index], earliest: slot, latest: slot }
+    }
+  }
+
+  pinned
+}
+
+fn plan_of(standings: [Standing], slots: [Int?], stretches: [Stretch?]) -> Plan {
+  var plan = Plan { outcomes: [], moves: [], broken_promises: [] }
+  for index, standing in standings {
+    plan.outcomes.push(outcome_of(slots[index], stretches[index]))
+    if slots[index] is some(to) {
+      if standing is :booked(from) and from != to {
+        plan.moves.push(Move { item: index, from, to })
+      }
+    } else if standing != :open {
+      plan.broken_promises.push(index)
+    }
+  }
+
+  plan
 }
 
 fn check_replan(items: [Item], standings: [Standing], capacities: [Int]) fails ReplanProblem {

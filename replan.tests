@@ -1,6 +1,5 @@
 import ./model {
-  Request, item, plain_outcomes, plain_ranking, plain_replan_faults, random_request,
-  random_standings,
+  Request, expect_plain_plan, item, plain_replan_faults, random_request, random_standings,
 }
 
 fn refusal(first: Int, last: Int) -> Outcome { :refused(Stretch { first, last }) }
@@ -9,7 +8,7 @@ test "a promise outranks an open item of any value" {
   items = [item(0, 0, 10), item(0, 0, 900), item(1, 1, 0), item(0, 1, Int.max_value())]
   plan = replan(items, [:booked(0), :open, :promised, :open], [1, 1], each(Preference.all))
   expect plan.outcomes == [:placed(0), refusal(0, 0), :placed(1), refusal(0, 1)]
-  expect plan.broken_promises.is_empty()
+  expect plan.moves.is_empty() and plan.broken_promises.is_empty()
 }
 
 test "promised and booked items rank alike, by value and then in list order" {
@@ -18,14 +17,89 @@ test "promised and booked items rank alike, by value and then in list order" {
   expect replan([item(0, 0, 5), item(0, 0, Int.max_value())], standings, [1]).broken_promises == [0]
 }
 
-test "the refusals are the plain version's" (seed: u32, prefer: Preference) {
+fn placed(slots: [Int]) -> List<Outcome> { slots.map(slot => Outcome.placed(slot)) }
+
+test "a booking stays, and the rest pick around it" {
+  items = [item(0, 3, 5), item(0, 3, 9), item(0, 3, 7)]
+  standings: List<Standing> = [:booked(1), :open, :promised]
+  early = Plan { outcomes: placed([1, 0, 2]), moves: [], broken_promises: [] }
+  expect replan(items, standings, [1, 1, 1, 1]) == early
+  expect replan(items, standings, [1, 1, 1, 1], :late)
+    == Plan { ..early, outcomes: placed([1, 3, 2]) }
+}
+
+test "one long move is better than three short ones" {
+  items = [item(0, 3, 90), item(0, 1, 10), item(1, 2, 10), item(2, 3, 10), item(0, 0, 1)]
+  standings: List<Standing> = [:booked(0), :booked(0), :booked(1), :booked(2), :open]
+  plan = replan(items, standings, [2, 1, 1, 1], each(Preference.all))
+  expect plan.outcomes == placed([3, 0, 1, 2, 0])
+  expect plan.moves == [Move { item: 0, from: 0, to: 3 }]
+}
+
+test "when a slot closes, its booking moves and a lesser promise is broken" {
+  items = [item(0, 1, 10), item(0, 1, 30), item(0, 1, 99), item(1, 2, 5)]
+  plan = replan(items, [:booked(0), :booked(1), :open, :open], [1, 0, 1], each(Preference.all))
+  expect plan.outcomes == [refusal(0, 1), :placed(0), refusal(0, 1), :placed(2)]
+  expect plan.moves == [Move { item: 1, from: 1, to: 0 }]
+  expect plan.broken_promises == [0]
+
+  stretch = Stretch { first: 0, last: 1 }
+  expect stretch.occupants(plan.outcomes) == [1]
+  expect Roster(plan.outcomes).occupants(stretch) == [1]
+
+  standings = next_standings(plan.outcomes)
+  expect standings == [:open, :booked(0), :open, :booked(2)]
+  expect replan(items, standings, [1, 0, 1], each(Preference.all))
+    == Plan { outcomes: plan.outcomes, moves: [], broken_promises: [] }
+}
+
+test "a booking that's no longer in its range moves, and picks by the preference" {
+  (prefer, to) = each((Preference.early, 2), (Preference.late, 3))
+  plan = replan([item(2, 3, 5), item(0, 3, 5)], [:booked(0), :booked(1)], [1, 1, 1, 1], prefer)
+  expect plan.outcomes == placed([to, 1])
+  expect plan.moves == [Move { item: 0, from: 0, to }]
+}
+
+test "the largest values and capacities don't overflow in a replan" {
+  most = Int.max_value()
+  items = [item(0, 0, most), item(0, 0, 0), item(0, 2, most), item(0, 2, 0)]
+  plan = replan(items, [:open, :promised, :booked(0), :booked(2)], [1, most, most])
+  expect plan.outcomes == [refusal(0, 0), :placed(0), :placed(1), :placed(2)]
+}
+
+test "the whole plan is the plain version's" (seed: u32, prefer: Preference) {
   request = random_request(seed, 60, 20)
   standings = random_standings(seed, request)
   plan = replan(request.items, standings, request.capacities, prefer)
-  for index, expected in plain_outcomes(plain_ranking(request, standings), prefer) {
-    expect plan.outcomes[index] == expected
-    expect plan.broken_promises.has(index)
-      == (expected is :refused(_) and standings[index] != :open)
+  expect_plain_plan(request, standings, prefer, plan)
+}
+
+type Slot = Int where 0 <= it <= 11
+type Width = Int where 0 <= it <= 3
+type Event = order(Slot, Width, u8) | resize(Slot, Width)
+
+test "each round of a depot's life is planned right, and then stays as it is" (
+  rounds: List<(Event, Event, Preference)>,
+) {
+  var request = Request { items: [], capacities: List.filled(12, 2) }, standings = List<Standing>()
+  for (first, second, prefer) in rounds.first_items(30) {
+    for event in [first, second] {
+      match event {
+        :order(earliest, width, value) => {
+          request.items.push(item(earliest, min(earliest + width, 11), value))
+          standings.push(:open)
+        }
+        :resize(slot, capacity) => request.capacities[slot] = capacity
+      }
+    }
+
+    plan = replan(request.items, standings, request.capacities, prefer)
+    expect_plain_plan(request, standings, prefer, plan)
+    standings = next_standings(plan.outcomes)
+    for again in Preference.all {
+      expect replan(request.items, standings, request.capacities, again)
+        == Plan { outcomes: plan.outcomes, moves: [], broken_promises: [] }
+    }
   }
 }
 
@@ -86,7 +160,8 @@ test "a damaged replan is rejected for its first fault, if it has one" (
     if plain_replan_faults(request, standings).first() is some(fault) {
       expect replan(request.items, standings, request.capacities) fails fault
     } else {
-      expect replan(request.items, standings, request.capacities).outcomes.size == standings.size
+      plan = replan(request.items, standings, request.capacities)
+      expect_plain_plan(request, standings, :early, plan)
     }
   }
 }

@@ -6,6 +6,7 @@ pub module
 import ./roster
 import ./solver/choose { choose }
 import ./solver/explain { explain }
+import ./solver/moves { fewest_moves }
 import ./solver/order { by_deadline }
 import ./solver/proofs/earliest { no_rearrangement_is_ahead }
 import ./solver/proofs/greatest { no_placement_is_worth_more }
