@@ -1,8 +1,9 @@
 // Decides which bookings stay where they are.
 
 import ../slotfit { Item, Standing }
+import ./layout { Layout }
 import ./schedule { squeeze_in }
-import ./search { Hop, Layout, Search }
+import ./search { Search }
 
 // Returns a placement of the chosen items that moves the fewest bookings.
 //
@@ -18,20 +19,10 @@ pub fn fewest_moves(
   capacities: [Int],
   chosen: [Bool],
 ) -> List<Int?> {
-  var layout = first_layout(items, standings, capacities, chosen)
-  while layout.room.any(room => room < 0) { run_round(items, standings, edit layout) }
-  layout.slots
-}
-
-fn first_layout(items: [Item], standings: [Standing], capacities: [Int], chosen: [Bool]) -> Layout {
   held = List.filled_by(items.size, index => held_to_booking(items[index], standings[index]))
-  slots = squeeze_in(held, capacities, chosen)
-  var room = copy capacities
-  for placement in slots {
-    if placement is some(slot) { room[slot] -= 1 }
-  }
-
-  Layout { slots, room, prices: List.filled(capacities.size, 0) }
+  var layout = Layout(items, standings, capacities, squeeze_in(held, capacities, chosen))
+  while layout.room.any(room => room < 0) { run_round(edit layout) }
+  layout.slots
 }
 
 fn held_to_booking(item: Item, standing: Standing) -> Item {
@@ -44,14 +35,12 @@ fn held_to_booking(item: Item, standing: Standing) -> Item {
 
 // Shifts chains of items out of the overfull slots. If there's no chain at all, the slots that were
 // visited are too much in demand, and their prices go up.
-fn run_round(items: [Item], standings: [Standing], edit layout: Layout) {
+fn run_round(edit layout: Layout) {
   var search = Search(layout), has_shifted = false
   for slot in 0..layout.room.size {
     while layout.room[slot] < 0 and not search.is_visited[slot] {
-      chain = search.chain_from(items, standings, layout, slot) else break
-      shift(edit layout, chain)
-      search.reopen(layout, slot)
-      for hop in chain { search.reopen(layout, hop.to) }
+      chain = search.chain_from(layout, slot) else break
+      search.follow(edit layout, chain)
       has_shifted = true
     }
   }
@@ -59,13 +48,5 @@ fn run_round(items: [Item], standings: [Standing], edit layout: Layout) {
   if has_shifted { return }
   for slot, is_visited in search.is_visited {
     if is_visited { layout.prices[slot] += 1 }
-  }
-}
-
-fn shift(edit layout: Layout, chain: [Hop]) {
-  for hop in chain {
-    layout.slots[hop.index] = hop.to
-    layout.room[hop.from] += 1
-    layout.room[hop.to] -= 1
   }
 }
