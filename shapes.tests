@@ -3,7 +3,7 @@
 
 import random
 import ./model { Request, item, plain_outcomes }
-import ./slotfit { Item, Preference, Roster, Stretch, place }
+import ./slotfit { Item, Preference, Roster, Standing, Stretch, next_standings, place, replan }
 
 pub type Shape =
   | few_slots
@@ -119,6 +119,25 @@ pub fn list_occupants(shape: Shape, size: Size, prefer: Preference) -> Int {
   }
 
   expect listed >= outcomes.count(outcome => outcome is :placed(_))
+  outcomes.size + request.capacities.size
+}
+
+// Replans a request twice, around bookings of which none has to move. Returns n + m.
+pub fn replan_shape(shape: Shape, size: Size, prefer: Preference) -> Int {
+  request = shape.request(size)
+  outcomes = place(request.items, request.capacities, if prefer == :early { :late } else { :early })
+
+  // Every other item has to find room between bookings that were made from the other end.
+  var standings = next_standings(outcomes)
+  for index in 0..standings.size by 2 { standings[index] = :open }
+  expect replan(request.items, standings, request.capacities, prefer).moves.is_empty()
+
+  // The refused items are booked too, so their promises are broken, and still nothing has to move.
+  for index, outcome in outcomes {
+    standings[index] = :booked(outcome.slot() else request.items[index].earliest)
+  }
+
+  expect replan(request.items, standings, request.capacities, prefer).outcomes == outcomes
   outcomes.size + request.capacities.size
 }
 

@@ -1,6 +1,6 @@
 // Checks README.md's promise that work grows as (n + m) log (n + m), and memory as n + m, on each
-// shape in shapes.tests, both to place its items and to list who is where. `stet eval --cost`
-// counts the work, so the machine's speed doesn't matter.
+// shape in shapes.tests, to place its items, to list who is where, and to replan when no booking
+// has to move. `stet eval --cost` counts the work, so the machine's speed doesn't matter.
 
 import exec
 import json { Json }
@@ -8,6 +8,7 @@ import json { Json }
 // The second size is 64 times the first, so quadratic work would outgrow the promise about 40-fold.
 const placing = "place_shape(each(Shape.all), each(256, 16384), each(Preference.all))"
 const listing = "list_occupants(each(Shape.all), each(256, 16384), each(Preference.all))"
+const replanning = "replan_shape(each(Shape.all), each(256, 16384), each(Preference.all))"
 
 // How far a cost may outgrow its promise. One more factor of log (n + m) would make it about 1.6.
 const most_growth = 1.1
@@ -65,6 +66,6 @@ fn check_growth(cases_to_run: Str) -> Bool {
 }
 
 fn main() -> u8 {
-  verdicts = [check_growth(placing), check_growth(listing)]
+  verdicts = [check_growth(placing), check_growth(listing), check_growth(replanning)]
   if verdicts.has(false) { 1 } else { 0 }
 }
