@@ -9,7 +9,7 @@ import ./solver/explain { explain }
 import ./solver/moves { fewest_moves }
 import ./solver/order { by_deadline }
 import ./solver/proofs/earliest { no_rearrangement_is_ahead }
-import ./solver/proofs/greatest { no_placement_is_worth_more }
+import ./solver/proofs/greatest { no_placement_has_more_value }
 import ./solver/proofs/outcomes { shortest_explains }
 import ./solver/schedule { schedule_early, schedule_late }
 
@@ -123,7 +123,7 @@ pub fn place(items: [Item], capacities: [Int], prefer: Preference = :early) -> L
       total_value(items, other) <= total_value(items, slots_of(outcomes))
     }
   } by {
-    no_placement_is_worth_more(items, capacities, outcomes, other)
+    no_placement_has_more_value(items, capacities, outcomes, other)
   }
 
   prove every other: List<Int?> {
@@ -194,9 +194,13 @@ fn check_item(item: Item, index: Int, slot_count: Int) fails Problem {
 // The claims are written in terms of these definitions, which are never built.
 
 pub spec fn is_well_formed(items: [Item], capacities: [Int]) -> Bool {
-  (every capacity in capacities { capacity >= 0 }) and every item in items {
-    0 <= item.earliest <= item.latest < capacities.size and item.value >= 0
-  }
+  is_in_bounds(items, capacities) and every item in items { item.value >= 0 }
+}
+
+// This is all that the solver needs, since it only compares values.
+pub spec fn is_in_bounds(items: [Item], capacities: [Int]) -> Bool {
+  (every capacity in capacities { capacity >= 0 })
+    and every item in items { 0 <= item.earliest <= item.latest < capacities.size }
 }
 
 // Whether a request has this fault, and none that should be reported before it.
@@ -239,11 +243,14 @@ pub spec fn load(slots: [Int?], slot: Int) -> Int {
 
 // Whether each placed item is within its range, and each slot within its capacity.
 pub spec fn is_placement(items: [Item], capacities: [Int], slots: [Int?]) -> Bool {
-  slots.size == items.size
-    and (every index, item in items {
-      if slots[index] is some(slot) { item.earliest <= slot <= item.latest }
-    })
+  are_in_range(items, slots)
     and every slot, capacity in capacities { load(slots, slot) <= capacity }
+}
+
+pub spec fn are_in_range(items: [Item], slots: [Int?]) -> Bool {
+  slots.size == items.size and every index, item in items {
+    if slots[index] is some(slot) { item.earliest <= slot <= item.latest }
+  }
 }
 
 pub spec fn total_value(items: [Item], slots: [Int?]) -> Int {

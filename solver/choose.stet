@@ -1,6 +1,6 @@
 // Decides which items get a place.
 
-import ../slotfit { Item, is_well_formed, is_within, outranks }
+import ../slotfit { Item, is_in_bounds, is_within, outranks }
 import ./balances { Balances }
 import ./pool { Bid, Pool, is_weaker }
 import ./order { has_arrived, is_by_deadline, next_arrival }
@@ -23,7 +23,7 @@ type Choice { chosen: List<Bool>, room: Balances, rivals: Pool }
 // at its own deadline. If it would, the weakest item in the shortest such stretch has to go, and
 // that may be the newcomer.
 pub fn choose(items: [Item], capacities: [Int], order: [Int]) -> List<Bool> {
-  proved require is_well_formed(items, capacities) and is_by_deadline(items, order)
+  proved require is_in_bounds(items, capacities) and is_by_deadline(items, order)
   claim fits(items, capacities, result)
   claim every index in 0..items.size {
     result[index] or is_crowded_out(items, capacities, result, index)
@@ -78,7 +78,7 @@ pub fn choose(items: [Item], capacities: [Int], order: [Int]) -> List<Bool> {
 }
 
 fn Choice.admit(edit self, items: [Item], capacities: ProofOnly<[Int]>, bid: Bid) {
-  proved require is_well_formed(items, capacities) and @is_in_step(items, capacities)
+  proved require is_in_bounds(items, capacities) and @is_in_step(items, capacities)
   proved require 0 <= bid.index < items.size
     and items[bid.index].value == bid.value
     and not @chosen[bid.index]
@@ -93,7 +93,7 @@ fn Choice.admit(edit self, items: [Item], capacities: ProofOnly<[Int]>, bid: Bid
 }
 
 fn Choice.release(edit self, items: [Item], capacities: ProofOnly<[Int]>, bid: Bid) {
-  proved require is_well_formed(items, capacities) and @is_in_step(items, capacities)
+  proved require is_in_bounds(items, capacities) and @is_in_step(items, capacities)
   proved require 0 <= bid.index < items.size
     and items[bid.index].value == bid.value
     and @chosen[bid.index]

@@ -1,6 +1,8 @@
 // Gives a slot to each chosen item.
 
-import ../slotfit { Item, is_packed, is_placement, is_well_formed, load, respects_turns }
+import ../slotfit {
+  Item, are_in_range, is_packed, is_placement, is_in_bounds, load, respects_turns,
+}
 import ./order { by_deadline, has_arrived, is_by_deadline, next_arrival }
 import ./proofs/fit { capacity, confined, confined_after_change, fits }
 import ./proofs/loads { placed_in, stretch_load }
@@ -69,8 +71,19 @@ pub fn schedule_late(items: [Item], capacities: [Int], chosen: [Bool]) -> List<I
 // Puts each chosen item in its range, as `schedule_early` does, even if they don't fit together.
 // One that finds no room overfills its latest slot.
 pub fn squeeze_in(items: [Item], capacities: [Int], chosen: [Bool]) -> List<Int?> {
+  proved require is_in_bounds(items, capacities) and chosen.size == items.size
+  claim are_in_range(items, result)
+  claim every index, slot in result { (slot is not none) == chosen[index] }
+
   var slots = List<Int?>.filled(items.size, none), vacancies = Vacancies(capacities)
-  for index in by_deadline(items) {
+  order = by_deadline(items)
+  for at, index in order {
+    invariant are_in_range(items, slots) and vacancies.left.size == capacities.size
+    invariant every other, slot in slots {
+      (slot is not none) == (chosen[other] and has_arrived(order, at, other))
+    }
+
+    proof next_arrival(items, order, at)
     if not chosen[index] { continue }
     slot = vacancies.first_from(items[index].earliest)
     if slot <= items[index].latest { vacancies.fill(slot) }

@@ -2,7 +2,7 @@
 // does better either. Nothing here is built.
 
 import ../../slotfit {
-  Item, Preference, is_packed, is_placement, is_rearrangement, is_well_formed, load, placed_by,
+  Item, Preference, is_packed, is_placement, is_rearrangement, is_in_bounds, load, placed_by,
 }
 import ./loads { is_placed_in, placed_in, stretch_load }
 
@@ -13,7 +13,7 @@ spec fn are_rivals(
   other: [Int?],
   prefer: Preference,
 ) -> Bool {
-  is_well_formed(items, capacities)
+  is_in_bounds(items, capacities)
     and is_placement(items, capacities, slots)
     and is_packed(items, capacities, slots, prefer)
     and is_rearrangement(items, capacities, slots, other)
@@ -40,7 +40,7 @@ pub proof fn no_rearrangement_is_ahead(
 }
 
 proof fn placed_by_index(items: [Item], capacities: [Int], slots: [Int?], slot: Int) {
-  require is_well_formed(items, capacities), is_placement(items, capacities, slots)
+  require is_in_bounds(items, capacities), is_placement(items, capacities, slots)
   claim placed_by(slots, slot, :early) == placed_in(slots, 0, slot)
   claim placed_by(slots, slot, :late) == placed_in(slots, slot, capacities.size - 1)
 }

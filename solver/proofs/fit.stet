@@ -1,7 +1,7 @@
 // What it means for a choice of items to fit, and facts about full stretches. Nothing here is
 // built.
 
-import ../../slotfit { Item, Stretch, is_well_formed, is_within, outranks }
+import ../../slotfit { Item, Stretch, is_in_bounds, is_within, outranks }
 
 // The capacity of the slots from `first` to `last`.
 pub spec fn capacity(capacities: [Int], first: Int, last: Int) -> Int {
@@ -27,7 +27,7 @@ pub spec fn confined(items: [Item], chosen: [Bool], first: Int, last: Int) -> In
 
 // Hall's condition: no stretch has more chosen items confined to it than it can hold.
 pub spec fn fits(items: [Item], capacities: [Int], chosen: [Bool]) -> Bool {
-  is_well_formed(items, capacities)
+  is_in_bounds(items, capacities)
     and chosen.size == items.size
     and every first in 0..capacities.size {
       every last in first..capacities.size {

@@ -1,13 +1,37 @@
-// Shows that a placement whose refusals are all explained is worth the most. Nothing here is built.
+// Shows that a placement whose refusals are all explained is worth the most, by any measure of
+// worth that agrees with the items' ranking. Nothing here is built.
 //
-// Give each slot a price: the greatest value of a refused item whose stretch covers it. An item's
-// gain is its value less the price of its slot, or 0 if it's left out. No item could gain more than
-// it does, and only full slots have a price, so no other placement pays more. The total value is
+// Give each slot a price: the greatest worth of a refused item whose stretch covers it. An item's
+// gain is its worth less the price of its slot, or 0 if it's left out. No item could gain more than
+// it does, and only full slots have a price, so no other placement pays more. The total worth is
 // the gains plus the payments.
 
-import ../../slotfit { Item, Outcome, is_placement, load, slots_of, total_value, value_placed }
-import ./loads { is_placed_in, load_by_index, placed_in }
+import ../../slotfit {
+  Item, Outcome, is_placement, is_well_formed, load, outranks, slots_of, total_value, value_placed,
+}
 import ./outcomes { are_explained }
+import ./payments { no_placement_pays_more, payment, payments }
+
+// Whether no item is worth less than nothing, or less than one that it outranks.
+pub spec fn agrees_with_ranking(items: [Item], worths: [Int]) -> Bool {
+  worths.size == items.size and every index, worth in worths {
+    worth >= 0 and every other in 0..items.size {
+      if outranks(items, other, index) { worths[other] >= worth }
+    }
+  }
+}
+
+pub spec fn worth_placed(worths: [Int], slots: [Int?], index: Int) -> Int {
+  if 0 <= index < min(worths.size, slots.size) and slots[index] is not none {
+    worths[index]
+  } else {
+    0
+  }
+}
+
+pub spec fn total_worth(worths: [Int], slots: [Int?]) -> Int {
+  range_list(0, worths.size).sum(index => worth_placed(worths, slots, index))
+}
 
 spec fn is_refused_over(outcomes: [Outcome], index: Int, slot: Int) -> Bool {
   0 <= index < outcomes.size
@@ -16,88 +40,93 @@ spec fn is_refused_over(outcomes: [Outcome], index: Int, slot: Int) -> Bool {
 }
 
 // The price that the first `count` items put on a slot.
-spec fn price(items: [Item], outcomes: [Outcome], slot: Int, count: Int) -> Int {
+spec fn price(worths: [Int], outcomes: [Outcome], slot: Int, count: Int) -> Int {
   opaque
 
   decreases count
   claim result >= 0
   claim every index in 0..count {
-    if count <= items.size and is_refused_over(outcomes, index, slot) {
-      items[index].value <= result
-    }
+    if count <= worths.size and is_refused_over(outcomes, index, slot) { worths[index] <= result }
   }
 
   claim result == 0
-    or (count <= items.size and any index in 0..count {
-      is_refused_over(outcomes, index, slot) and items[index].value == result
+    or (count <= worths.size and any index in 0..count {
+      is_refused_over(outcomes, index, slot) and worths[index] == result
     })
 
-  if count <= 0 or count > items.size { return 0 }
-  before = price(items, outcomes, slot, count - 1)
-  if is_refused_over(outcomes, count - 1, slot) {
-    max(before, items[count - 1].value)
-  } else {
-    before
-  }
+  if count <= 0 or count > worths.size { return 0 }
+  before = price(worths, outcomes, slot, count - 1)
+  if is_refused_over(outcomes, count - 1, slot) { max(before, worths[count - 1]) } else { before }
 }
 
-// What an item pays in the placement `slots`, if its slot is before `end`.
-spec fn payment(items: [Item], outcomes: [Outcome], slots: [Int?], index: Int, end: Int) -> Int {
-  if 0 <= index < slots.size and slots[index] is some(slot) and 0 <= slot < end {
-    price(items, outcomes, slot, items.size)
-  } else {
-    0
-  }
+spec fn prices_of(worths: [Int], outcomes: [Outcome], slot_count: Int) -> [Int] {
+  range_list(0, slot_count).map(slot => price(worths, outcomes, slot, worths.size))
 }
 
-spec fn payments(items: [Item], outcomes: [Outcome], slots: [Int?], end: Int) -> Int {
-  range_list(0, slots.size).sum(index => payment(items, outcomes, slots, index, end))
+spec fn gain(worths: [Int], prices: [Int], slots: [Int?], index: Int) -> Int {
+  worth_placed(worths, slots, index) - payment(prices, slots, index, prices.size)
 }
 
-spec fn gain(items: [Item], outcomes: [Outcome], slots: [Int?], index: Int, end: Int) -> Int {
-  value_placed(items, slots, index) - payment(items, outcomes, slots, index, end)
-}
-
-pub proof fn no_placement_is_worth_more(
+pub proof fn no_placement_has_more_value(
   items: [Item],
   capacities: [Int],
   outcomes: [Outcome],
   other: [Int?],
 ) {
+  require is_well_formed(items, capacities)
   require are_explained(items, capacities, outcomes), is_placement(items, capacities, other)
+  claim total_value(items, other) <= total_value(items, slots_of(outcomes))
+
+  spec values = items.map(item => item.value)
+  no_placement_is_worth_more(items, values, capacities, outcomes, other)
+  prove total_value(items, other) == total_worth(values, other)
+  prove total_value(items, slots_of(outcomes)) == total_worth(values, slots_of(outcomes))
+}
+
+pub proof fn no_placement_is_worth_more(
+  items: [Item],
+  worths: [Int],
+  capacities: [Int],
+  outcomes: [Outcome],
+  other: [Int?],
+) {
+  require are_explained(items, capacities, outcomes), is_placement(items, capacities, other)
+  require agrees_with_ranking(items, worths)
 
   spec ours = slots_of(outcomes)
-  claim total_value(items, other) <= total_value(items, ours)
+  claim total_worth(worths, other) <= total_worth(worths, ours)
 
-  spec end = capacities.size
+  spec prices = prices_of(worths, outcomes, capacities.size)
 
   // This is the heart of the argument, and the only place that needs the items to be confined.
   prove every index in 0..items.size {
-    gain(items, outcomes, other, index, end) <= gain(items, outcomes, ours, index, end)
+    gain(worths, prices, other, index) <= gain(worths, prices, ours, index)
   } by {
     // This gives the reason, first for a refused item and then for a placed one.
-    no_item_gains_more(items, capacities, outcomes, other, index)
+    no_item_gains_more(items, worths, capacities, outcomes, other, index)
   }
 
   sum_le(
     range_list(0, items.size),
-    index => gain(items, outcomes, other, index, end),
-    index => gain(items, outcomes, ours, index, end),
+    index => gain(worths, prices, other, index),
+    index => gain(worths, prices, ours, index),
   )
-  value_is_gains_and_payments(items, outcomes, other, end)
-  value_is_gains_and_payments(items, outcomes, ours, end)
-  no_placement_pays_more(items, capacities, outcomes, other, end)
+  worth_is_gains_and_payments(worths, prices, other)
+  worth_is_gains_and_payments(worths, prices, ours)
+  prove every slot, slot_price in prices { slot_price == 0 or load(ours, slot) == capacities[slot] }
+  no_placement_pays_more(prices, ours, other, prices.size)
 }
 
-proof fn value_is_gains_and_payments(items: [Item], outcomes: [Outcome], slots: [Int?], end: Int) {
-  require slots.size == items.size
-  claim total_value(items, slots)
-    == payments(items, outcomes, slots, end)
-      + range_list(0, items.size).sum(index => gain(items, outcomes, slots, index, end))
+proof fn worth_is_gains_and_payments(worths: [Int], prices: [Int], slots: [Int?]) {
+  require slots.size == worths.size
+  claim total_worth(worths, slots)
+    == payments(prices, slots, prices.size)
+      + range_list(0, worths.size).sum(index => gain(worths, prices, slots, index))
 }
 
 proof fn no_item_gains_more(
   items: [Item],
+  worths: [Int],
   capacities: [Int],
   outcomes: [Outcome],
   other: [Int?],
@@ -105,11 +134,11 @@ proof fn no_item_gains_more(
 ) {
   require are_explained(items, capacities, outcomes),
     is_placement(items, capacities, other),
+    agrees_with_ranking(items, worths),
     0 <= index < items.size
 
-  spec end = capacities.size
-  claim gain(items, outcomes, other, index, end)
-    <= gain(items, outcomes, slots_of(outcomes), index, end)
+  spec prices = prices_of(worths, outcomes, capacities.size)
+  claim gain(worths, prices, other, index) <= gain(worths, prices, slots_of(outcomes), index)
 
   match outcomes[index] {
     // Every slot in its range costs at least what it's worth.
@@ -119,7 +148,7 @@ proof fn no_item_gains_more(
     :placed(slot) => {
       prove every refused in 0..items.size {
         if is_refused_over(outcomes, refused, slot) {
-          items[refused].value <= items[index].value
+          worths[refused] <= worths[index]
             and (other[index] is not some(moved) or is_refused_over(outcomes, refused, moved))
         }
       } by {
@@ -127,51 +156,4 @@ proof fn no_item_gains_more(
       }
     }
   }
-}
-
-proof fn no_placement_pays_more(
-  items: [Item],
-  capacities: [Int],
-  outcomes: [Outcome],
-  other: [Int?],
-  end: Int,
-) {
-  require are_explained(items, capacities, outcomes),
-    is_placement(items, capacities, other),
-    0 <= end <= capacities.size
-  decreases end
-
-  spec ours = slots_of(outcomes)
-  claim payments(items, outcomes, other, end) <= payments(items, outcomes, ours, end)
-
-  if end > 0 {
-    spec slot = end - 1
-    spec slot_price = price(items, outcomes, slot, items.size)
-    no_placement_pays_more(items, capacities, outcomes, other, slot)
-    payments_by_slot(items, outcomes, other, slot)
-    payments_by_slot(items, outcomes, ours, slot)
-    prove slot_price == 0 or load(ours, slot) == capacities[slot]
-  }
-}
-
-proof fn payments_by_slot(items: [Item], outcomes: [Outcome], slots: [Int?], slot: Int) {
-  require slot >= 0
-
-  spec slot_price = price(items, outcomes, slot, items.size)
-  claim payments(items, outcomes, slots, slot + 1)
-    == payments(items, outcomes, slots, slot) + slot_price * load(slots, slot)
-
-  spec indexes = range_list(0, slots.size)
-  load_by_index(slots, slot)
-  sum_scaled(
-    indexes,
-    slot_price,
-    index => Int(is_placed_in(slots, index, slot, slot)),
-    index => if is_placed_in(slots, index, slot, slot) { slot_price } else { 0 },
-  )
-  prove indexes.sum(index => Int(is_placed_in(slots, index, slot, slot)))
-    == placed_in(slots, slot, slot)
-  prove payments(items, outcomes, slots, slot + 1)
-    == payments(items, outcomes, slots, slot)
-      + indexes.sum(index => if is_placed_in(slots, index, slot, slot) { slot_price } else { 0 })
 }

@@ -1,13 +1,13 @@
 // Restates what the solver found in the terms that `place` uses. Nothing here is built.
 
 import ../../slotfit {
-  Item, Outcome, Stretch, explains, is_filled, is_placement, is_well_formed, is_within, slots_of,
+  Item, Outcome, Stretch, explains, is_filled, is_placement, is_in_bounds, is_within, slots_of,
 }
 import ./fit { confined, is_confined, is_crowded_out, is_full, is_shortest_full }
 import ./loads { is_placed_in, placed_in, stretch_load }
 
 pub spec fn are_explained(items: [Item], capacities: [Int], outcomes: [Outcome]) -> Bool {
-  is_well_formed(items, capacities)
+  is_in_bounds(items, capacities)
     and is_placement(items, capacities, slots_of(outcomes))
     and every index, outcome in outcomes {
       if outcome is :refused(stretch) {

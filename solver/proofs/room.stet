@@ -1,6 +1,6 @@
 // Connects a Balances to the choice of items that it's counting. Nothing here is built.
 
-import ../../slotfit { Item, is_well_formed }
+import ../../slotfit { Item, is_in_bounds }
 import ../balances { Balances }
 import ./fit { all_end_by, capacity, confined, fits, is_full }
 
@@ -32,7 +32,7 @@ pub proof fn balance_fits(
   index: Int,
 ) {
   require tracks(room, items, capacities, chosen),
-    is_well_formed(items, capacities),
+    is_in_bounds(items, capacities),
     0 <= index < items.size
 
   spec slot = items[index].earliest

@@ -96,7 +96,7 @@ proof fn mirror_image_is_late(
   spec end = capacities.size - 1
 
   require are_mirrored(items, mirrored, end),
-    is_well_formed(items, capacities),
+    is_in_bounds(items, capacities),
     late.size == early.size
   require is_placement(mirrored, capacities.reversed(), early),
     is_packed(mirrored, capacities.reversed(), early, :early),

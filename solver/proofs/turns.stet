@@ -1,7 +1,7 @@
 // Shows that the claims on `place` leave a kept item only one possible slot. Nothing here is built.
 
 import ../../slotfit {
-  Item, Preference, is_packed, is_placement, is_well_formed, picks_before, respects_turns,
+  Item, Preference, is_packed, is_placement, is_in_bounds, picks_before, respects_turns,
   would_prefer,
 }
 import ./loads { is_placed_in, load_by_index }
@@ -32,9 +32,7 @@ pub proof fn slots_are_unique(
   b: [Int?],
   prefer: Preference,
 ) {
-  require is_well_formed(items, capacities),
-    have_same_ranges(items, revalued),
-    keep_same_items(a, b)
+  require is_in_bounds(items, capacities), have_same_ranges(items, revalued), keep_same_items(a, b)
   require is_schedule(items, capacities, a, prefer), is_schedule(revalued, capacities, b, prefer)
   claim a == b
 
@@ -58,7 +56,7 @@ proof fn is_no_better(
   prefer: Preference,
   index: Int,
 ) {
-  require is_well_formed(items, capacities), keep_same_items(a, b), 0 <= index < items.size
+  require is_in_bounds(items, capacities), keep_same_items(a, b), 0 <= index < items.size
   require is_schedule(items, capacities, a, prefer), is_schedule(items, capacities, b, prefer)
   decreases turn(items, index, prefer)
   claim if a[index] is some(in_a) and b[index] is some(in_b) {
