@@ -106,3 +106,17 @@ fn check_replan(items: [Item], standings: [Standing], capacities: [Int]) fails R
     }
   }
 }
+
+// The claims are written in terms of these definitions, which are never built.
+
+// Whether an item is booked in one slot and placed in another.
+pub spec fn is_moved(standings: [Standing], slots: [Int?], index: Int) -> Bool {
+  0 <= index < min(standings.size, slots.size)
+    and standings[index] is :booked(from)
+    and slots[index] is some(to)
+    and from != to
+}
+
+pub spec fn move_count(standings: [Standing], slots: [Int?]) -> Int {
+  range_list(0, standings.size).count(index => is_moved(standings, slots, index))
+}

@@ -1,14 +1,35 @@
 // Where the chosen items are, and what each slot costs, while the fewest moves are being found.
 
-import ../slotfit { Item, Standing }
-
-// `room` is negative in a slot that's overfull. `residents` lists each slot's items.
-pub data Layout {
-  slots: List<Int?>,
-  room: List<Int>,
-  residents: List<List<Resident>>,
-  prices: List<Int>,
+import ../slotfit {
+  Item, Standing, are_in_range, is_in_bounds, is_moved, is_placement, load, move_count,
 }
+import ./proofs/payments { no_placement_pays_more, payment, payments }
+import ./proofs/turns { keep_same_items }
+
+part proofs/layout
+
+// `room` is negative in a slot that's overfull. `residents` lists each slot's items. `request` is
+// for the claims alone.
+pub type Layout {
+  pub readonly slots: List<Int?>,
+  pub readonly room: List<Int>,
+  pub readonly residents: List<List<Resident>>,
+  pub readonly prices: List<Int>,
+  pub readonly request: ProofOnly<Request>,
+}
+  claim @request.is_sound() and are_in_range(@request.items, @slots)
+  claim is_room_left(@room, @request.capacities, @slots)
+  claim @residents.size == @room.size and lists_residents(@residents, @request, @slots)
+
+  // Only full slots have a price, and every item is where it pays least.
+  claim @prices.size == @room.size and every slot, price in @prices {
+    0 <= price <= @slots.size + 1 and (price == 0 or @room[slot] <= 0)
+  }
+  claim every slot, residents in @residents {
+    every resident in residents { resident.pays_least_in(slot, @prices) }
+  }
+
+pub data Request { items: List<Item>, standings: List<Standing>, capacities: List<Int> }
 
 // A copy of what a search needs to know of an item, so that it can read a slot's items in one run
 // of memory. `index` is the item's position in the request.
@@ -21,26 +42,104 @@ pub fn Layout.new(
   capacities: [Int],
   take slots: List<Int?>,
 ) -> Layout {
+  proved require is_in_bounds(items, capacities) and standings.size == items.size
+  proved require are_in_range(items, slots) and every index, standing in standings {
+    if standing is :booked(slot) and items[index].earliest <= slot <= items[index].latest {
+      not is_moved(standings, slots, index)
+    }
+  }
+
+  claim result.request == Request { items, standings, capacities } and result.slots == slots
+  claim every price in result.prices { price == 0 }
+
+  spec request = Request { items, standings, capacities }
   var room = copy capacities, residents = List.filled(capacities.size, List<Resident>())
   for index, placement in slots {
+    invariant room.size == capacities.size and residents.size == capacities.size
+    invariant is_room_left(room, capacities, slots[..index])
+    invariant lists_residents(residents, request, slots[..index])
+
     slot = placement else continue
     room[slot] -= 1
     residents[slot].push(Resident { index, item: items[index], standing: standings[index] })
   }
 
-  Layout { slots, room, residents, prices: List.filled(capacities.size, 0) }
+  prices = List.filled(capacities.size, 0)
+  proof residents_are_placed(residents, request, slots)
+  Layout { slots, room, residents, prices, request: proof_only(request) }
 }
 
-// Moves the resident at a position in one slot's list to the end of another's.
+// Moves the resident at a position in an overfull slot's list to the end of another's.
 pub fn Layout.shift(edit self, from: Int, at: Int, to: Int) {
+  proved require 0 <= from < @room.size and @room[from] < 0 and 0 <= at < @residents[from].size
+  proved require from != to and @residents[from][at].can_shift(from, to, @prices)
+  claim @request == old @request and @prices == old @prices and keep_same_items(old @slots, @slots)
+  claim @room
+    == (old @room).with_item_at(from, (old @room)[from] + 1).with_item_at(to, (old @room)[to] - 1)
+  claim @residents[from].size == (old @residents)[from].size - 1
+  claim @residents[to] == (old @residents)[to] + [(old @residents)[from][at]]
+  claim every slot, residents in @residents {
+    slot == from or slot == to or residents == (old @residents)[slot]
+  }
+
+  spec before = self
+  proof residents_are_placed(@residents, @request, @slots)
   resident = @residents[from].swap_remove(at)
   @slots[resident.index] = to
   @residents[to].push(resident)
   @room[from] += 1
   @room[to] -= 1
+  proof lists_after_shift(before.residents, @residents, @request, before.slots, from, at, to)
+}
+
+// Adds 1 to the prices of some full slots, whose items would all pay more in any of the others.
+pub fn Layout.raise_prices(edit self, is_raised: [Bool]) {
+  proved require @is_closed(is_raised) and every price in @prices { price <= @slots.size }
+  claim @request == old @request and @slots == old @slots and @room == old @room
+  claim every slot, price in @prices { price == (old @prices)[slot] + Int(is_raised[slot]) }
+
+  spec before = self
+  proof residents_are_placed(@residents, @request, @slots)
+  @prices = List.filled_by(@prices.size, slot => @prices[slot] + Int(is_raised[slot]))
 }
 
 // What an item pays in a slot: its price, and 1 more if being there is a move.
 pub fn charge(standing: Standing, prices: [Int], slot: Int) -> Int {
   prices[slot] + Int(standing is :booked(booked) and booked != slot)
+}
+
+pub spec fn Resident.pays(self, slot: Int, prices: [Int]) -> Int {
+  (prices.get(slot) else 0) + Int(@standing is :booked(booked) and booked != slot)
+}
+
+pub spec fn Resident.pays_least_in(self, slot: Int, prices: [Int]) -> Bool {
+  0 <= @item.earliest <= slot <= @item.latest < prices.size
+    and every other in @item.earliest..=@item.latest { @pays(slot, prices) <= @pays(other, prices) }
+}
+
+// Whether an item could go to another slot, and pay no more.
+pub spec fn Resident.can_shift(self, from: Int, to: Int, prices: [Int]) -> Bool {
+  @item.earliest <= to <= @item.latest and @pays(to, prices) <= @pays(from, prices)
+}
+
+// Whether every slot that an item could shift to is in a set.
+pub spec fn Resident.is_held_by(self, is_member: [Bool], from: Int, prices: [Int]) -> Bool {
+  every to in 0..is_member.size { is_member[to] or not @can_shift(from, to, prices) }
+}
+
+// Whether a set of slots are all full, and none of their items could shift out of the set.
+pub spec fn Layout.is_closed(self, is_member: [Bool]) -> Bool {
+  is_member.size == @room.size and every slot, residents in @residents {
+    if is_member[slot] {
+      @room[slot] <= 0
+        and every resident in residents { resident.is_held_by(is_member, slot, @prices) }
+    }
+  }
+}
+
+// How many items would have to leave the overfull slots.
+pub spec fn excess(room: [Int]) -> Int {
+  claim result >= 0
+
+  room.sum(left => max(-left, 0))
 }

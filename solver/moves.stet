@@ -45,8 +45,5 @@ fn run_round(edit layout: Layout) {
     }
   }
 
-  if has_shifted { return }
-  for slot, is_visited in search.is_visited {
-    if is_visited { layout.prices[slot] += 1 }
-  }
+  if not has_shifted { layout.raise_prices(search.is_visited) }
 }
