@@ -3,33 +3,35 @@
 import ../slotfit {
   Item, Standing, are_in_range, is_in_bounds, is_moved, is_placement, load, move_count,
 }
+import ./proofs/fit { capacity, confined, fits, is_confined }
+import ./proofs/loads { is_placed_in, load_by_index, placed_in }
 import ./proofs/payments { no_placement_pays_more, payment, payments }
 import ./proofs/turns { keep_same_items }
 
 part proofs/layout
 
-// `room` is negative in a slot that's overfull. `residents` lists each slot's items. `request` is
+// `room` is negative in a slot that's overfull. `residents` lists each slot's items. `terms` is
 // for the claims alone.
 pub type Layout {
   pub readonly slots: List<Int?>,
   pub readonly room: List<Int>,
   pub readonly residents: List<List<Resident>>,
   pub readonly prices: List<Int>,
-  pub readonly request: ProofOnly<Request>,
+  pub readonly terms: ProofOnly<Terms>,
 }
-  claim @request.is_sound() and are_in_range(@request.items, @slots)
-  claim is_room_left(@room, @request.capacities, @slots)
-  claim @residents.size == @room.size and lists_residents(@residents, @request, @slots)
+  claim @terms.is_sound() and are_in_range(@terms.items, @slots)
+  claim is_room_left(@room, @terms.capacities, @slots)
+  claim @residents.size == @room.size and lists_residents(@residents, @terms, @slots)
 
   // Only full slots have a price, and every item is where it pays least.
   claim @prices.size == @room.size and every slot, price in @prices {
-    0 <= price <= @slots.size + 1 and (price == 0 or @room[slot] <= 0)
+    0 <= price <= @prices.size and (price == 0 or @room[slot] <= 0)
   }
   claim every slot, residents in @residents {
     every resident in residents { resident.pays_least_in(slot, @prices) }
   }
 
-pub data Request { items: List<Item>, standings: List<Standing>, capacities: List<Int> }
+pub data Terms { items: List<Item>, standings: List<Standing>, capacities: List<Int> }
 
 // A copy of what a search needs to know of an item, so that it can read a slot's items in one run
 // of memory. `index` is the item's position in the request.
@@ -49,15 +51,15 @@ pub fn Layout.new(
     }
   }
 
-  claim result.request == Request { items, standings, capacities } and result.slots == slots
+  claim result.terms == Terms { items, standings, capacities } and result.slots == slots
   claim every price in result.prices { price == 0 }
 
-  spec request = Request { items, standings, capacities }
+  spec terms = Terms { items, standings, capacities }
   var room = copy capacities, residents = List.filled(capacities.size, List<Resident>())
   for index, placement in slots {
     invariant room.size == capacities.size and residents.size == capacities.size
     invariant is_room_left(room, capacities, slots[..index])
-    invariant lists_residents(residents, request, slots[..index])
+    invariant lists_residents(residents, terms, slots[..index])
 
     slot = placement else continue
     room[slot] -= 1
@@ -65,15 +67,15 @@ pub fn Layout.new(
   }
 
   prices = List.filled(capacities.size, 0)
-  proof residents_are_placed(residents, request, slots)
-  Layout { slots, room, residents, prices, request: proof_only(request) }
+  proof residents_are_placed(residents, terms, slots)
+  Layout { slots, room, residents, prices, terms: proof_only(terms) }
 }
 
 // Moves the resident at a position in an overfull slot's list to the end of another's.
 pub fn Layout.shift(edit self, from: Int, at: Int, to: Int) {
   proved require 0 <= from < @room.size and @room[from] < 0 and 0 <= at < @residents[from].size
   proved require from != to and @residents[from][at].can_shift(from, to, @prices)
-  claim @request == old @request and @prices == old @prices and keep_same_items(old @slots, @slots)
+  claim @terms == old @terms and @prices == old @prices and keep_same_items(old @slots, @slots)
   claim @room
     == (old @room).with_item_at(from, (old @room)[from] + 1).with_item_at(to, (old @room)[to] - 1)
   claim @residents[from].size == (old @residents)[from].size - 1
@@ -83,23 +85,23 @@ pub fn Layout.shift(edit self, from: Int, at: Int, to: Int) {
   }
 
   spec before = self
-  proof residents_are_placed(@residents, @request, @slots)
+  proof residents_are_placed(@residents, @terms, @slots)
   resident = @residents[from].swap_remove(at)
   @slots[resident.index] = to
   @residents[to].push(resident)
   @room[from] += 1
   @room[to] -= 1
-  proof lists_after_shift(before.residents, @residents, @request, before.slots, from, at, to)
+  proof lists_after_shift(before.residents, @residents, @terms, before.slots, from, at, to)
 }
 
 // Adds 1 to the prices of some full slots, whose items would all pay more in any of the others.
 pub fn Layout.raise_prices(edit self, is_raised: [Bool]) {
-  proved require @is_closed(is_raised) and every price in @prices { price <= @slots.size }
-  claim @request == old @request and @slots == old @slots and @room == old @room
+  proved require @is_closed(is_raised) and every price in @prices { price < @prices.size }
+  claim @terms == old @terms and @slots == old @slots and @room == old @room
   claim every slot, price in @prices { price == (old @prices)[slot] + Int(is_raised[slot]) }
 
   spec before = self
-  proof residents_are_placed(@residents, @request, @slots)
+  proof residents_are_placed(@residents, @terms, @slots)
   @prices = List.filled_by(@prices.size, slot => @prices[slot] + Int(is_raised[slot]))
 }
 

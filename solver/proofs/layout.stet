@@ -1,6 +1,6 @@
 part of layout
 
-spec fn Request.is_sound(self) -> Bool {
+spec fn Terms.is_sound(self) -> Bool {
   is_in_bounds(@items, @capacities) and @standings.size == @items.size
 }
 
@@ -10,27 +10,27 @@ spec fn is_room_left(room: [Int], capacities: [Int], slots: [Int?]) -> Bool {
 }
 
 // Each placed item is listed once, under its slot, and nothing else is.
-spec fn lists_residents(residents: [List<Resident>], request: Request, slots: [Int?]) -> Bool {
+spec fn lists_residents(residents: [List<Resident>], terms: Terms, slots: [Int?]) -> Bool {
   opaque
   every slot in 0..residents.size {
     every resident: Resident {
-      residents[slot].count_of(resident) == Int(lives_in(request, slots, slot, resident))
+      residents[slot].count_of(resident) == Int(lives_in(terms, slots, slot, resident))
     }
   }
 }
 
-spec fn lives_in(request: Request, slots: [Int?], slot: Int, resident: Resident) -> Bool {
-  0 <= resident.index < min(slots.size, min(request.items.size, request.standings.size))
+spec fn lives_in(terms: Terms, slots: [Int?], slot: Int, resident: Resident) -> Bool {
+  0 <= resident.index < min(slots.size, min(terms.items.size, terms.standings.size))
     and slots[resident.index] is some(own)
     and own == slot
-    and request.items[resident.index] == resident.item
-    and request.standings[resident.index] == resident.standing
+    and terms.items[resident.index] == resident.item
+    and terms.standings[resident.index] == resident.standing
 }
 
-proof fn residents_are_placed(residents: [List<Resident>], request: Request, slots: [Int?]) {
-  require lists_residents(residents, request, slots)
+proof fn residents_are_placed(residents: [List<Resident>], terms: Terms, slots: [Int?]) {
+  require lists_residents(residents, terms, slots)
   claim every slot, listed in residents {
-    every resident in listed { lives_in(request, slots, slot, resident) }
+    every resident in listed { lives_in(terms, slots, slot, resident) }
   } by {
     prove residents[slot].count_of(resident) > 0
   }
@@ -39,30 +39,30 @@ proof fn residents_are_placed(residents: [List<Resident>], request: Request, slo
 proof fn lists_after_shift(
   before: [List<Resident>],
   after: [List<Resident>],
-  request: Request,
+  terms: Terms,
   slots: [Int?],
   from: Int,
   at: Int,
   to: Int,
 ) {
-  require lists_residents(before, request, slots), after.size == before.size
+  require lists_residents(before, terms, slots), after.size == before.size
   require 0 <= from < before.size, 0 <= to < before.size, from != to, 0 <= at < before[from].size
 
   spec shifted = before[from][at]
 
-  require lives_in(request, slots, from, shifted)
+  require lives_in(terms, slots, from, shifted)
   require after[from] == before[from].swap_removed(at), after[to] == before[to] + [shifted]
   require every slot in 0..after.size { slot == from or slot == to or after[slot] == before[slot] }
 
   spec changed = slots.with_item_at(shifted.index, to)
-  claim lists_residents(after, request, changed)
+  claim lists_residents(after, terms, changed)
 
   prove every slot in 0..after.size {
     every resident: Resident {
-      after[slot].count_of(resident) == Int(lives_in(request, changed, slot, resident))
+      after[slot].count_of(resident) == Int(lives_in(terms, changed, slot, resident))
     }
   } by {
-    prove before[slot].count_of(resident) == Int(lives_in(request, slots, slot, resident))
+    prove before[slot].count_of(resident) == Int(lives_in(terms, slots, slot, resident))
     prove after[from].count_of(resident)
       == before[from].count_of(resident) - Int(resident == shifted)
     prove after[to].count_of(resident) == before[to].count_of(resident) + Int(resident == shifted)
@@ -70,20 +70,15 @@ proof fn lists_after_shift(
 }
 
 // No item would pay less in another placement of the same items, and that placement pays no more in
-// prices. So it makes at least as many moves, and an overfull slot's price more than that.
+// prices. So it makes at least as many moves.
 pub proof fn no_placement_moves_fewer(layout: Layout, other: [Int?]) {
-  spec standings = layout.request.standings
+  spec standings = layout.terms.standings
   spec ours = layout.slots
 
-  require is_placement(layout.request.items, layout.request.capacities, other)
+  require is_placement(layout.terms.items, layout.terms.capacities, other)
   require keep_same_items(ours, other)
 
   claim move_count(standings, ours) <= move_count(standings, other)
-  claim every slot, price in layout.prices {
-    if layout.room[slot] < 0 {
-      move_count(standings, ours) + price <= move_count(standings, other)
-    }
-  }
 
   spec prices = layout.prices
   prove every index in 0..ours.size {
@@ -116,23 +111,82 @@ proof fn outlay_is_moves_and_payments(standings: [Standing], prices: [Int], slot
 }
 
 proof fn no_item_pays_less(layout: Layout, other: [Int?], index: Int) {
-  spec request = layout.request
+  spec terms = layout.terms
 
-  require are_in_range(request.items, other), keep_same_items(layout.slots, other)
+  require are_in_range(terms.items, other), keep_same_items(layout.slots, other)
   require 0 <= index < other.size
 
-  claim outlay(request.standings, layout.prices, layout.slots, index)
-    <= outlay(request.standings, layout.prices, other, index)
+  claim outlay(terms.standings, layout.prices, layout.slots, index)
+    <= outlay(terms.standings, layout.prices, other, index)
 
-  if layout.slots[index] is some(slot) and other[index] is some(elsewhere) {
-    spec resident = Resident {
-      index,
-      item: request.items[index],
-      standing: request.standings[index],
+  placed_item_pays_least(layout, index)
+}
+
+// Takes a run of slots around an overfull one, which all cost at least `least`. Their items can't
+// all be confined to the run, as the items fit, so a slot beside it costs at most 1 less. That can
+// only go on until the slots run out, which limits the overfull slot's price.
+pub proof fn overfull_price_is_limited(
+  layout: Layout,
+  chosen: [Bool],
+  overfull: Int,
+  first: Int,
+  last: Int,
+  least: Int,
+) {
+  spec items = layout.terms.items
+  spec prices = layout.prices
+
+  require fits(items, layout.terms.capacities, chosen)
+  require every index, slot in layout.slots { (slot is not none) == chosen[index] }
+  require 0 <= first <= overfull <= last < prices.size, layout.room[overfull] < 0
+  require every slot in first..=last { prices[slot] >= least }
+  decreases prices.size - (last - first)
+
+  claim least + last - first < prices.size
+
+  if first > 0 and prices[first - 1] >= least - 1 {
+    overfull_price_is_limited(layout, chosen, overfull, first - 1, last, least - 1)
+  } else if last + 1 < prices.size and prices[last + 1] >= least - 1 {
+    overfull_price_is_limited(layout, chosen, overfull, first, last + 1, least - 1)
+  } else if least > 0 {
+    prove every index in 0..items.size {
+      if is_placed_in(layout.slots, index, first, last) {
+        is_confined(items, chosen, index, first, last)
+      }
+    } by {
+      placed_item_pays_least(layout, index)
     }
 
-    prove layout.residents[slot].count_of(resident) == 1
-    prove resident.pays_least_in(slot, layout.prices)
-    prove resident.pays(slot, layout.prices) <= resident.pays(elsewhere, layout.prices)
+    prove placed_in(layout.slots, first, last) <= confined(items, chosen, first, last)
+    run_is_overfull(layout, overfull, first, last)
   }
+}
+
+proof fn run_is_overfull(layout: Layout, overfull: Int, first: Int, last: Int) {
+  require 0 <= first <= last + 1 <= layout.room.size
+  require every slot in first..=last { layout.room[slot] <= 0 - Int(slot == overfull) }
+  decreases last - first + 1
+  claim placed_in(layout.slots, first, last)
+    >= capacity(layout.terms.capacities, first, last) + Int(first <= overfull <= last)
+
+  if first <= last {
+    run_is_overfull(layout, overfull, first, last - 1)
+    load_by_index(layout.slots, last)
+    prove placed_in(layout.slots, first, last)
+      == placed_in(layout.slots, first, last - 1) + placed_in(layout.slots, last, last)
+  }
+}
+
+proof fn placed_item_pays_least(layout: Layout, index: Int) {
+  require 0 <= index < layout.slots.size, layout.slots.size <= Size.largest()
+
+  spec resident = Resident {
+    index,
+    item: layout.terms.items[index],
+    standing: layout.terms.standings[index],
+  }
+
+  claim if layout.slots[index] is some(slot) { resident.pays_least_in(slot, layout.prices) }
+
+  if layout.slots[index] is some(slot) { prove layout.residents[slot].count_of(resident) == 1 }
 }

@@ -16,8 +16,7 @@ pub spec fn payments(prices: [Int], slots: [Int?], end: Int) -> Int {
   range_list(0, slots.size).sum(index => payment(prices, slots, index, end))
 }
 
-// If `other` has no more items than `ours` in any slot that has a price, it pays no more. It saves
-// the price of any slot in which it has fewer.
+// If `other` has no more items than `ours` in any slot that has a price, it pays no more.
 pub proof fn no_placement_pays_more(prices: [Int], ours: [Int?], other: [Int?], end: Int) {
   require 0 <= end <= prices.size
   require every slot, price in prices {
@@ -26,11 +25,6 @@ pub proof fn no_placement_pays_more(prices: [Int], ours: [Int?], other: [Int?], 
 
   decreases end
   claim payments(prices, other, end) <= payments(prices, ours, end)
-  claim every slot in 0..end {
-    if load(other, slot) < load(ours, slot) {
-      payments(prices, other, end) + prices[slot] <= payments(prices, ours, end)
-    }
-  }
 
   if end > 0 {
     spec slot = end - 1
@@ -38,9 +32,6 @@ pub proof fn no_placement_pays_more(prices: [Int], ours: [Int?], other: [Int?], 
     payments_by_slot(prices, other, slot)
     payments_by_slot(prices, ours, slot)
     prove prices[slot] * load(other, slot) <= prices[slot] * load(ours, slot)
-    prove if load(other, slot) < load(ours, slot) {
-      prices[slot] * load(other, slot) + prices[slot] <= prices[slot] * load(ours, slot)
-    }
   }
 }
 
