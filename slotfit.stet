@@ -9,8 +9,11 @@ import ./solver/explain { explain }
 import ./solver/moves { fewest_moves }
 import ./solver/order { by_deadline }
 import ./solver/proofs/earliest { no_rearrangement_is_ahead }
+import ./solver/proofs/fit { fits }
 import ./solver/proofs/greatest { no_placement_has_more_value }
 import ./solver/proofs/outcomes { shortest_explains }
+import ./solver/proofs/pinned { is_pinned, pinned_items_fit, schedule_keeps_fewest_moves }
+import ./solver/proofs/promises { is_ranked, no_placement_keeps_more, ranked_choice_is_explained }
 import ./solver/schedule { schedule_early, schedule_late }
 
 part replan
@@ -344,15 +347,23 @@ pub spec fn explains(
   index: Int,
   stretch: Stretch,
 ) -> Bool {
-  // It covers the item's range, and is filled.
+  // Every item in it has a better claim to a place.
+  is_shortest_filled(items, capacities, slots, index, stretch) and every other in 0..items.size {
+    if stretch.holds(slots, other) { outranks(items, other, index) }
+  }
+}
+
+// Whether a stretch covers an item's range and is filled, and no shorter one would do.
+pub spec fn is_shortest_filled(
+  items: [Item],
+  capacities: [Int],
+  slots: [Int?],
+  index: Int,
+  stretch: Stretch,
+) -> Bool {
   0 <= index < items.size
     and is_within(items[index], stretch.first, stretch.last)
     and is_filled(items, capacities, slots, stretch)
-    // Every item in it has a better claim to a place.
-    and (every other in 0..items.size {
-      if stretch.holds(slots, other) { outranks(items, other, index) }
-    })
-    // No shorter stretch would do.
     and every other: Stretch {
       if is_within(items[index], other.first, other.last)
           and is_filled(items, capacities, slots, other) {

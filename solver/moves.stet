@@ -1,6 +1,6 @@
 // Decides which bookings stay where they are.
 
-import ../slotfit { Item, Standing, is_placement, is_rearrangement, move_count }
+import ../slotfit { Item, Standing, is_placement, is_rearrangement, move_count, moves_fewest }
 import ./layout { Layout, Terms, excess, no_placement_moves_fewer, overfull_price_is_limited }
 import ./proofs/fit { fits }
 import ./proofs/turns { keep_same_items }
@@ -26,11 +26,7 @@ pub fn fewest_moves(
   proved require fits(items, capacities, chosen) and standings.size == items.size
   claim is_placement(items, capacities, result)
   claim every index, slot in result { (slot is not none) == chosen[index] }
-  claim every other: List<Int?> {
-    if is_rearrangement(items, capacities, result, other) {
-      move_count(standings, result) <= move_count(standings, other)
-    }
-  }
+  claim moves_fewest(items, standings, capacities, result)
 
   held = List.filled_by(items.size, index => held_to_booking(items[index], standings[index]))
   var layout = Layout(items, standings, capacities, squeeze_in(held, capacities, chosen))

@@ -16,7 +16,7 @@ pub spec fn are_explained(items: [Item], capacities: [Int], outcomes: [Outcome])
     }
 }
 
-spec fn places_chosen(items: [Item], capacities: [Int], chosen: [Bool], slots: [Int?]) -> Bool {
+pub spec fn places_chosen(items: [Item], capacities: [Int], chosen: [Bool], slots: [Int?]) -> Bool {
   is_placement(items, capacities, slots)
     and chosen.size == slots.size
     and every index, slot in slots { (slot is not none) == chosen[index] }
