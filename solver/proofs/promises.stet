@@ -10,6 +10,7 @@ import ./fit { is_crowded_out, is_shortest_full }
 import ./greatest { no_placement_is_worth_more, total_worth, worth_placed }
 import ./outcomes { are_explained, places_chosen, shortest_explains }
 import ./turns { have_same_ranges }
+import ./unique { refusals_are_unique }
 
 // Whether `ranked` is the items with each open one's value shifted below 0.
 pub spec fn is_ranked(items: [Item], standings: [Standing], ranked: [Item]) -> Bool {
@@ -55,7 +56,7 @@ pub proof fn ranked_choice_is_explained(
 }
 
 // A stretch explains a refusal among the ranked items exactly when it does so in the replan.
-pub proof fn ranking_is_priority(
+proof fn ranking_is_priority(
   items: [Item],
   standings: [Standing],
   ranked: [Item],
@@ -85,6 +86,38 @@ pub proof fn ranking_is_priority(
       is_shortest_filled(ranked, capacities, slots, index, stretch)
         == is_shortest_filled(items, capacities, slots, index, stretch)
     }
+  }
+}
+
+// Two answers whose refusals are all explained refuse the same items, with the same stretches.
+pub proof fn replans_refuse_alike(
+  items: [Item],
+  standings: [Standing],
+  capacities: [Int],
+  a: [Outcome],
+  b: [Outcome],
+) {
+  require is_well_formed(items, capacities), standings.size == items.size
+  require is_placement(items, capacities, slots_of(a)),
+    explains_refusals(items, standings, capacities, a)
+  require is_placement(items, capacities, slots_of(b)),
+    explains_refusals(items, standings, capacities, b)
+  claim every index in 0..items.size {
+    (a[index] is :placed(_) and b[index] is :placed(_)) or a[index] == b[index]
+  }
+
+  spec ranked = range_list(0, items.size).map(index => ranked_item(items, standings, index))
+  ranking_is_priority(items, standings, ranked, capacities, a)
+  ranking_is_priority(items, standings, ranked, capacities, b)
+  refusals_are_unique(ranked, capacities, a, b)
+}
+
+spec fn ranked_item(items: [Item], standings: [Standing], index: Int) -> Item {
+  item = items.get(index) else Item { earliest: 0, latest: 0, value: 0 }
+  if is_promise(standings, index) or item.value < 0 {
+    item
+  } else {
+    Item { ..item, value: item.value + Int.min_value() }
   }
 }
 
