@@ -111,9 +111,6 @@ fn rank_promises_first(items: [Item], standings: [Standing]) -> List<Item> {
 
   var ranked = copy items
   for index, standing in standings {
-    invariant ranked.size == items.size and ranked[index..] == items[index..]
-    invariant is_ranked(items[..index], standings[..index], ranked[..index])
-
     if standing == :open { ranked[index].value += Int.min_value() }
   }
 
@@ -171,13 +168,6 @@ fn plan_of(standings: [Standing], slots: [Int?], stretches: [Stretch?]) -> Plan 
 
   var plan = Plan { outcomes: [], moves: [], broken_promises: [] }
   for index, standing in standings {
-    invariant plan.outcomes.size == index and every at, outcome in plan.outcomes {
-      match outcome {
-        :placed(slot) => slots[at] == some(slot)
-        :refused(stretch) => slots[at] is none and stretches[at] == some(stretch)
-      }
-    }
-
     invariant lists_changes_before(standings, slots, plan, index)
 
     plan.outcomes.push(outcome_of(slots[index], stretches[index]))

@@ -3,7 +3,7 @@
 
 import random
 import ./model { Request, item, plain_outcomes }
-import ./slotfit { Item, Preference, Roster, Standing, Stretch, next_standings, place, replan }
+import ./slotfit { Item, Preference, Roster, Stretch, next_standings, place, replan }
 
 pub type Shape =
   | few_slots

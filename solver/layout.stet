@@ -57,9 +57,7 @@ pub fn Layout.new(
   spec terms = Terms { items, standings, capacities }
   var room = copy capacities, residents = List.filled(capacities.size, List<Resident>())
   for index, placement in slots {
-    invariant room.size == capacities.size and residents.size == capacities.size
     invariant is_room_left(room, capacities, slots[..index])
-    invariant lists_residents(residents, terms, slots[..index])
 
     slot = placement else continue
     room[slot] -= 1
@@ -67,7 +65,6 @@ pub fn Layout.new(
   }
 
   prices = List.filled(capacities.size, 0)
-  proof residents_are_placed(residents, terms, slots)
   Layout { slots, room, residents, prices, terms: proof_only(terms) }
 }
 
@@ -84,14 +81,11 @@ pub fn Layout.shift(edit self, from: Int, at: Int, to: Int) {
     slot == from or slot == to or residents == (old @residents)[slot]
   }
 
-  spec before = self
-  proof residents_are_placed(@residents, @terms, @slots)
   resident = @residents[from].swap_remove(at)
   @slots[resident.index] = to
   @residents[to].push(resident)
   @room[from] += 1
   @room[to] -= 1
-  proof lists_after_shift(before.residents, @residents, @terms, before.slots, from, at, to)
 }
 
 // Adds 1 to the prices of some full slots, whose items would all pay more in any of the others.
@@ -101,7 +95,6 @@ pub fn Layout.raise_prices(edit self, is_raised: [Bool]) {
   claim every slot, price in @prices { price == (old @prices)[slot] + Int(is_raised[slot]) }
 
   spec before = self
-  proof residents_are_placed(@residents, @terms, @slots)
   @prices = List.filled_by(@prices.size, slot => @prices[slot] + Int(is_raised[slot]))
 }
 

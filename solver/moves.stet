@@ -35,8 +35,6 @@ pub fn fewest_moves(
   spec var highest = 0
   while layout.room.any(room => room < 0) {
     invariant layout.terms == Terms { items, standings, capacities }
-    invariant every index, slot in layout.slots { (slot is not none) == chosen[index] }
-    invariant 0 <= highest <= capacities.size
     invariant every slot, price in layout.prices {
       price <= highest and (layout.room[slot] >= 0 or price == highest)
     }
@@ -92,7 +90,6 @@ fn shift_chains(edit search: Search, edit layout: Layout) -> Bool {
     invariant has_shifted or has_searched(search, layout, slot)
 
     while layout.room[slot] < 0 and not search.is_visited[slot] {
-      invariant search.is_in_step(layout) and has_eased(old layout, layout, has_shifted)
       invariant has_shifted or has_searched(search, layout, slot)
       decreases excess(layout.room)
 

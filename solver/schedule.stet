@@ -78,12 +78,10 @@ pub fn squeeze_in(items: [Item], capacities: [Int], chosen: [Bool]) -> List<Int?
   var slots = List<Int?>.filled(items.size, none), vacancies = Vacancies(capacities)
   order = by_deadline(items)
   for at, index in order {
-    invariant are_in_range(items, slots) and vacancies.left.size == capacities.size
     invariant every other, slot in slots {
       (slot is not none) == (chosen[other] and has_arrived(order, at, other))
     }
 
-    proof next_arrival(items, order, at)
     if not chosen[index] { continue }
     slot = vacancies.first_from(items[index].earliest)
     if slot <= items[index].latest { vacancies.fill(slot) }

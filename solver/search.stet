@@ -19,7 +19,6 @@ pub fn Search.new(layout: Layout) -> Search {
   slot_count = layout.room.size
   var unvisited = Pool(slot_count)
   for slot in 0..slot_count {
-    invariant unvisited.slot_count == slot_count
     invariant every other in 0..slot_count {
       is_filed(unvisited, layout.prices, other, other >= slot)
     }
@@ -54,11 +53,6 @@ pub fn Search.chain_from(edit self, layout: Layout, start: Int) -> List<Int>? {
   @visit(proof_only(layout), start)
   while chain.last() is some(slot) {
     invariant @is_in_step(layout) and @is_chain(layout, chain) and @is_visited[start]
-    invariant chain.is_empty() or chain[0] == start
-    invariant every other, was_visited in old @is_visited {
-      if was_visited { @is_visited[other] }
-    }
-
     invariant if was_thorough { @is_thorough(layout, chain) }
     decreases 2 * @is_visited.count(is_visited => not is_visited) + chain.size
 
@@ -83,9 +77,6 @@ pub fn Search.follow(edit self, edit layout: Layout, chain: [Int]) {
   claim is_shifted(old layout.room, layout.room, chain[0], chain[chain.size - 1])
 
   for at in 1..chain.size {
-    invariant @is_in_step(layout) and @is_visited == old @is_visited
-    invariant layout.terms == old layout.terms and layout.prices == old layout.prices
-    invariant keep_same_items(old layout.slots, layout.slots)
     invariant is_shifted(old layout.room, layout.room, chain[0], chain[at - 1])
     invariant every link in at..chain.size { @is_link(layout, chain[link - 1], chain[link]) }
 
@@ -130,18 +121,15 @@ fn Search.next_slot(edit self, layout: Layout, from: Int) -> Int? {
   // others. Most items' ranges are inside these, and skipping them saves most of a round's time.
   var for_booked = Stretch { first: from, last: from }, for_others = copy for_booked
   while @untried[from] > 0 {
-    invariant @is_in_step(layout) and @untried[from] <= (old @untried)[from]
-    invariant @untried == (old @untried).with_item_at(from, @untried[from])
     invariant costs_at_least(@is_visited, layout.prices, from, for_booked, layout.prices[from])
     invariant costs_at_least(@is_visited, layout.prices, from, for_others, layout.prices[from] + 1)
+    decreases @untried[from]
+
+    // An item is only dropped when it has nowhere new to go, even if its range was skipped.
     invariant every at in @untried[from]..(old @untried)[from] {
       layout.residents[from][at].is_held_by(@is_visited, from, layout.prices)
     }
 
-    decreases @untried[from]
-
-    spec resident = layout.residents[from][@untried[from] - 1]
-    prove resident.pays_least_in(from, layout.prices)
     Resident { item, standing, .. } = layout.residents[from][@untried[from] - 1]
     paid = charge(standing, layout.prices, from)
     if standing is :booked(slot) and item.earliest <= slot <= item.latest {
@@ -158,7 +146,6 @@ fn Search.next_slot(edit self, layout: Layout, from: Int) -> Int? {
       searched.last = max(searched.last, item.latest)
     }
 
-    prove resident.is_held_by(@is_visited, from, layout.prices)
     @untried[from] -= 1
   }
 

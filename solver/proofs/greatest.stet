@@ -7,7 +7,7 @@
 // the gains plus the payments.
 
 import ../../slotfit {
-  Item, Outcome, is_placement, is_well_formed, load, outranks, slots_of, total_value, value_placed,
+  Item, Outcome, is_placement, is_well_formed, load, outranks, slots_of, total_value,
 }
 import ./outcomes { are_explained }
 import ./payments { no_placement_pays_more, payment, payments }

@@ -27,48 +27,6 @@ spec fn lives_in(terms: Terms, slots: [Int?], slot: Int, resident: Resident) -> 
     and terms.standings[resident.index] == resident.standing
 }
 
-proof fn residents_are_placed(residents: [List<Resident>], terms: Terms, slots: [Int?]) {
-  require lists_residents(residents, terms, slots)
-  claim every slot, listed in residents {
-    every resident in listed { lives_in(terms, slots, slot, resident) }
-  } by {
-    prove residents[slot].count_of(resident) > 0
-  }
-}
-
-proof fn lists_after_shift(
-  before: [List<Resident>],
-  after: [List<Resident>],
-  terms: Terms,
-  slots: [Int?],
-  from: Int,
-  at: Int,
-  to: Int,
-) {
-  require lists_residents(before, terms, slots), after.size == before.size
-  require 0 <= from < before.size, 0 <= to < before.size, from != to, 0 <= at < before[from].size
-
-  spec shifted = before[from][at]
-
-  require lives_in(terms, slots, from, shifted)
-  require after[from] == before[from].swap_removed(at), after[to] == before[to] + [shifted]
-  require every slot in 0..after.size { slot == from or slot == to or after[slot] == before[slot] }
-
-  spec changed = slots.with_item_at(shifted.index, to)
-  claim lists_residents(after, terms, changed)
-
-  prove every slot in 0..after.size {
-    every resident: Resident {
-      after[slot].count_of(resident) == Int(lives_in(terms, changed, slot, resident))
-    }
-  } by {
-    prove before[slot].count_of(resident) == Int(lives_in(terms, slots, slot, resident))
-    prove after[from].count_of(resident)
-      == before[from].count_of(resident) - Int(resident == shifted)
-    prove after[to].count_of(resident) == before[to].count_of(resident) + Int(resident == shifted)
-  }
-}
-
 // No item would pay less in another placement of the same items, and that placement pays no more in
 // prices. So it makes at least as many moves.
 pub proof fn no_placement_moves_fewer(layout: Layout, other: [Int?]) {
@@ -105,9 +63,6 @@ proof fn outlay_is_moves_and_payments(standings: [Standing], prices: [Int], slot
   require slots.size == standings.size
   claim range_list(0, slots.size).sum(index => outlay(standings, prices, slots, index))
     == move_count(standings, slots) + payments(prices, slots, prices.size)
-
-  prove range_list(0, slots.size).sum(index => Int(is_moved(standings, slots, index)))
-    == move_count(standings, slots)
 }
 
 proof fn no_item_pays_less(layout: Layout, other: [Int?], index: Int) {
@@ -187,6 +142,4 @@ proof fn placed_item_pays_least(layout: Layout, index: Int) {
   }
 
   claim if layout.slots[index] is some(slot) { resident.pays_least_in(slot, layout.prices) }
-
-  if layout.slots[index] is some(slot) { prove layout.residents[slot].count_of(resident) == 1 }
 }

@@ -19,6 +19,4 @@ proof fn excess_falls(before: [Int], after: [Int], from: Int, to: Int) {
   require 0 <= from < before.size, 0 <= to < before.size, before[from] < 0, before[to] > 0
   require is_shifted(before, after, from, to)
   claim excess(after) == excess(before) - 1
-
-  prove after == before.with_item_at(from, before[from] + 1).with_item_at(to, before[to] - 1)
 }

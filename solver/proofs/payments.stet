@@ -31,7 +31,6 @@ pub proof fn no_placement_pays_more(prices: [Int], ours: [Int?], other: [Int?], 
     no_placement_pays_more(prices, ours, other, slot)
     payments_by_slot(prices, other, slot)
     payments_by_slot(prices, ours, slot)
-    prove prices[slot] * load(other, slot) <= prices[slot] * load(ours, slot)
   }
 }
 

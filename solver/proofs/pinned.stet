@@ -6,7 +6,7 @@ import ../../slotfit {
   move_count, moves_fewest, respects_turns, rest_take_turns, stays,
 }
 import ./fit { capacity, confined, fits }
-import ./loads { placed_in, stretch_load }
+import ./loads { stretch_load }
 import ./outcomes { places_chosen }
 import ./turns { keep_same_items }
 import ./unique { count_grows }
@@ -34,14 +34,12 @@ pub proof fn pinned_items_fit(
   require is_pinned(items, standings, slots, pinned)
   claim fits(pinned, capacities, chosen)
 
-  prove is_in_bounds(pinned, capacities) and is_placement(pinned, capacities, slots)
   prove every first in 0..capacities.size {
     every last in first..capacities.size {
       confined(pinned, chosen, first, last) <= capacity(capacities, first, last)
     }
   } by {
     stretch_load(pinned, capacities, slots, first, last)
-    prove confined(pinned, chosen, first, last) <= placed_in(slots, first, last)
   }
 }
 

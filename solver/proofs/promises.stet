@@ -2,9 +2,8 @@
 // is built.
 
 import ../../slotfit {
-  Item, Outcome, Standing, Stretch, explains, explains_refusals, has_priority, is_filled,
-  is_kept_promise, is_placement, is_promise, is_shortest_filled, is_well_formed, keeps_no_more,
-  outranks, promises_kept, slots_of, total_value, value_placed,
+  Item, Outcome, Standing, explains, explains_refusals, is_kept_promise, is_placement, is_promise,
+  is_well_formed, keeps_no_more, promises_kept, slots_of, total_value,
 }
 import ./fit { is_crowded_out, is_shortest_full }
 import ./greatest { no_placement_is_worth_more, total_worth, worth_placed }
@@ -51,8 +50,6 @@ pub proof fn ranked_choice_is_explained(
       shortest_explains(ranked, capacities, chosen, slots, index, stretch)
     }
   }
-
-  ranking_is_priority(items, standings, ranked, capacities, outcomes)
 }
 
 // A stretch explains a refusal among the ranked items exactly when it does so in the replan.
@@ -70,23 +67,6 @@ proof fn ranking_is_priority(
 
   claim are_explained(ranked, capacities, outcomes)
     == explains_refusals(items, standings, capacities, outcomes)
-
-  prove every a in 0..items.size {
-    every b in 0..items.size {
-      outranks(ranked, a, b) == has_priority(items, standings, a, b)
-    }
-  }
-
-  prove every stretch: Stretch {
-    is_filled(ranked, capacities, slots, stretch) == is_filled(items, capacities, slots, stretch)
-  }
-
-  prove every index, outcome in outcomes {
-    if outcome is :refused(stretch) {
-      is_shortest_filled(ranked, capacities, slots, index, stretch)
-        == is_shortest_filled(items, capacities, slots, index, stretch)
-    }
-  }
 }
 
 // Two answers whose refusals are all explained refuse the same items, with the same stretches.
@@ -107,6 +87,8 @@ pub proof fn replans_refuse_alike(
   }
 
   spec ranked = range_list(0, items.size).map(index => ranked_item(items, standings, index))
+
+  // Both are answers for the ranked items too, and those have only one set of refusals.
   ranking_is_priority(items, standings, ranked, capacities, a)
   ranking_is_priority(items, standings, ranked, capacities, b)
   refusals_are_unique(ranked, capacities, a, b)
