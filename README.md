@@ -2,7 +2,8 @@
 
 Places items into ordered slots when each item accepts only a consecutive range of them, as when
 deliveries have an earliest and a latest day, and each day can take only so many. It keeps the most
-valuable items, and points to the overcrowded stretch of slots behind each refusal.
+valuable items, and points to the overcrowded stretch of slots behind each refusal. Once customers
+have been told, it can plan again around what they were promised.
 
 Add it to your project with `stet add PATH/TO/slotfit local/slotfit`, and then:
 
@@ -39,11 +40,52 @@ item 3: slot 3
 
 demo/main.stet books a week of deliveries. Build it with `stet build demo/main.stet -o tmp/demo`.
 
+## A second round
+
+To plan again, give each item a `Standing`. It's `:open` if nothing has been promised, `:promised`
+if it has been accepted for some slot in its range, and `:booked(slot)` if it has been told one.
+
+```stet
+import local/slotfit { Item }
+
+fn main() {
+  var items: List<Item> = [
+    Item { earliest: 0, latest: 3, value: 90 },
+    Item { earliest: 0, latest: 1, value: 70 },
+    Item { earliest: 1, latest: 1, value: 20 },
+  ]
+  var standings = slotfit.next_standings(slotfit.place(items, [2, 1, 1, 1]))
+
+  // An order comes in that only slot 0 suits, and then slot 1 closes.
+  items.push(Item { earliest: 0, latest: 0, value: 10 })
+  standings.push(:open)
+
+  plan = slotfit.replan(items, standings, [2, 0, 1, 1])
+  for move in plan.moves { Console.print("item {move.item}: from slot {move.from} to {move.to}") }
+  for index in plan.broken_promises { Console.print("item {index}: promise broken") }
+}
+```
+```text
+item 0: from slot 0 to 2
+item 2: promise broken
+```
+
+- Promised and booked items rank alike, and ahead of every open one. Then value decides, and then
+  list order. Promises that no longer all fit aren't an error: those that lose are refused.
+- As few bookings move as can. If several sets of that size would do, any of them may move, but the
+  same request always gets the same answer. The other kept items then pick from the room that's
+  left, as they do in `place`.
+- **A booking that must never move needs a range of that one slot.** A booking alone confines
+  nothing. With that range the item keeps its slot, or else is refused.
+- A booking whose slot has closed, or is no longer in its range, moves or is refused.
+
 ## Calls
 
 | Call | What it returns |
 |-|-|
 | `place(items, capacities, prefer)` | An `Outcome` for each item, in order: `:placed(slot)` or `:refused(stretch)`. `prefer` is `:early`, the default, or `:late`. |
+| `replan(items, standings, capacities, prefer)` | A `Plan`. Its `outcomes` are like those of `place`, each of its `moves` has an `item`, a `from` and a `to`, and `broken_promises` has the positions of the promised and booked items that were refused. All are in list order. |
+| `next_standings(outcomes)` | The standings for the round after either call. Placed items are booked where they are, and refused ones are open. |
 | `outcome.slot()` | The slot, or none for a refusal. |
 | `Roster(outcomes)` | The placed items, sorted by slot. Make one for each answer. |
 | `roster.occupants(stretch)` | The positions of the items placed in a stretch, in list order. It's empty for a refusal whose slots are all closed. |
@@ -57,17 +99,29 @@ demo/main.stet books a week of deliveries. Build it with `stet build demo/main.s
   early, that's the lowest `latest`, and going late the highest `earliest`. Ties go in list order.
 - `place` fails with a `Problem` that names the slot or the item if a capacity or a value is
   negative, or a range is empty or runs outside the slots.
+- `replan` fails with a `ReplanProblem`: `:request(problem)` for any of those faults,
+  `:booked_outside_slots(item)` for a booked slot that doesn't exist, or `:wrong_standing_count` if
+  there isn't one standing for each item.
 
 For n items and m slots, time grows as (n + m) log (n + m) and memory as n + m. A million items took
 1 to 4 seconds in bench/main.stet, and the whole benchmark needed under 150 MB. Making a roster
 takes n log n, and listing a stretch of k items takes log n + k log k. Many refusals can cite one
 crowded stretch, so in a large report, list each different stretch once.
 
+A replan grows in the same way if no booking has to move. **Otherwise its time can grow faster,** up
+to (n + m)² log m, though its memory still grows as n + m. It then searches in rounds, each of which
+takes (n + m) log m, and there can be n + m of them. With 365 slots, 100,000 bookings and 2,000 new
+orders, with or without a closed week, most of 8,000 generated requests took under 0.2 seconds, and
+the slowest took 2. Many more slots take longer: 100,000 of them, nearly full, took 5 to 9 seconds
+to make 9,000 to 15,000 moves.
+
 ## What's proved
 
 These hold for every input, given that the standard library does what it claims, and no answer is
-rechecked at run time. The claims are in slotfit.stet, roster.stet and proved.stet, apart from the
-last, which is in solver/.
+rechecked at run time. The claims are in slotfit.stet, replan.stet, roster.stet and proved.stet,
+apart from the one about trees, which is in solver/.
+
+Of `place`:
 
 - Every placed item is within its range, and no slot is over its capacity.
 - No other placement, of any of the items, has a greater total value.
@@ -91,22 +145,47 @@ last, which is in solver/.
   pass, or of the time of a whole call. The search for a slot with room is only proved to end within
   m passes. That it's quick over a whole call is only tested.
 
-A module that says `must not panic` can't call `place`, since that line doesn't accept this
-package's proof. Write `must only panic explicitly` there, and on your own function
+Of `replan`:
+
+- Every placed item is within its range, and no slot is over its capacity.
+- No other placement keeps more promises, and none that keeps as many has a greater total value.
+- No promise is broken for the sake of an open item. Even with every open item left out, keeping a
+  broken promise would break one that was kept.
+- Each refusal cites the shortest stretch that covers its range, and is full of items whose ranges
+  are inside it. All of those outrank it: promises first, then value, and then list order.
+- Neither the booked slots nor the preference change which items are refused, or their stretches.
+- No placement of the kept items moves fewer bookings.
+- Apart from the bookings that stay, an item only passes over slots that are full. They hold only
+  such bookings, and items that are more urgent, or as urgent and listed earlier.
+- `moves` and `broken_promises` list all that they should and nothing else, in list order.
+- `next_standings` books each placed item where it is, and leaves the rest open. Replanning with
+  those, early or late, succeeds and changes no outcome, after `place` or `replan`.
+- With every item open, the outcomes are those of `place`.
+- It fails exactly for the faults that are listed above, and names the first. Otherwise it ends with
+  an outcome for each item, and with no overflow or other panic, unless memory or the stack runs
+  out.
+
+A module that says `must not panic` can't call `place` or `replan`, since that line doesn't accept
+this package's proof. Write `must only panic explicitly` there, and on your own function
 `claim never panics except ["deep recursion"]`.
 
 ## What's only tested
 
 - **Time and memory of a whole call.** test/growth.stet counts the work and the memory of placing
-  twelve shapes of request (shapes.tests), and of listing their stretches with a roster, early and
-  late, at two sizes that are 64 times apart. It fails if either count outgrows its promise by more
-  than a tenth. It wouldn't notice a step that's only slow on another shape, or code that's slower
-  by the same factor at every size. The seconds and megabytes above were measured by hand.
-- **The text of a `Problem`,** and that `prefer` is `:early` by default.
+  twelve shapes of request (shapes.tests), of listing their stretches with a roster, and of
+  replanning them when no booking has to move, early and late, at two sizes that are 64 times apart.
+  It fails if either count outgrows its promise by more than a tenth. It wouldn't notice a step
+  that's only slow on another shape, or code that's slower by the same factor at every size. The
+  seconds and megabytes above were measured by hand.
+- **The time of a replan that moves bookings.** test/year.stet replans 19 years of 100,000 bookings
+  or more, and fails if one takes over 10 seconds. Other ranges could be slower than those that were
+  tried. The limits on the growth of its time and memory come from reading the code.
+- **The text of a `Problem` or a `ReplanProblem`,** and that `prefer` is `:early` by default.
 
 The tests also compare every slot, stretch and `Problem` with a plain version (model.tests), on
 generated requests both good and bad, and compare the total value with a search of every placement.
-Run them with `stet test --thorough --scripts`, and the proofs with `stet prove --thorough`.
+They compare a replan's number of moves with such a search too, and with a textbook assignment
+solver. Run them with `stet test --thorough --scripts`, and the proofs with `stet prove --thorough`.
 
 ## How it works
 
@@ -116,3 +195,7 @@ Each step is in solver/, and its lemmas are in solver/proofs/.
    valuable item in that stretch is dropped.
 2. explain.stet replays the final choice, and notes the first stretch to fill up around each refusal.
 3. schedule.stet gives each kept item the first slot with room, most urgent first.
+
+A replan ranks the promises first, and takes the same steps. Before the third, moves.stet decides
+which bookings stay. It starts with each in its own slot, and shifts chains of items out of the
+overfull slots, cheapest in moves first. The bookings that stay are then pinned to their slots.
