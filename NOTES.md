@@ -1,9 +1,12 @@
 # Notes
 
 ## Open questions about the spec
-- **A replan with more or fewer standings than items** fails, before any other fault is looked for.
-  A missing standing could be read as open, but then a list that was cut short by mistake would
-  silently break promises. Should new orders at the end of the list be open by default instead?
+- **A moved booking's nearest slot may be one that another kept item can't do without.** Taking it
+  would leave that item unplaced, or move one more booking, against rules 3, 12 and 13. So a slot
+  only has room for a moved booking if the items that have yet to pick still fit. Otherwise the
+  booking goes further, even for the sake of an open item. Is that what "has room for it" means?
+- **Where several sets of bookings could move, nearness plays no part in which one does.** Another
+  set of the same size might have had less far to go. Should that decide between them?
 
 ## Rules that must always hold
 These hold of `place` and of `replan`, unless they name one. An item *outranks* another if it's
@@ -17,11 +20,11 @@ listed first. To `place`, every item is open.
    used up by items that can't leave it because of their ranges. It's the shortest such stretch.
 5. An item only loses its place to those that outrank it. So no promise is broken for the sake of an
    open item.
-6. Apart from the bookings that stay, the items are placed as early as they can be, or as late,
-   whichever was asked for.
+6. In the room that the bookings leave, the other items are placed as early as they can be, or as
+   late, whichever was asked for.
 7. Every well-formed request gets an answer for each of its items, even if its promises don't all
    fit, or a booked slot has closed or is outside its item's range.
-8. Apart from the bookings that stay, kept items pick their slots most urgent first, and then in
+8. Kept items that aren't booked pick their slots after the bookings, most urgent first, and then in
    list order. Value plays no part.
 9. A failure names a slot or an item that really has that fault.
 10. For n items and m slots, time grows no faster than (n + m) log (n + m), and memory than n + m.
@@ -34,8 +37,13 @@ listed first. To `place`, every item is open.
 15. Replanning an answer's own standings, with nothing else changed, changes no outcome.
 16. Replanning with every item open gives the outcomes that `place` does.
 17. The same request always gets the same answer.
+18. With the unmoved bookings in place, the moved ones pick one at a time, in list order. Each takes
+    the slot in its range that's nearest to its booked one, of those that leave room for all the
+    kept items. Of two that are as near, it takes the earlier going early, and the later going late.
+19. No moved booking passes over a nearer slot in its range that ends up with room to spare.
 
 ## Other rules
+- A replan with more or fewer standings than items fails, before any other fault is looked for.
 - When a request has several faults, the first bad capacity is reported, or else the first bad item.
 - When that item has several, an empty range is reported first, then a range outside the slots, then
   a negative value, and then a booked slot that doesn't exist.
