@@ -1,0 +1,49 @@
+import ../model { Request, checked_counts, item, plain_choice, plain_outcomes, random_request }
+
+fn only(slot: Int) -> Stretch { Stretch { first: slot, last: slot } }
+
+test "a chain of items makes room, though it has to turn back" {
+  var board = Board([item(2, 3, 1), item(0, 3, 1)], [1, 0, 1, 1], [2, 3])
+  expect board.make_room(only(2)) == :found(2)
+  expect board.slots == [3, 0]
+}
+
+test "a pinned item doesn't shift" {
+  var board = Board([item(0, 1, 1), item(0, 2, 1)], [1, 1, 1], [0, 2])
+  expect board.lift(1) == 2
+  board.pin(1, 1)
+  expect board.make_room(only(0)) == :filled(Stretch { first: 0, last: 1 })
+  expect board.slots == [0, 1]
+}
+
+test "it makes room just where one more item would fit" (seed: u32, picks: List<(u8, u8)>) {
+  request = random_request(seed, 30, 12)
+  slots = plain_outcomes(request, :early).map(outcome => outcome.slot())
+  var kept = Request { ..request, items: [] }
+  for index, slot in slots {
+    if slot is not none { kept.items.push(request.items[index]) }
+  }
+
+  var board = Board(request.items, request.capacities, slots)
+  for (start, width) in picks.first_items(20) {
+    first = Int(start) % request.capacities.size
+    last = min(first + Int(width) % 3, request.capacities.size - 1)
+    with_one_more = Request { ..kept, items: kept.items + [item(first, last, 0)] }
+    opening = board.make_room(Stretch { first, last })
+    expect (opening is :found(_)) == not plain_choice(with_one_more).has(false)
+    expect board.slots.map(slot => slot is none) == slots.map(slot => slot is none)
+
+    counts = checked_counts(request, board.slots)
+    match opening {
+      :found(slot) => {
+        expect first <= slot <= last and counts[slot] < request.capacities[slot]
+      }
+      :filled(stretch) => {
+        expect stretch.first <= first and last <= stretch.last
+        expect request.capacities[stretch.first..stretch.last + 1].sum() == kept.items.count(
+          other => stretch.first <= other.earliest and other.latest <= stretch.last
+        )
+      }
+    }
+  }
+}
