@@ -277,6 +277,29 @@ pub fn plain_fewest_moves(request: Request, standings: [Standing], chosen: [Bool
   moves
 }
 
+// Walks outward from a booked slot, to the first other one that the item can take and still leave
+// a place for each of those that are waiting.
+fn plain_nearest(
+  rest: Request,
+  waiting: [Bool],
+  mover: Item,
+  from: Int,
+  prefer: Preference,
+) -> Int {
+  slot_count = rest.capacities.size
+  for distance in 1..slot_count {
+    step = if prefer == :early { -distance } else { distance }
+    for to in [from + step, from - step] {
+      if to < mover.earliest or to > mover.latest or rest.capacities[to] == 0 { continue }
+      var after = copy rest
+      after.capacities[to] -= 1
+      if most_within(after, waiting, 0, slot_count) == waiting.count(waits => waits) { return to }
+    }
+  }
+
+  panic("no slot has room for a moved booking")
+}
+
 // The whole answer to a well-formed replan, given the positions of the items that move. Any set of
 // the right size may do so, which leaves that the one thing that the rules don't settle.
 pub fn plain_plan(
@@ -287,7 +310,7 @@ pub fn plain_plan(
 ) -> Plan {
   var outcomes = plain_outcomes(plain_ranking(request, standings), prefer)
 
-  // The bookings that stay take their slots, and the other kept items pick from what's left.
+  // The bookings that stay take their slots.
   var rest = copy request, picks = outcomes.map(outcome => outcome is :placed(_))
   for index, standing in standings {
     if picks[index] and standing is :booked(slot) and not moved.has(index) {
@@ -297,13 +320,22 @@ pub fn plain_plan(
     }
   }
 
-  var moves = List<Move>(), broken_promises = List<Int>()
-  for index, placement in plain_slots(rest, picks, prefer) {
-    if placement is some(to) {
+  // Those that move pick next, in list order.
+  var moves = List<Move>()
+  for index, standing in standings {
+    if picks[index] and standing is :booked(from) {
+      picks[index] = false
+      to = plain_nearest(rest, picks, request.items[index], from, prefer)
       outcomes[index] = :placed(to)
-      if standings[index] is :booked(from) { moves.push(Move { item: index, from, to }) }
+      rest.capacities[to] -= 1
+      moves.push(Move { item: index, from, to })
     }
+  }
 
+  // The other kept items pick from what's left.
+  var broken_promises = List<Int>()
+  for index, placement in plain_slots(rest, picks, prefer) {
+    if placement is some(slot) { outcomes[index] = :placed(slot) }
     if outcomes[index] is :refused(_) and standings[index] != :open { broken_promises.push(index) }
   }
 
@@ -313,7 +345,14 @@ pub fn plain_plan(
 // Checks a replan against the plain versions of all its rules.
 pub fn expect_plain_plan(request: Request, standings: [Standing], prefer: Preference, plan: Plan) {
   expect plan == plain_plan(request, standings, plan.moves.map(move => move.item), prefer)
-  _ = checked_counts(request, plan.outcomes.map(outcome => outcome.slot()))
+  counts = checked_counts(request, plan.outcomes.map(outcome => outcome.slot()))
+  for move in plan.moves {
+    for slot in request.items[move.item].earliest..=request.items[move.item].latest {
+      is_nearer = (slot - move.from).abs() < (move.to - move.from).abs()
+      if is_nearer { expect counts[slot] == request.capacities[slot] }
+    }
+  }
+
   chosen = plan.outcomes.map(outcome => outcome is :placed(_))
   expect plan.moves.size == plain_fewest_moves(request, standings, chosen)
 }

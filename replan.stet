@@ -28,7 +28,8 @@ ReplanProblem is Shown {
 }
 
 // Places items as `place` does, but keeps promised and booked ones ahead of every open one, and
-// moves as few bookings as it can. `standings` has one for each item.
+// moves as few bookings as it can, each to the nearest slot that has room for it. `standings` has
+// one for each item.
 pub fn replan(
   items: [Item],
   standings: [Standing],
@@ -117,8 +118,8 @@ fn rank_promises_first(items: [Item], standings: [Standing]) -> List<Item> {
   ranked
 }
 
-// Gives a slot to each chosen item. With the bookings that stay pinned to theirs, the rest pick
-// from the room that's left.
+// Gives a slot to each chosen item. The bookings that stay are pinned to theirs, and then those
+// that move. The rest pick from the room that's left.
 fn schedule_around_bookings(
   items: [Item],
   standings: [Standing],
@@ -133,7 +134,8 @@ fn schedule_around_bookings(
   claim rest_take_turns(items, standings, capacities, result, prefer)
 
   fewest = fewest_moves(items, standings, capacities, chosen)
-  pinned = pin_unmoved(items, standings, fewest)
+  unmoved = pin_unmoved(items, standings, fewest)
+  pinned = pin_moved(unmoved, standings, capacities, fewest, prefer)
   proof pinned_items_fit(items, standings, capacities, chosen, fewest, pinned)
   slots = match prefer {
     :early => schedule_early(pinned, capacities, chosen, by_deadline(pinned))

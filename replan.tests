@@ -53,11 +53,57 @@ test "when a slot closes, its booking moves and a lesser promise is broken" {
     == Plan { outcomes: plan.outcomes, moves: [], broken_promises: [] }
 }
 
-test "a booking that's no longer in its range moves, and picks by the preference" {
-  (prefer, to) = each((Preference.early, 2), (Preference.late, 3))
+test "a booking that's no longer in its range moves to the nearest slot that is" {
+  prefer = each(Preference.all)
   plan = replan([item(2, 3, 5), item(0, 3, 5)], [:booked(0), :booked(1)], [1, 1, 1, 1], prefer)
-  expect plan.outcomes == placed([to, 1])
-  expect plan.moves == [Move { item: 0, from: 0, to }]
+  expect plan.outcomes == placed([2, 1])
+  expect plan.moves == [Move { item: 0, from: 0, to: 2 }]
+}
+
+test "closed slots count towards how far a booking moves" {
+  plan = replan([item(0, 6, 5)], [:booked(4)], [1, 1, 1, 1, 0, 0, 1], each(Preference.all))
+  expect plan.moves == [Move { item: 0, from: 4, to: 3 }]
+}
+
+test "the preference decides between two slots that are equally near" {
+  (prefer, to) = each((Preference.early, 1), (Preference.late, 3))
+  expect replan([item(0, 4, 5)], [:booked(2)], [1, 1, 0, 1, 1], prefer).outcomes == placed([to])
+}
+
+test "moved bookings pick in list order, whatever their values and urgency" {
+  (prefer, last) = each((Preference.early, 0), (Preference.late, 6))
+  items = [item(0, 6, 5), item(1, 5, 90), item(0, 6, 50)]
+  plan = replan(items, [Standing.booked(3); 3], [1, 1, 1, 0, 0, 0, 1], prefer)
+  expect plan.outcomes == placed([2, 1, last])
+}
+
+test "a moved booking picks before a promised item" {
+  (prefer, slot) = each((Preference.early, 4), (Preference.late, 5))
+  plan =
+    replan([item(1, 5, 99), item(0, 5, 5)], [:promised, :booked(2)], [1, 1, 0, 0, 1, 1], prefer)
+  expect plan.outcomes == placed([slot, 1])
+  expect plan.moves == [Move { item: 1, from: 2, to: 1 }]
+}
+
+test "a booking that gives up its place passes over one that stays" {
+  items = [item(0, 5, 5), item(3, 3, 1), item(0, 5, 5)]
+  plan = replan(items, [:booked(3), :open, :booked(2)], [1; 6], each(Preference.all))
+  expect plan.outcomes == placed([4, 3, 2])
+  expect plan.moves == [Move { item: 0, from: 3, to: 4 }]
+}
+
+test "a moved booking leaves a nearer slot to an item that has no other" {
+  standing = each(Standing.open, :promised, :booked(2))
+  items = [item(0, 4, 90), item(1, 2, 1)]
+  plan = replan(items, [:booked(2), standing], [1, 1, 0, 0, 0], each(Preference.all))
+  expect plan.outcomes == placed([0, 1])
+}
+
+test "a moved booking takes a nearer slot if a chain of other items can make way" {
+  items = [item(0, 4, 5), item(1, 2, 9), item(2, 3, 9), item(3, 4, 9)]
+  standings: List<Standing> = [:booked(0), :open, :promised, :open]
+  plan = replan(items, standings, [0, 1, 1, 1, 1], each(Preference.all))
+  expect plan.outcomes == placed([1, 2, 3, 4])
 }
 
 test "the largest values and capacities don't overflow in a replan" {

@@ -7,6 +7,7 @@ import ./roster
 import ./solver/choose { choose }
 import ./solver/explain { explain }
 import ./solver/moves { fewest_moves }
+import ./solver/nearest { pin_moved }
 import ./solver/order { by_deadline }
 import ./solver/proofs/earliest { no_rearrangement_is_ahead }
 import ./solver/proofs/fit { fits }
