@@ -67,18 +67,25 @@ pub fn Board.pin(edit self, index: Int, slot: Int) {
 // Shifts items until some slot in `wanted` has room. If none can have any, it changes nothing, and
 // returns a filled stretch that covers them all.
 //
-// While a stretch is full, an item that could leave it widens it by its own range.
+// The `seen` slots are full, and `stretch` is widened to cover their items' ranges. Each pass looks
+// only at new slots, which keeps a long chain of short ranges cheap.
 pub fn Board.make_room(edit self, wanted: Stretch) -> Opening {
-  var stretch = wanted, links = List<Link>()
-  loop {
-    if @with_room.weakest(stretch.first, stretch.last) is some(bid) {
-      return :found(@follow(links, bid.index))
+  var stretch = wanted, seen = Stretch { first: wanted.first, last: wanted.first - 1 }
+  var links = List<Link>()
+  while seen != stretch {
+    Stretch { first, last } = next_part(wanted, seen, stretch)
+    if @with_room.weakest(first, last) is some(bid) { return :found(@follow(links, bid.index)) }
+    for furthest in [@starts.lowest_in(first, last), @ends.lowest_in(first, last)] {
+      index = furthest?.index else continue
+      wider = hull(stretch, @items[index].earliest, @items[index].latest)
+      if wider != stretch { links.push(Link { index, stretch }) }
+      stretch = wider
     }
 
-    index = @furthest_leaver(stretch) else return :filled(stretch)
-    links.push(Link { index, stretch })
-    stretch = hull(stretch, @items[index].earliest, @items[index].latest)
+    seen = hull(seen, first, last)
   }
+
+  :filled(stretch)
 }
 
 // Returns the shortest stretch that covers another, and the slots from `first` to `last`.
@@ -86,13 +93,15 @@ pub fn hull(stretch: Stretch, first: Int, last: Int) -> Stretch {
   Stretch { first: min(stretch.first, first), last: max(stretch.last, last) }
 }
 
-// Returns the item in a stretch whose range reaches furthest out of it, or none if none can leave.
-fn Board.furthest_leaver(self, stretch: Stretch) -> Int? {
-  start = try @starts.lowest_in(stretch.first, stretch.last)
-  end = try @ends.lowest_in(stretch.first, stretch.last)
-  back = stretch.first - start.value
-  ahead = -end.value - stretch.last
-  if max(back, ahead) <= 0 { none } else if back > ahead { start.index } else { end.index }
+// Returns the slots of a stretch on one side of those that have been seen. It takes the side that's
+// nearer to `wanted`, so that a long chain on the other doesn't hide a short one.
+fn next_part(wanted: Stretch, seen: Stretch, stretch: Stretch) -> Stretch {
+  is_back_nearer = wanted.first - seen.first < seen.last - wanted.last
+  if seen.last == stretch.last or (stretch.first < seen.first and is_back_nearer) {
+    Stretch { first: stretch.first, last: seen.first - 1 }
+  } else {
+    Stretch { first: seen.last + 1, last: stretch.last }
+  }
 }
 
 // Passes the room in a slot back into each link's stretch in turn, and returns where it ends up.

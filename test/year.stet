@@ -82,6 +82,32 @@ fn alternating_year() -> Year {
   year
 }
 
+// Any day suits each booking, and the days from 100 to 106 close.
+fn closed_week_year() -> Year {
+  Year {
+    items: List.filled(274 * days, Item { earliest: 0, latest: days - 1, value: 10 }),
+    standings: List.filled_by(274 * days, at => Standing.booked(at / 274)),
+    capacities: List.filled_by(days, day => if 100 <= day <= 106 { 0 } else { 300 }),
+  }
+}
+
+// Every booking is in the last day, which closes, and only the first has room. Each day between is
+// needed by a new order, which only shows by following the whole chain of them.
+fn blocked_year() -> Year {
+  var year = Year {
+    items: List.filled(booking_count, Item { earliest: 0, latest: days - 1, value: 10 }),
+    standings: List.filled(booking_count, Standing.booked(days - 1)),
+    capacities: [booking_count] + List.filled(days - 2, 1) + [0],
+  }
+
+  for day in 1..days - 1 {
+    year.items.push(Item { earliest: max(day - 1, 1), latest: day, value: 1 })
+    year.standings.push(:open)
+  }
+
+  year
+}
+
 // Replans a year, and panics if that's too slow or breaks a range or a capacity.
 fn timed_plan(name: Str, year: Year, prefer: Preference) -> Plan {
   start = Clock.monotonic()
@@ -108,6 +134,20 @@ fn main() {
     are_short = plan.moves.all(move => move.from % 2 == 0 and move.to == move.from + 1)
     if placed != 107_380 or plan.moves.size != 1_820 or not are_short { panic("the plan is wrong") }
   }
+
+  for (prefer, distance) in [(Preference.early, 41_608), (Preference.late, 41_788)] {
+    plan = timed_plan("a closed week", closed_week_year(), prefer)
+    targets = plan.moves.map(move => move.to)
+    is_right = plan.outcomes.all(outcome => outcome is :placed(_))
+      and plan.moves.size == 1_918
+      and targets.min() == 66
+      and targets.max() == 146
+      and plan.moves.sum(move => (move.to - move.from).abs()) == distance
+    if not is_right { panic("the plan is wrong") }
+  }
+
+  blocked = timed_plan("blocked days", blocked_year(), :early)
+  if blocked.moves.count(move => move.to == 0) != booking_count { panic("the plan is wrong") }
 
   for ranges in Ranges.all {
     for spare in Spare.all {
