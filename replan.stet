@@ -59,14 +59,29 @@ pub fn replan(
     }
   }
 
-  // No placement of the kept items moves fewer bookings, and the rest pick from the room that's
-  // left.
+  // No placement of the kept items moves fewer bookings. Those that move pick the nearest slots,
+  // and the rest pick from the room that's left.
   claim if succeeds {
     moves_fewest(items, standings, capacities, slots_of(result.outcomes))
   }
 
   claim if succeeds {
+    moves_are_nearest(items, standings, capacities, slots_of(result.outcomes), prefer)
+  }
+
+  claim if succeeds {
     rest_take_turns(items, standings, capacities, slots_of(result.outcomes), prefer)
+  }
+
+  // No customer is sent past a slot that suits them, and that's left with room to spare.
+  claim if succeeds {
+    every move in result.moves {
+      every slot in items[move.item].earliest..=items[move.item].latest {
+        if (slot - move.from).abs() < (move.to - move.from).abs() {
+          load(slots_of(result.outcomes), slot) == capacities[slot]
+        }
+      }
+    }
   }
 
   claim if succeeds { lists_changes(standings, result) }
@@ -79,6 +94,7 @@ pub fn replan(
   slots = schedule_around_bookings(ranked, standings, capacities, chosen, prefer)
   plan = plan_of(standings, slots, stretches)
 
+  proof nearer_slots_are_full(ranked, standings, capacities, slots, prefer)
   proof ranked_choice_is_explained(items, standings, ranked, capacities, chosen, plan.outcomes)
   prove every other: List<Int?> {
     if is_placement(items, capacities, other) { keeps_no_more(items, standings, other, slots) }
@@ -127,22 +143,28 @@ fn schedule_around_bookings(
   chosen: [Bool],
   prefer: Preference,
 ) -> List<Int?> {
-  proved require fits(items, capacities, chosen) and standings.size == items.size
+  proved require fits(items, capacities, chosen)
+  proved require are_bookable(standings, items.size, capacities.size)
   claim is_placement(items, capacities, result)
   claim every index, slot in result { (slot is not none) == chosen[index] }
   claim moves_fewest(items, standings, capacities, result)
+  claim moves_are_nearest(items, standings, capacities, result, prefer)
   claim rest_take_turns(items, standings, capacities, result, prefer)
 
   fewest = fewest_moves(items, standings, capacities, chosen)
-  unmoved = pin_unmoved(items, standings, fewest)
-  pinned = pin_moved(unmoved, standings, capacities, fewest, prefer)
-  proof pinned_items_fit(items, standings, capacities, chosen, fewest, pinned)
+  var pinned = pin_unmoved(items, standings, fewest)
+  spec unmoved = pinned
+  pinned = pin_moved(pinned, standings, capacities, fewest, prefer)
+  prove fewest.map(slot => slot is not none) == chosen
   slots = match prefer {
     :early => schedule_early(pinned, capacities, chosen, by_deadline(pinned))
     :late => schedule_late(pinned, capacities, chosen)
   }
 
-  proof schedule_keeps_fewest_moves(items, standings, capacities, fewest, pinned, slots, prefer)
+  proof schedule_keeps_fewest_moves(items, standings, capacities, fewest, unmoved, slots)
+  proof schedule_keeps_the_picks(
+    items, standings, capacities, fewest, unmoved, pinned, slots, prefer,
+  )
   slots
 }
 
@@ -333,8 +355,51 @@ pub spec fn stays(standings: [Standing], slots: [Int?], index: Int) -> Bool {
     and booked == slot
 }
 
-// Whether each placed item, unless it's a booking that stays, only passed over slots that are full
-// of such bookings and of items whose turn came first.
+// Whether slot `a` is nearer to a booked slot than `b` is, or as near and on the preferred side.
+pub spec fn is_nearer(a: Int, b: Int, booked: Int, prefer: Preference) -> Bool {
+  to_a = max(a - booked, booked - a)
+  to_b = max(b - booked, booked - b)
+  to_a < to_b or (to_a == to_b and if prefer == :early { a < b } else { a > b })
+}
+
+// Whether `other` agrees with `slots` on each booking that has its slot before item `index` picks.
+pub spec fn agrees_before(standings: [Standing], slots: [Int?], other: [Int?], index: Int) -> Bool {
+  other.size == slots.size and every at, slot in slots {
+    if stays(standings, slots, at) or (at < index and is_moved(standings, slots, at)) {
+      other[at] == slot
+    }
+  }
+}
+
+// Whether no placement of the kept items gives a moved booking a nearer slot, without disturbing a
+// booking that stays, or one that moved and is listed earlier.
+pub spec fn moves_are_nearest(
+  items: [Item],
+  standings: [Standing],
+  capacities: [Int],
+  slots: [Int?],
+  prefer: Preference,
+) -> Bool {
+  every other: List<Int?> {
+    every index, standing in standings {
+      if is_moved(standings, slots, index)
+          and is_rearrangement(items, capacities, slots, other)
+          and agrees_before(standings, slots, other, index)
+          and standing is :booked(from)
+          and slots[index] is some(to)
+          and other[index] is some(instead) {
+        not is_nearer(instead, to, from, prefer)
+      }
+    }
+  }
+}
+
+pub spec fn is_booked(standings: [Standing], index: Int) -> Bool {
+  0 <= index < standings.size and standings[index] is :booked(_)
+}
+
+// Whether each placed item that isn't booked only passed over slots that are full of bookings, and
+// of items whose turn came first.
 pub spec fn rest_take_turns(
   items: [Item],
   standings: [Standing],
@@ -343,13 +408,13 @@ pub spec fn rest_take_turns(
   prefer: Preference,
 ) -> Bool {
   slots.size == items.size and every index, item in items {
-    if slots[index] is some(own) and not stays(standings, slots, index) {
+    if slots[index] is some(own) and not is_booked(standings, index) {
       (every slot, capacity in capacities {
         if would_prefer(item, slot, own, prefer) { load(slots, slot) == capacity }
       })
         and every other in 0..items.size {
           if slots[other] is some(taken) and would_prefer(item, taken, own, prefer) {
-            stays(standings, slots, other) or picks_before(items, other, index, prefer)
+            is_booked(standings, other) or picks_before(items, other, index, prefer)
           }
         }
     }

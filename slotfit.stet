@@ -7,13 +7,15 @@ import ./roster
 import ./solver/choose { choose }
 import ./solver/explain { explain }
 import ./solver/moves { fewest_moves }
-import ./solver/nearest { pin_moved }
+import ./solver/nearest { are_bookable, pin_moved }
 import ./solver/order { by_deadline }
 import ./solver/proofs/earliest { no_rearrangement_is_ahead }
 import ./solver/proofs/fit { fits }
 import ./solver/proofs/greatest { no_placement_has_more_value }
 import ./solver/proofs/outcomes { shortest_explains }
-import ./solver/proofs/pinned { is_pinned, pinned_items_fit, schedule_keeps_fewest_moves }
+import ./solver/proofs/pinned {
+  is_pinned, nearer_slots_are_full, schedule_keeps_fewest_moves, schedule_keeps_the_picks,
+}
 import ./solver/proofs/promises { is_ranked, no_placement_keeps_more, ranked_choice_is_explained }
 import ./solver/schedule { schedule_early, schedule_late }
 

@@ -1,19 +1,31 @@
 // A placement whose items can shift within their ranges, to make room in a chosen run of slots.
 
-import ../slotfit { Item, Stretch }
+import ../slotfit { Item, Stretch, is_filled, is_in_bounds, is_placement, is_within, load }
 import ./pool { Bid, Pool }
+import ./proofs/loads { is_placed_in, load_by_index }
+import ./proofs/turns { keep_same_items }
+import ./proofs/unique { count_grows }
 import ./sorted_pool { SortedPool }
+
+part proofs/board
 
 // `with_room` holds one bid for each slot that has room. `starts` and `ends` file each placed item
 // under its slot, unless it has no other to go to. Their lowest bids reach the furthest.
 pub type Board {
   pub readonly items: List<Item>,
   pub readonly slots: List<Int?>,
+  pub readonly capacities: ProofOnly<List<Int>>,
   room: List<Int>,
   with_room: Pool,
   starts: SortedPool,
   ends: SortedPool,
 }
+  claim is_in_bounds(@items, @capacities) and is_placement(@items, @capacities, @slots)
+  claim @room.size == @capacities.size
+    and every slot, room in @room { room == @capacities[slot] - load(@slots, slot) }
+  claim marks_room(@with_room, @room)
+  claim files(@starts, :start, @items, @slots, @room.size)
+  claim files(@ends, :end, @items, @slots, @room.size)
 
 // A slot that has room, or else a stretch that's filled by items which can't leave it.
 pub type Opening = found(Int) | filled(Stretch)
@@ -22,14 +34,23 @@ pub type Opening = found(Int) | filled(Stretch)
 data Link { index: Int, stretch: Stretch }
 
 pub fn Board.new(items: [Item], capacities: [Int], slots: [Int?]) -> Board {
+  proved require is_in_bounds(items, capacities) and is_placement(items, capacities, slots)
+  claim result.items == items and result.capacities == capacities and result.slots == slots
+
   var with_room = Pool(capacities.size)
   for slot, capacity in capacities {
+    invariant with_room.slot_count == capacities.size
+    invariant every other in 0..capacities.size {
+      is_marked(with_room, other, other < slot and capacities[other] > 0)
+    }
+
     if capacity > 0 { with_room.add(slot, Bid { value: 0, index: slot }) }
   }
 
   var board = Board {
     items: copy items,
     slots: List.filled(items.size, none),
+    capacities: proof_only(capacities),
     room: copy capacities,
     with_room,
     starts: SortedPool(capacities.size),
@@ -37,7 +58,14 @@ pub fn Board.new(items: [Item], capacities: [Int], slots: [Int?]) -> Board {
   }
 
   for index, placement in slots {
-    if placement is some(slot) { board.put(index, slot) }
+    invariant board.items == items and board.capacities == capacities
+    invariant every other, at in board.slots {
+      at == if other < index { slots[other] } else { none }
+    }
+
+    slot = placement else continue
+    proof part_has_room(board.slots, slots, index, slot)
+    board.put(index, slot)
   }
 
   board
@@ -45,6 +73,12 @@ pub fn Board.new(items: [Item], capacities: [Int], slots: [Int?]) -> Board {
 
 // Takes an item off the board, and returns the slot that it was in.
 pub fn Board.lift(edit self, index: Int) -> Int {
+  proved require 0 <= index < @slots.size and @slots[index] is not none
+  claim @items == old @items and @capacities == old @capacities
+  claim (old @slots)[index] == some(result) and @slots == (old @slots).with_item_at(index, none)
+  claim @has_room(result)
+
+  spec before = self
   slot = @slots[index] else panic("the item isn't on the board")
   item = @items[index]
   @slots[index] = none
@@ -55,11 +89,17 @@ pub fn Board.lift(edit self, index: Int) -> Int {
     @ends.remove(slot, Bid { value: -item.latest, index })
   }
 
+  proof count_after_change(@items, before.slots, index, none)
   slot
 }
 
 // Puts a lifted item in a slot that has room, and narrows its range so that it stays there.
 pub fn Board.pin(edit self, index: Int, slot: Int) {
+  proved require 0 <= index < @slots.size and @slots[index] is none and @has_room(slot)
+  claim @capacities == old @capacities and @slots == (old @slots).with_item_at(index, some(slot))
+  claim @items == (old @items).with_item_at(index, @items[index])
+  claim @items[index].earliest == slot and @items[index].latest == slot
+
   @items[index] = Item { ..@items[index], earliest: slot, latest: slot }
   @put(index, slot)
 }
@@ -70,18 +110,42 @@ pub fn Board.pin(edit self, index: Int, slot: Int) {
 // The `seen` slots are full, and `stretch` is widened to cover their items' ranges. Each pass looks
 // only at new slots, which keeps a long chain of short ranges cheap.
 pub fn Board.make_room(edit self, wanted: Stretch) -> Opening {
+  proved require 0 <= wanted.first <= wanted.last < @capacities.size
+  claim @items == old @items and @capacities == old @capacities
+  claim keep_same_items(old @slots, @slots)
+  claim match result {
+    :found(slot) => is_in(slot, wanted) and @has_room(slot)
+    :filled(stretch) => @slots == old @slots
+      and covers(stretch, wanted)
+      and is_filled(@items, @capacities, @slots, stretch)
+  }
+
   var stretch = wanted, seen = Stretch { first: wanted.first, last: wanted.first - 1 }
   var links = List<Link>()
   while seen != stretch {
+    invariant covers(stretch, seen) and seen.first <= wanted.first <= seen.last + 1
+    invariant 0 <= stretch.first and stretch.last < @room.size
+    invariant is_chain(@items, @slots, wanted, links, stretch)
+    invariant every slot in seen.first..=seen.last { @room[slot] == 0 }
+    invariant are_held(@items, @slots, seen, stretch)
+    decreases @room.size - (seen.last - seen.first)
+
     Stretch { first, last } = next_part(wanted, seen, stretch)
-    if @with_room.weakest(first, last) is some(bid) { return :found(@follow(links, bid.index)) }
-    for furthest in [@starts.lowest_in(first, last), @ends.lowest_in(first, last)] {
-      index = furthest?.index else continue
-      wider = hull(stretch, @items[index].earliest, @items[index].latest)
-      if wider != stretch { links.push(Link { index, stretch }) }
-      stretch = wider
+    if @with_room.weakest(first, last) is some(bid) {
+      return :found(@follow(proof_only(wanted), links, proof_only(stretch), bid.index))
     }
 
+    start = @starts.lowest_in(first, last)
+    end = @ends.lowest_in(first, last)
+    if start is some(bid) {
+      @widen(proof_only(wanted), edit links, edit stretch, bid.index)
+    }
+
+    if end is some(bid) {
+      @widen(proof_only(wanted), edit links, edit stretch, bid.index)
+    }
+
+    proof furthest_hold_all(self, first, last, start, end, stretch)
     seen = hull(seen, first, last)
   }
 
@@ -96,6 +160,9 @@ pub fn hull(stretch: Stretch, first: Int, last: Int) -> Stretch {
 // Returns the slots of a stretch on one side of those that have been seen. It takes the side that's
 // nearer to `wanted`, so that a long chain on the other doesn't hide a short one.
 fn next_part(wanted: Stretch, seen: Stretch, stretch: Stretch) -> Stretch {
+  require 0 <= seen.first <= wanted.first <= wanted.last,
+    wanted.first - 1 <= seen.last <= stretch.last
+
   is_back_nearer = wanted.first - seen.first < seen.last - wanted.last
   if seen.last == stretch.last or (stretch.first < seen.first and is_back_nearer) {
     Stretch { first: stretch.first, last: seen.first - 1 }
@@ -104,10 +171,47 @@ fn next_part(wanted: Stretch, seen: Stretch, stretch: Stretch) -> Stretch {
   }
 }
 
+// Widens a stretch to cover the range of an item that's in it, and notes the link if it had to.
+fn Board.widen(
+  self,
+  wanted: ProofOnly<Stretch>,
+  edit links: List<Link>,
+  edit stretch: Stretch,
+  index: Int,
+) {
+  proved require is_chain(@items, @slots, wanted, links, stretch) and stretch.holds(@slots, index)
+  claim is_chain(@items, @slots, wanted, links, stretch)
+  claim stretch == hull(old stretch, @items[index].earliest, @items[index].latest)
+
+  wider = hull(stretch, @items[index].earliest, @items[index].latest)
+  if wider != stretch { links.push(Link { index, stretch }) }
+  stretch = wider
+}
+
 // Passes the room in a slot back into each link's stretch in turn, and returns where it ends up.
-fn Board.follow(edit self, links: [Link], with_room: Int) -> Int {
+fn Board.follow(
+  edit self,
+  wanted: ProofOnly<Stretch>,
+  links: [Link],
+  widest: ProofOnly<Stretch>,
+  with_room: Int,
+) -> Int {
+  proved require is_chain(@items, @slots, wanted, links, widest)
+  proved require is_in(with_room, widest) and @has_room(with_room)
+  claim @items == old @items and @capacities == old @capacities
+  claim keep_same_items(old @slots, @slots) and is_in(result, wanted) and @has_room(result)
+
   var slot = with_room
-  for link in reverse links {
+  for at, link in reverse links {
+    invariant @items == old @items and @capacities == old @capacities
+    invariant keep_same_items(old @slots, @slots)
+    invariant @has_room(slot) and is_in(slot, stretch_at(links, widest, at))
+
+    // An item can be in two links. Once it has shifted, the room is where it was.
+    invariant every earlier in links[..at] {
+      is_in(slot, earlier.stretch) or earlier.stretch.holds(@slots, earlier.index)
+    }
+
     if link.stretch.first <= slot <= link.stretch.last { continue }
     from = @lift(link.index)
     @put(link.index, slot)
@@ -118,6 +222,12 @@ fn Board.follow(edit self, links: [Link], with_room: Int) -> Int {
 }
 
 fn Board.put(edit self, index: Int, slot: Int) {
+  proved require 0 <= index < @slots.size and @slots[index] is none and @has_room(slot)
+  proved require @items[index].earliest <= slot <= @items[index].latest
+  claim @items == old @items and @capacities == old @capacities
+  claim @slots == (old @slots).with_item_at(index, some(slot))
+
+  proof count_after_change(@items, @slots, index, some(slot))
   item = @items[index]
   @slots[index] = slot
   @room[slot] -= 1
@@ -126,4 +236,14 @@ fn Board.put(edit self, index: Int, slot: Int) {
     @starts.add(slot, Bid { value: item.earliest, index })
     @ends.add(slot, Bid { value: -item.latest, index })
   }
+}
+
+pub spec fn Board.has_room(self, slot: Int) -> Bool {
+  0 <= slot < @capacities.size and load(@slots, slot) < @capacities[slot]
+}
+
+pub spec fn is_in(slot: Int, stretch: Stretch) -> Bool { stretch.first <= slot <= stretch.last }
+
+pub spec fn covers(outer: Stretch, inner: Stretch) -> Bool {
+  outer.first <= inner.first and inner.last <= outer.last
 }

@@ -1,10 +1,12 @@
-// Shows that the bookings which stay can be pinned to their slots, and the items scheduled again.
-// Nothing here is built.
+// Shows that the bookings can be pinned to their slots, and the items scheduled again. Nothing here
+// is built.
 
 import ../../slotfit {
   Item, Preference, Standing, is_in_bounds, is_moved, is_packed, is_placement, is_rearrangement,
-  move_count, moves_fewest, respects_turns, rest_take_turns, stays,
+  move_count, moves_fewest, respects_turns, rest_take_turns, stays, agrees_before, is_booked,
+  is_nearer, load, moves_are_nearest,
 }
+import ../nearest { is_nearest, pins_moved_before, ranges_at_turn }
 import ./fit { capacity, confined, fits }
 import ./loads { stretch_load }
 import ./outcomes { places_chosen }
@@ -22,29 +24,25 @@ pub spec fn is_pinned(items: [Item], standings: [Standing], slots: [Int?], pinne
   }
 }
 
-pub proof fn pinned_items_fit(
-  items: [Item],
-  standings: [Standing],
-  capacities: [Int],
-  chosen: [Bool],
-  slots: [Int?],
-  pinned: [Item],
-) {
+pub proof fn placed_items_fit(items: [Item], capacities: [Int], chosen: [Bool], slots: [Int?]) {
   require is_in_bounds(items, capacities), places_chosen(items, capacities, chosen, slots)
-  require is_pinned(items, standings, slots, pinned)
-  claim fits(pinned, capacities, chosen)
+  claim fits(items, capacities, chosen)
 
   prove every first in 0..capacities.size {
     every last in first..capacities.size {
-      confined(pinned, chosen, first, last) <= capacity(capacities, first, last)
+      confined(items, chosen, first, last) <= capacity(capacities, first, last)
     }
   } by {
-    stretch_load(pinned, capacities, slots, first, last)
+    stretch_load(items, capacities, slots, first, last)
   }
 }
 
+pub spec fn have_same_stays(standings: [Standing], a: [Int?], b: [Int?]) -> Bool {
+  every index in 0..standings.size { stays(standings, a, index) == stays(standings, b, index) }
+}
+
 // The new schedule moves no booking that `fewest` didn't. It can't move fewer either, so none of
-// the others lands in its booked slot, and the items that picked are just those that don't stay.
+// the others lands in its booked slot.
 pub proof fn schedule_keeps_fewest_moves(
   items: [Item],
   standings: [Standing],
@@ -52,15 +50,13 @@ pub proof fn schedule_keeps_fewest_moves(
   fewest: [Int?],
   pinned: [Item],
   slots: [Int?],
-  prefer: Preference,
 ) {
   require is_placement(items, capacities, fewest),
     moves_fewest(items, standings, capacities, fewest)
   require standings.size == items.size, is_pinned(items, standings, fewest, pinned)
   require is_placement(pinned, capacities, slots), keep_same_items(fewest, slots)
-  require is_packed(pinned, capacities, slots, prefer), respects_turns(pinned, slots, prefer)
   claim is_placement(items, capacities, slots) and moves_fewest(items, standings, capacities, slots)
-  claim rest_take_turns(items, standings, capacities, slots, prefer)
+  claim have_same_stays(standings, slots, fewest)
 
   prove is_rearrangement(items, capacities, fewest, slots)
   prove every index in 0..items.size {
@@ -78,6 +74,74 @@ pub proof fn schedule_keeps_fewest_moves(
         at => is_moved(standings, slots, at),
         at => is_moved(standings, fewest, at),
       )
+    }
+  }
+}
+
+// Every booking is pinned, so the schedule leaves it in the slot that it picked.
+pub proof fn schedule_keeps_the_picks(
+  items: [Item],
+  standings: [Standing],
+  capacities: [Int],
+  fewest: [Int?],
+  unmoved: [Item],
+  pinned: [Item],
+  slots: [Int?],
+  prefer: Preference,
+) {
+  require standings.size == items.size, is_pinned(items, standings, fewest, unmoved)
+  require pins_moved_before(unmoved, standings, capacities, fewest, pinned, prefer, items.size)
+  require is_placement(pinned, capacities, slots), keep_same_items(fewest, slots)
+  require have_same_stays(standings, slots, fewest)
+  require is_packed(pinned, capacities, slots, prefer), respects_turns(pinned, slots, prefer)
+  claim rest_take_turns(items, standings, capacities, slots, prefer)
+  claim moves_are_nearest(items, standings, capacities, slots, prefer)
+
+  prove every index in 0..items.size {
+    is_moved(standings, slots, index) == is_moved(standings, fewest, index)
+  }
+
+  prove every other: List<Int?> {
+    every index, standing in standings {
+      if is_moved(standings, slots, index)
+          and is_rearrangement(items, capacities, slots, other)
+          and agrees_before(standings, slots, other, index)
+          and standing is :booked(from)
+          and slots[index] is some(to)
+          and other[index] is some(instead) {
+        not is_nearer(instead, to, from, prefer)
+      }
+    }
+  } by {
+    prove is_rearrangement(ranges_at_turn(unmoved, pinned, index), capacities, fewest, other)
+  }
+}
+
+// If a nearer slot had room to spare, the booking could go there and disturb no other item.
+pub proof fn nearer_slots_are_full(
+  items: [Item],
+  standings: [Standing],
+  capacities: [Int],
+  slots: [Int?],
+  prefer: Preference,
+) {
+  require is_in_bounds(items, capacities), is_placement(items, capacities, slots)
+  require standings.size == items.size,
+    moves_are_nearest(items, standings, capacities, slots, prefer)
+  claim every index, item in items {
+    every slot in item.earliest..=item.latest {
+      if standings[index] is :booked(from)
+          and slots[index] is some(to)
+          and is_nearer(slot, to, from, prefer) {
+        load(slots, slot) == capacities[slot]
+      }
+    }
+  } by {
+    spec other = slots.with_item_at(index, some(slot))
+    if load(slots, slot) < capacities[slot] {
+      prove is_moved(standings, slots, index)
+      prove is_rearrangement(items, capacities, slots, other)
+      prove agrees_before(standings, slots, other, index)
     }
   }
 }
