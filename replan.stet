@@ -155,7 +155,6 @@ fn schedule_around_bookings(
   var pinned = pin_unmoved(items, standings, fewest)
   spec unmoved = pinned
   pinned = pin_moved(pinned, standings, capacities, fewest, prefer)
-  prove fewest.map(slot => slot is not none) == chosen
   slots = match prefer {
     :early => schedule_early(pinned, capacities, chosen, by_deadline(pinned))
     :late => schedule_late(pinned, capacities, chosen)

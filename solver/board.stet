@@ -2,9 +2,8 @@
 
 import ../slotfit { Item, Stretch, is_filled, is_in_bounds, is_placement, is_within, load }
 import ./pool { Bid, Pool }
-import ./proofs/loads { is_placed_in, load_by_index }
+import ./proofs/loads { is_placed_in }
 import ./proofs/turns { keep_same_items }
-import ./proofs/unique { count_grows }
 import ./sorted_pool { SortedPool }
 
 part proofs/board
@@ -39,7 +38,6 @@ pub fn Board.new(items: [Item], capacities: [Int], slots: [Int?]) -> Board {
 
   var with_room = Pool(capacities.size)
   for slot, capacity in capacities {
-    invariant with_room.slot_count == capacities.size
     invariant every other in 0..capacities.size {
       is_marked(with_room, other, other < slot and capacities[other] > 0)
     }
@@ -58,7 +56,6 @@ pub fn Board.new(items: [Item], capacities: [Int], slots: [Int?]) -> Board {
   }
 
   for index, placement in slots {
-    invariant board.items == items and board.capacities == capacities
     invariant every other, at in board.slots {
       at == if other < index { slots[other] } else { none }
     }
@@ -104,7 +101,7 @@ pub fn Board.pin(edit self, index: Int, slot: Int) {
   @put(index, slot)
 }
 
-// Shifts items until some slot in `wanted` has room. If none can have any, it changes nothing, and
+// Shifts items until some slot in `wanted` has room. If none can have any, no item shifts, and it
 // returns a filled stretch that covers them all.
 //
 // The `seen` slots are full, and `stretch` is widened to cover their items' ranges. Each pass looks
@@ -203,7 +200,6 @@ fn Board.follow(
 
   var slot = with_room
   for at, link in reverse links {
-    invariant @items == old @items and @capacities == old @capacities
     invariant keep_same_items(old @slots, @slots)
     invariant @has_room(slot) and is_in(slot, stretch_at(links, widest, at))
 

@@ -83,8 +83,6 @@ fn nearest_room(edit board: Board, item: Item, origin: Origin, vacated: Int) -> 
   var best = vacated, low = origin.rank(closest)
   var passed = Stretch { first: closest, last: closest - 1 }
   while low < origin.rank(best) {
-    invariant board.items == old board.items and board.capacities == old board.capacities
-    invariant keep_same_items(old board.slots, board.slots)
     invariant item.earliest <= best <= item.latest and board.has_room(best)
     invariant origin.rank(closest) <= low <= 2 * board.capacities.size
     invariant passed.first <= closest <= passed.last + 1

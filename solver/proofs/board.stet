@@ -63,15 +63,6 @@ proof fn part_has_room(part: [Int?], whole: [Int?], index: Int, slot: Int) {
     every at, placement in part { placement is none or placement == whole[at] }
   require 0 <= index < part.size, part[index] is none, whole[index] is some(at) and at == slot
   claim load(part, slot) < load(whole, slot)
-
-  load_by_index(part, slot)
-  load_by_index(whole, slot)
-  count_grows(
-    part.size,
-    index,
-    at => is_placed_in(part, at, slot, slot),
-    at => is_placed_in(whole, at, slot, slot),
-  )
 }
 
 // Whether no item in the `seen` slots can leave a stretch.

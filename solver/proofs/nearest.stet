@@ -77,6 +77,8 @@ proof fn stays_filled(
   if is_filled(items, capacities, before, stretch) {
     spec chosen = before.map(slot => slot is not none)
     full_is_filled(items, capacities, chosen, before, stretch)
+
+    // Being full depends only on which items are placed, and not on where.
     full_is_filled(items, capacities, chosen, after, stretch)
   }
 }
@@ -121,9 +123,7 @@ proof fn full_slots_are_no_choice(
   } by {
     if other[index] is some(instead) and is_nearer(instead, to, booked, prefer) {
       spec without = other.with_item_at(index, none)
-      prove is_always_full(items, capacities, lifted, instead)
       prove is_rearrangement(items, capacities, lifted, without)
-      prove load(without, instead) == load(other, instead) - 1
     }
   }
 }
@@ -149,9 +149,4 @@ proof fn one_more_is_pinned(
     and is_nearest(before, capacities, slots, index, booked, to, prefer)
 
   claim pins_moved_before(items, standings, capacities, slots, after, prefer, index + 1)
-
-  prove ranges_at_turn(items, after, index) == before
-  prove every at in 0..index {
-    ranges_at_turn(items, after, at) == ranges_at_turn(items, before, at)
-  }
 }

@@ -2,16 +2,15 @@
 // is built.
 
 import ../../slotfit {
-  Item, Preference, Standing, is_in_bounds, is_moved, is_packed, is_placement, is_rearrangement,
-  move_count, moves_fewest, respects_turns, rest_take_turns, stays, agrees_before, is_booked,
-  is_nearer, load, moves_are_nearest,
+  Item, Preference, Standing, agrees_before, is_in_bounds, is_moved, is_nearer, is_packed,
+  is_placement, is_rearrangement, load, moves_are_nearest, moves_fewest, respects_turns,
+  rest_take_turns, stays,
 }
-import ../nearest { is_nearest, pins_moved_before, ranges_at_turn }
+import ../nearest { pins_moved_before, ranges_at_turn }
 import ./fit { capacity, confined, fits }
 import ./loads { stretch_load }
 import ./outcomes { places_chosen }
 import ./turns { keep_same_items }
-import ./unique { count_grows }
 
 // Whether `pinned` is the items, with the range of each booking that stays narrowed to its slot.
 pub spec fn is_pinned(items: [Item], standings: [Standing], slots: [Int?], pinned: [Item]) -> Bool {
@@ -58,23 +57,8 @@ pub proof fn schedule_keeps_fewest_moves(
   claim is_placement(items, capacities, slots) and moves_fewest(items, standings, capacities, slots)
   claim have_same_stays(standings, slots, fewest)
 
-  prove is_rearrangement(items, capacities, fewest, slots)
   prove every index in 0..items.size {
     if is_moved(standings, slots, index) { is_moved(standings, fewest, index) }
-  }
-
-  prove move_count(standings, slots) == move_count(standings, fewest)
-  prove every index in 0..items.size {
-    stays(standings, slots, index) == stays(standings, fewest, index)
-  } by {
-    if is_moved(standings, fewest, index) and not is_moved(standings, slots, index) {
-      count_grows(
-        items.size,
-        index,
-        at => is_moved(standings, slots, at),
-        at => is_moved(standings, fewest, at),
-      )
-    }
   }
 }
 
@@ -97,23 +81,14 @@ pub proof fn schedule_keeps_the_picks(
   claim rest_take_turns(items, standings, capacities, slots, prefer)
   claim moves_are_nearest(items, standings, capacities, slots, prefer)
 
-  prove every index in 0..items.size {
-    is_moved(standings, slots, index) == is_moved(standings, fewest, index)
-  }
-
+  // A placement that agrees on the earlier bookings is one that a booking's own pick ruled out.
   prove every other: List<Int?> {
-    every index, standing in standings {
-      if is_moved(standings, slots, index)
-          and is_rearrangement(items, capacities, slots, other)
-          and agrees_before(standings, slots, other, index)
-          and standing is :booked(from)
-          and slots[index] is some(to)
-          and other[index] is some(instead) {
-        not is_nearer(instead, to, from, prefer)
+    every index in 0..items.size {
+      if is_rearrangement(items, capacities, slots, other)
+          and agrees_before(standings, slots, other, index) {
+        is_rearrangement(ranges_at_turn(unmoved, pinned, index), capacities, fewest, other)
       }
     }
-  } by {
-    prove is_rearrangement(ranges_at_turn(unmoved, pinned, index), capacities, fewest, other)
   }
 }
 
@@ -139,9 +114,7 @@ pub proof fn nearer_slots_are_full(
   } by {
     spec other = slots.with_item_at(index, some(slot))
     if load(slots, slot) < capacities[slot] {
-      prove is_moved(standings, slots, index)
       prove is_rearrangement(items, capacities, slots, other)
-      prove agrees_before(standings, slots, other, index)
     }
   }
 }
