@@ -73,8 +73,15 @@ item 2: promise broken
 - Promised and booked items rank alike, and ahead of every open one. Then value decides, and then
   list order. Promises that no longer all fit aren't an error: those that lose are refused.
 - As few bookings move as can. If several sets of that size would do, any of them may move, but the
-  same request always gets the same answer. The other kept items then pick from the room that's
-  left, as they do in `place`.
+  same request always gets the same answer.
+- **A booking that moves goes to the nearest other slot in its range that has room for it,**
+  whatever made it move. Nearness is the difference between the slots' numbers, so closed ones
+  count. Of two that are equally near, it takes the earlier going early, and the later going late.
+- With the unmoved bookings in place, the moved ones pick first, one at a time in list order. Their
+  values and urgency play no part. The open and promised items then pick from the room that's left,
+  as they do in `place`.
+- A slot has no room for a moved booking if taking it would leave a kept item with nowhere to go.
+  The booking then goes further, so nearness never costs an item its place, or adds a move.
 - **A booking that must never move needs a range of that one slot.** A booking alone confines
   nothing. With that range the item keeps its slot, or else is refused.
 - A booking whose slot has closed, or is no longer in its range, moves or is refused.
@@ -109,11 +116,12 @@ takes n log n, and listing a stretch of k items takes log n + k log k. Many refu
 crowded stretch, so in a large report, list each different stretch once.
 
 A replan grows in the same way if no booking has to move. **Otherwise its time can grow faster,** up
-to (n + m)² log m, though its memory still grows as n + m. It then searches in rounds, each of which
-takes (n + m) log m, and there can be n + m of them. With 365 slots, 100,000 bookings and 2,000 new
-orders, with or without a closed week, most of 8,000 generated requests took under 0.2 seconds, and
-the slowest took 2. Many more slots take longer: 100,000 of them, nearly full, took 5 to 9 seconds
-to make 9,000 to 15,000 moves.
+to (n + m)² log² (n + m), though its memory still grows as n + m. It decides which bookings move
+in up to n + m rounds, each of which takes (n + m) log m. Finding the nearest slot then takes up to
+m log m log (n + m) for each move. With 365 slots, up to 100,000 bookings and 2,000 new orders, with
+or without a closed week, most of 1,600 generated requests took under 0.2 seconds, and the slowest
+took 2. Many more slots can take much longer: with 100,000 of them, half of 60 generated requests
+took under a second, but a third took over 25.
 
 ## What's proved
 
@@ -155,8 +163,11 @@ Of `replan`:
   are inside it. All of those outrank it: promises first, then value, and then list order.
 - Neither the booked slots nor the preference change which items are refused, or their stretches.
 - No placement of the kept items moves fewer bookings.
-- Apart from the bookings that stay, an item only passes over slots that are full. They hold only
-  such bookings, and items that are more urgent, or as urgent and listed earlier.
+- No placement of the kept items gives a moved booking a nearer slot, or one that's as near and on
+  the preferred side, without disturbing a booking that stays or a moved one that's listed earlier.
+- No moved booking passes over a nearer slot in its range that ends up with room to spare.
+- An open or promised item only passes over slots that are full. They hold only bookings, and items
+  that are more urgent, or as urgent and listed earlier.
 - `moves` and `broken_promises` list all that they should and nothing else, in list order.
 - `next_standings` books each placed item where it is, and leaves the rest open. Replanning with
   those, early or late, succeeds and changes no outcome, after `place` or `replan`.
@@ -177,7 +188,7 @@ this package's proof. Write `must only panic explicitly` there, and on your own 
   It fails if either count outgrows its promise by more than a tenth. It wouldn't notice a step
   that's only slow on another shape, or code that's slower by the same factor at every size. The
   seconds and megabytes above were measured by hand.
-- **The time of a replan that moves bookings.** test/year.stet replans 19 years of 100,000 bookings
+- **The time of a replan that moves bookings.** test/year.stet replans 21 years of 100,000 bookings
   or more, and fails if one takes over 10 seconds. Other ranges could be slower than those that were
   tried. The limits on the growth of its time and memory come from reading the code.
 - **The text of a `Problem` or a `ReplanProblem`,** and that `prefer` is `:early` by default.
@@ -185,7 +196,8 @@ this package's proof. Write `must only panic explicitly` there, and on your own 
 The tests also compare every slot, stretch and `Problem` with a plain version (model.tests), on
 generated requests both good and bad, and compare the total value with a search of every placement.
 They compare a replan's number of moves with such a search too, and with a textbook assignment
-solver. Run them with `stet test --thorough --scripts`, and the proofs with `stet prove --thorough`.
+solver, and each moved booking's slot with a walk outward from its booked one. Run them with
+`stet test --thorough --scripts`, and the proofs with `stet prove --thorough`.
 
 ## How it works
 
@@ -199,3 +211,5 @@ Each step is in solver/, and its lemmas are in solver/proofs/.
 A replan ranks the promises first, and takes the same steps. Before the third, moves.stet decides
 which bookings stay. It starts with each in its own slot, and shifts chains of items out of the
 overfull slots, cheapest in moves first. The bookings that stay are then pinned to their slots.
+nearest.stet pins each of the others to its new one. It keeps a placement of all the kept items on a
+board (board.stet), and a slot has room if a chain of items there can shift to make some.
