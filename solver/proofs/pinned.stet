@@ -114,7 +114,10 @@ pub proof fn nearer_slots_are_full(
   } by {
     spec other = slots.with_item_at(index, some(slot))
     if load(slots, slot) < capacities[slot] {
-      prove is_rearrangement(items, capacities, slots, other)
+      // That would be one of the placements that `moves_are_nearest` rules out.
+      prove is_moved(standings, slots, index)
+        and is_rearrangement(items, capacities, slots, other)
+        and agrees_before(standings, slots, other, index)
     }
   }
 }
