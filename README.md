@@ -125,9 +125,10 @@ took under a second, but a third took over 25.
 
 ## What's proved
 
-These hold for every input, given that the standard library does what it claims, and no answer is
-rechecked at run time. The claims are in slotfit.stet, replan.stet, roster.stet and proved.stet,
-apart from the one about trees, which is in solver/.
+These hold for every input, and no answer is rechecked at run time. The proofs assume that Stet's
+standard library and its `sorted` library do what they claim, and that memory and the stack don't
+run out. They show that a call ends, but not how soon. The claims are in slotfit.stet, replan.stet,
+roster.stet and proved.stet.
 
 Of `place`:
 
@@ -137,44 +138,45 @@ Of `place`:
   item in it has its whole range inside it. It's the shortest such stretch.
 - Every item in that stretch is worth more than the refused one, or the same and is listed earlier.
   Both forms of `occupants` return exactly those items.
-- Going early, every slot that an item passed over is full, and no rearrangement of the kept items
-  has more of them placed by any slot. The same holds from the other end when going late.
-- A slot that an item passed over holds only items that are more urgent, or as urgent and listed
-  earlier. That leaves each kept item just one possible slot, so if other values keep the same
-  items, none of them moves.
+- Going early, as many of the kept items as possible are in the first slot, in the first two, and
+  so on. Going late, the same holds from the other end.
+- An item only passes over slots that are full. They hold only items that are more urgent, or as
+  urgent and listed earlier.
+- If you change the values and the same items are kept, each gets the same slot as before.
 - The preference changes neither which items are refused nor their stretches.
 - `outcome.slot()` returns the slot that these rules speak of, and none for a refusal.
 - `place` fails exactly for the faults that are listed above. Otherwise it ends with an outcome for
-  each item, and with no overflow or other panic, unless memory or the stack runs out.
+  each item, and with no overflow or other panic.
 - The slot or item that a `Problem` names is at fault in the way that it says. It's the first bad
   capacity, or if there's none, the first bad item.
-- Each loop that walks up one of the solver's two segment trees makes at most about log2(m) passes,
-  and the one recursion is at most about that many calls deep. This says nothing of the work in each
-  pass, or of the time of a whole call. The search for a slot with room is only proved to end within
-  m passes. That it's quick over a whole call is only tested.
+- It needs little stack: for m slots, its one recursion is at most about log2(m) calls deep
+  (solver/balances.stet).
 
 Of `replan`:
 
 - Every placed item is within its range, and no slot is over its capacity.
 - No other placement keeps more promises, and none that keeps as many has a greater total value.
+  A promise is kept if its item is placed, so **a booking that moves still counts as kept.**
 - No promise is broken for the sake of an open item. Even with every open item left out, keeping a
-  broken promise would break one that was kept.
+  broken promise would break one that was kept. But an open item, even one worth 0, can move any
+  number of bookings.
 - Each refusal cites the shortest stretch that covers its range, and is full of items whose ranges
   are inside it. All of those outrank it: promises first, then value, and then list order.
 - Neither the booked slots nor the preference change which items are refused, or their stretches.
 - No placement of the kept items moves fewer bookings.
-- No placement of the kept items gives a moved booking a nearer slot, or one that's as near and on
-  the preferred side, without disturbing a booking that stays or a moved one that's listed earlier.
+- The moved bookings pick in list order, around those that stay. Each gets the nearest slot that
+  leaves room for all the kept items, and of two that are as near, the one on the preferred side.
+  Moving other bookings instead might have meant shorter moves.
 - No moved booking passes over a nearer slot in its range that ends up with room to spare.
 - An open or promised item only passes over slots that are full. They hold only bookings, and items
   that are more urgent, or as urgent and listed earlier.
 - `moves` and `broken_promises` list all that they should and nothing else, in list order.
-- `next_standings` books each placed item where it is, and leaves the rest open. Replanning with
-  those, early or late, succeeds and changes no outcome, after `place` or `replan`.
+- `next_standings` books each placed item where it is, and leaves the rest open, after `place` or
+  `replan`. Replanning the same items and capacities with those standings, early or late, succeeds
+  and changes no outcome.
 - With every item open, the outcomes are those of `place`.
 - It fails exactly for the faults that are listed above, and names the first. Otherwise it ends with
-  an outcome for each item, and with no overflow or other panic, unless memory or the stack runs
-  out.
+  an outcome for each item, and with no overflow or other panic.
 
 A module that says `must not panic` can't call `place` or `replan`, since that line doesn't accept
 this package's proof. Write `must only panic explicitly` there, and on your own function
