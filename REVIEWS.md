@@ -1,5 +1,54 @@
 # Reviews
 
+## 2027-01-08, of 5dec87b
+
+**One bug was found,** in a replan's time. The review below checked the answers and timed generated
+years, so this one tried years that were built to be slow. All went through an outside caller.
+
+### Bug: 365 slots with 100,000 bookings and 2,000 new orders can take 40 seconds
+
+**Input.** Let h be 5,016. Slots 0 to 8 have the capacities 2h + 1,999, 2h + 2, h, h + 1, h, 0, h, h
+and h, so slot 5 has closed. Slots 9 to 364 have 140 each. Every item is worth 1, and they're listed
+in this order:
+
+| How many | Range | Standing |
+|-|-|-|
+| 2h | 0–1 | booked in 1 |
+| h | 1–2 | booked in 2 |
+| h | 2–3 | booked in 3 |
+| h | 3–4 | booked in 4 |
+| h | 6–7 | booked in 6 |
+| h | 7–8 | booked in 7 |
+| h | 1–364 | booked in 8 |
+| h pairs | 4–5 and then 5–6, alternating | booked in 5 |
+| One for each d from 9 to 364, and within it each j from 140 down to 1 | max(d − j, 9) to min(d + j, 364) | booked in d |
+| 1 | 3–7 | open |
+| 1,999 | 0–0 | open |
+
+**What's right.** An answer in a few seconds at most. Rule 10 of NOTES.md, like the ticket on
+replanning, promises that for a request of just this size, "whatever their ranges". test/year.stet
+allows 10 seconds.
+
+**What it did.** In a program from `stet build`, `replan` took **39.7 s going early, and 38.7 s going
+late.** It placed all 102,000 items, with 50,158 moves. With each pair in slot 5 listed the other way
+round (5–6 and then 4–5), it placed as many with as many moves in **0.07 s.** With h at 1,254, it
+took 9 s, and at 2,508 it took 19 s.
+
+The request was built for the purpose, and none of the ordinary years below came near it.
+
+### Also tried, with no fault
+
+- A depot that replans 365 times from `next_standings`, early and late in turn, with new orders,
+  cancellations, and weeks that close and reopen. It grew to 113,150 items. The slowest round took
+  0.2 s, and replanning each answer changed no outcome.
+- 12 years of about 100,000 items in repeating patterns, the worst from a search for slow ones, and
+  12 in which each of 100,000 moved bookings has to look past a long chain of new orders. Each took
+  under a second.
+- No items, no slots, and the least and greatest Int as a range's ends or a booked slot, with the
+  text of each failure. Both forms of `occupants` agree on backward and extreme stretches.
+
+The four cases for the owner, below, still stand.
+
 ## 2027-01-08, of 6ee3b8d
 
 **No bug was found.** These were tried, through a caller that added the package as README.md says:
