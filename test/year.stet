@@ -2,17 +2,13 @@
 // seconds at most, on the shapes that were slowest among thousands of generated ones.
 
 import random
-import slotfit { Item, Plan, Preference, Standing }
+import slotfit { Item, Preference, Standing }
+import ./support/timed { Request, timed_plan }
 
 const days = 365
 const booking_count = 100_000
 const order_count = 2_000
-
-// The slowest year takes about 2 s in a script's build. This leaves room for a slow or busy
-// machine.
-const time_limit = 10s
-
-data Year { items: List<Item>, standings: List<Standing>, capacities: List<Int> }
+const closed_day_pairs = 5_016
 
 // A range runs up to `back` days before its booking and `ahead` days after. `changed_percent` of
 // the customers have since asked for a range somewhere else.
@@ -29,7 +25,7 @@ table Ranges | back: Int | ahead: Int | changed_percent: Int {
 type Spare = first_day | every_day | last_day
 
 // The new orders all need the days at one end of the year, and a week closes near that end.
-fn crowded_year(ranges: Ranges, spare: Spare) -> Year {
+fn crowded_year(ranges: Ranges, spare: Spare) -> Request {
   var rng = random.new(1), capacities = List.filled(days, 0), booked = List<(Item, Int)>()
   for count in 0..booking_count {
     day = count % days
@@ -63,12 +59,12 @@ fn crowded_year(ranges: Ranges, spare: Spare) -> Year {
     capacities[day] += 1
   }
 
-  Year { items, standings, capacities }
+  Request { items, standings, capacities }
 }
 
 // Each even day is fully booked, and gets 10 new orders that can't go anywhere else.
-fn alternating_year() -> Year {
-  var year = Year { items: [], standings: [], capacities: List.filled(days, 300) }
+fn alternating_year() -> Request {
+  var year = Request { items: [], standings: [], capacities: List.filled(days, 300) }
   for day in 0..days - 1 {
     count = if day % 2 == 0 { 300 } else { 280 }
     year.items += List.filled(count, Item { earliest: day, latest: day + 1, value: 10 })
@@ -83,8 +79,8 @@ fn alternating_year() -> Year {
 }
 
 // Any day suits each booking, and the days from 100 to 106 close.
-fn closed_week_year() -> Year {
-  Year {
+fn closed_week_year() -> Request {
+  Request {
     items: List.filled(274 * days, Item { earliest: 0, latest: days - 1, value: 10 }),
     standings: List.filled_by(274 * days, at => Standing.booked(at / 274)),
     capacities: List.filled_by(days, day => if 100 <= day <= 106 { 0 } else { 300 }),
@@ -93,8 +89,8 @@ fn closed_week_year() -> Year {
 
 // Every booking is in the last day, which closes, and only the first has room. Each day between is
 // needed by a new order, which only shows by following the whole chain of them.
-fn blocked_year() -> Year {
-  var year = Year {
+fn blocked_year() -> Request {
+  var year = Request {
     items: List.filled(booking_count, Item { earliest: 0, latest: days - 1, value: 10 }),
     standings: List.filled(booking_count, Standing.booked(days - 1)),
     capacities: [booking_count] + List.filled(days - 2, 1) + [0],
@@ -108,23 +104,46 @@ fn blocked_year() -> Year {
   year
 }
 
-// Replans a year, and panics if that's too slow or breaks a range or a capacity.
-fn timed_plan(name: Str, year: Year, prefer: Preference) -> Plan {
-  start = Clock.monotonic()
-  plan = slotfit.replan(year.items, year.standings, year.capacities, prefer)
-  elapsed = Clock.monotonic() - start
-  Console.print("{name}, {prefer.name}: {plan.moves.size} moves in {elapsed.ms()} ms")
-  if elapsed > time_limit { panic("the replan took too long") }
-
-  var room = copy year.capacities
-  for index, item in year.items {
-    slot = plan.outcomes[index].slot() else continue
-    room[slot] -= 1
-    if slot < item.earliest or slot > item.latest { panic("an item is outside its range") }
-    if room[slot] < 0 { panic("a slot is over its capacity") }
+// Slot 5 closes. Half of its bookings start a chain back to slot 0, and the rest start one that
+// goes forward and then turns back. The later days have no room, but are within that chain's reach.
+fn closed_day_year(pair: [Item]) -> Request {
+  h = closed_day_pairs
+  var year = Request([2 * h + 1_999, 2 * h + 2, h, h + 1, h, 0, h, h, h] + List.filled(356, 140))
+  year.add(2 * h, 0, 1, :booked(1))
+  for day in [2, 3, 4] { year.add(h, day - 1, day, :booked(day)) }
+  for day in [6, 7] { year.add(h, day, day + 1, :booked(day)) }
+  year.add(h, 1, days - 1, :booked(8))
+  for _ in 0..h {
+    for item in pair { year.add(1, item.earliest, item.latest, :booked(5)) }
   }
 
-  plan
+  for day in 9..days {
+    for reach in reverse 1..=140 {
+      year.add(1, max(day - reach, 9), min(day + reach, days - 1), :booked(day))
+    }
+  }
+
+  year.add(1, 3, 7, :open)
+  year.add(1_999, 0, 0, :open)
+  year
+}
+
+fn check_closed_day(name: Str, year: Request, prefer: Preference) {
+  plan = timed_plan(name, year, prefer)
+  are_moves_right = plan.moves.all(move => match move.from {
+    1..=4 => move.to == move.from - 1
+    5 => move.to == 4 or move.to == 6
+    6 | 7 => move.to == move.from + 1
+    else => move.from == 8 and move.to == 1
+  })
+
+  order = year.items.find(Item { earliest: 3, latest: 7, value: 1 }) else panic("it isn't listed")
+  is_right = are_moves_right
+    and plan.moves.size == 50_158
+    and plan.moves.count(move => move.from == 1) == 2 * closed_day_pairs - 2
+    and plan.outcomes.count(outcome => outcome is :placed(_)) == 102_000
+    and plan.outcomes[order] == :placed(3)
+  if not is_right { panic("the plan is wrong") }
 }
 
 fn main() {
@@ -148,6 +167,14 @@ fn main() {
 
   blocked = timed_plan("blocked days", blocked_year(), :early)
   if blocked.moves.count(move => move.to == 0) != booking_count { panic("the plan is wrong") }
+
+  back = Item { earliest: 4, latest: 5, value: 1 }
+  ahead = Item { earliest: 5, latest: 6, value: 1 }
+  for prefer in Preference.all {
+    check_closed_day("a closed day", closed_day_year([back, ahead]), prefer)
+    check_closed_day("its pairs swapped", closed_day_year([ahead, back]), prefer)
+    check_closed_day("its list shuffled", closed_day_year([back, ahead]).shuffled(1), prefer)
+  }
 
   for ranges in Ranges.all {
     for spare in Spare.all {
