@@ -33,6 +33,7 @@ pub fn fewest_moves(
 
   // The overfull slots all have the highest price, which can't pass the number of slots.
   spec var highest = 0
+  spec var rounds = 0
   while layout.room.any(room => room < 0) {
     invariant layout.terms == Terms { items, standings, capacities }
     invariant every slot, price in layout.prices {
@@ -53,7 +54,12 @@ pub fn fewest_moves(
       layout.raise_prices(search.is_visited)
       spec highest += 1
     }
+
+    spec rounds += 1
   }
+
+  // A round may read every item, so how many there are mustn't depend on the items or their order.
+  prove rounds <= (capacities.size + 1) * (capacities.size + 1)
 
   prove every other: List<Int?> {
     if is_rearrangement(items, capacities, layout.slots, other) {
