@@ -1,10 +1,11 @@
 // A placement whose items can shift within their ranges, to make room in a chosen run of slots.
 
 import ../slotfit { Item, Stretch, is_filled, is_in_bounds, is_placement, is_within, load }
-import ./pool { Bid, Pool }
+import ./pool { Pool }
 import ./proofs/loads { is_placed_in }
 import ./proofs/turns { keep_same_items }
 import ./sorted_pool { SortedPool }
+import ./tournament { Bid }
 
 part proofs/board
 

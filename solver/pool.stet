@@ -1,24 +1,14 @@
 // Files bids under slots, and finds the weakest in a run of slots. Changes and searches take
 // logarithmic time.
 
-import ./proofs/levels { levels }
+import ./tournament { Bid, Tournament, is_weaker }
 
-part proofs/pool
-
-// An item's claim to a place. `index` is its position in the request.
-pub data Bid { value: Int, index: Int }
-
-// The nodes are a segment tree, laid out as in Balances. Each holds the weakest bid in its slots.
-pub type Pool { pub readonly slot_count: Size, heaps: List<Heap<Bid>>, nodes: List<Bid?> }
-  claim @heaps.size == @slot_count and is_tree(@nodes, @slot_count)
+// `firsts` has the weakest bid in each slot's heap.
+pub type Pool { pub readonly slot_count: Size, heaps: List<Heap<Bid>>, firsts: Tournament }
+  claim @heaps.size == @slot_count and @firsts.slot_count == @slot_count
   claim every slot, heap in @heaps {
-    is_heap(heap.items(), is_weaker) and @nodes[@slot_count + slot] == heap.items().first()
+    is_heap(heap.items(), is_weaker) and @firsts.bid(slot) == heap.items().first()
   }
-
-// Between equal values, the item that's listed later loses.
-pub fn is_weaker(a: Bid, b: Bid) -> Bool {
-  a.value < b.value or (a.value == b.value and a.index > b.index)
-}
 
 pub fn Pool.new(slot_count: Size) -> Pool {
   claim result.slot_count == slot_count
@@ -27,7 +17,7 @@ pub fn Pool.new(slot_count: Size) -> Pool {
   Pool {
     slot_count,
     heaps: List.filled(slot_count, Heap<Bid>()),
-    nodes: List.filled(2 * slot_count, none),
+    firsts: Tournament(List<Bid?>.filled(slot_count, none)),
   }
 }
 
@@ -38,7 +28,7 @@ pub fn Pool.add(edit self, slot: Int, bid: Bid) {
   claim every other in 0..@slot_count { other == slot or @bids(other) == (old self).bids(other) }
 
   @heaps[slot].push(bid, is_weaker)
-  set_leaf(edit @nodes, @slot_count + slot, @heaps[slot].peek())
+  @firsts.set(slot, @heaps[slot].peek())
 }
 
 pub fn Pool.remove_weakest(edit self, slot: Int) {
@@ -51,7 +41,7 @@ pub fn Pool.remove_weakest(edit self, slot: Int) {
   claim every other in 0..@slot_count { other == slot or @bids(other) == (old self).bids(other) }
 
   @heaps[slot].pop(is_weaker)
-  set_leaf(edit @nodes, @slot_count + slot, @heaps[slot].peek())
+  @firsts.set(slot, @heaps[slot].peek())
 }
 
 // Returns the weakest bid in the slots from `first` to `last`, or none if they have no bids.
@@ -62,20 +52,7 @@ pub fn Pool.weakest(self, first: Int, last: Int) -> Bid? {
     every bid in @bids(slot) { result is some(found) and not is_weaker(bid, found) }
   }
 
-  var low = @slot_count + first, high = @slot_count + last + 1, weakest: Bid? = none
-  while low < high {
-    invariant weaker_of(weakest, weakest_node(@nodes, low, high))
-      == weakest_node(@nodes, @slot_count + first, @slot_count + last + 1)
-    decreases levels(high)  // This keeps the walk logarithmic.
-
-    proof weakest_by_pairs(@nodes, @slot_count, low, high)
-    if low % 2 == 1 { weakest = weaker_of(weakest, @nodes[low]) }
-    if high % 2 == 1 { weakest = weaker_of(weakest, @nodes[high - 1]) }
-    low = (low + 1) / 2
-    high /= 2
-  }
-
-  proof weakest_node_is_weakest(@nodes, @slot_count + first, @slot_count + last + 1)
+  weakest = @firsts.weakest(first, last)
   prove every slot in first..=last {
     every bid in @bids(slot) { weakest is some(found) and not is_weaker(bid, found) }
   } by {
@@ -83,41 +60,6 @@ pub fn Pool.weakest(self, first: Int, last: Int) -> Bid? {
   }
 
   weakest
-}
-
-fn set_leaf(edit nodes: [Bid?], leaf: Int, bid: Bid?) {
-  proved require is_tree(nodes, nodes.size / 2) and nodes.size / 2 <= leaf < nodes.size
-  claim is_tree(nodes, nodes.size / 2)
-  claim every at in nodes.size / 2..nodes.size {
-    nodes[at] == if at == leaf { bid } else { (old nodes)[at] }
-  }
-
-  var node = leaf, weakest = bid
-
-  // The nodes above one that doesn't change are already right.
-  while nodes[node] != weakest {
-    invariant node >= 1
-    decreases levels(node)  // This keeps the walk logarithmic.
-    invariant every at in 1..nodes.size / 2 { at == node or is_joined(nodes, at) }
-    invariant if node == leaf {
-      weakest == bid
-    } else {
-      node < nodes.size / 2
-        and nodes[leaf] == bid
-        and weakest == weaker_of(nodes[2 * node], nodes[2 * node + 1])
-    }
-
-    nodes[node] = weakest
-    if node == 1 { return }
-    node /= 2
-    weakest = weaker_of(nodes[2 * node], nodes[2 * node + 1])
-  }
-}
-
-fn weaker_of(a: Bid?, b: Bid?) -> Bid? {
-  first = a else return b
-  second = b else return a
-  if is_weaker(second, first) { b } else { a }
 }
 
 // A slot's bids, with the weakest first.

@@ -3,8 +3,9 @@
 
 import ../slotfit { Stretch }
 import ./layout { Layout, Resident, charge }
-import ./pool { Bid, Pool }
+import ./pool { Pool }
 import ./proofs/turns { keep_same_items }
+import ./tournament { Bid }
 
 part proofs/search
 

@@ -2,7 +2,8 @@
 // slot's weakest. That takes several times as long.
 
 import sorted { SortedMap }
-import ./pool { Bid, Pool }
+import ./pool { Pool }
+import ./tournament { Bid }
 
 // `keys` has the value and the index of each bid in a slot, and `lowest` has just the first of
 // them.

@@ -1,4 +1,4 @@
-part of pool
+part of tournament
 
 spec fn is_tree(nodes: [Bid?], slot_count: Int) -> Bool {
   nodes.size == 2 * slot_count and every at in 1..slot_count { is_joined(nodes, at) }
