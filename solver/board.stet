@@ -5,6 +5,7 @@ import ./pool { Pool }
 import ./proofs/loads { is_placed_in }
 import ./proofs/turns { keep_same_items }
 import ./sorted_pool { SortedPool }
+import ./stretches { covers, hull, is_in }
 import ./tournament { Bid }
 
 part proofs/board
@@ -150,11 +151,6 @@ pub fn Board.make_room(edit self, wanted: Stretch) -> Opening {
   :filled(stretch)
 }
 
-// Returns the shortest stretch that covers another, and the slots from `first` to `last`.
-pub fn hull(stretch: Stretch, first: Int, last: Int) -> Stretch {
-  Stretch { first: min(stretch.first, first), last: max(stretch.last, last) }
-}
-
 // Returns the slots of a stretch on one side of those that have been seen. It takes the side that's
 // nearer to `wanted`, so that a long chain on the other doesn't hide a short one.
 fn next_part(wanted: Stretch, seen: Stretch, stretch: Stretch) -> Stretch {
@@ -237,10 +233,4 @@ fn Board.put(edit self, index: Int, slot: Int) {
 
 pub spec fn Board.has_room(self, slot: Int) -> Bool {
   0 <= slot < @capacities.size and load(@slots, slot) < @capacities[slot]
-}
-
-pub spec fn is_in(slot: Int, stretch: Stretch) -> Bool { stretch.first <= slot <= stretch.last }
-
-pub spec fn covers(outer: Stretch, inner: Stretch) -> Bool {
-  outer.first <= inner.first and inner.last <= outer.last
 }

@@ -3,17 +3,18 @@
 import ../slotfit { Item, Standing, is_placement, is_rearrangement, move_count, moves_fewest }
 import ./layout { Layout, Terms, excess, no_placement_moves_fewer, overfull_price_is_limited }
 import ./proofs/fit { fits }
-import ./proofs/turns { keep_same_items }
+import ./routes { find_routes }
 import ./schedule { squeeze_in }
-import ./search { Search, is_shifted }
-
-part proofs/moves
+import ./search { shift_chains }
 
 // Returns a placement of the chosen items that moves the fewest bookings.
 //
 // This is the Hungarian method. Each slot has a price, and an item pays its slot's price, and 1
 // more if it has been moved. Every item is always where it pays least, and only full slots have a
 // price. Once no slot is overfull, that shows that no placement makes fewer moves.
+//
+// Between rises in price, it's Dinic's method: each round uses up all the shortest chains from an
+// overfull slot to one with room. The next round's are longer, and none is longer than the slots.
 //
 // At first the slots are free, and each booking is in its own slot if its range allows. If no
 // booking has to move, that overfills nothing, and there's no more to do.
@@ -48,10 +49,12 @@ pub fn fewest_moves(
       overfull_price_is_limited(layout, chosen, slot, slot, slot, highest)
     }
 
-    // If nothing can shift, the slots that were visited are too much in demand.
-    var search = Search(layout)
-    if not shift_chains(edit search, edit layout) {
-      layout.raise_prices(search.is_visited)
+    // If no route leads to room, the slots that were reached are too much in demand.
+    routes = find_routes(layout)
+    if routes.order.any(slot => layout.room[slot] > 0) {
+      shift_chains(edit layout, routes)
+    } else {
+      layout.raise_prices(List.filled_by(capacities.size, slot => routes.has(slot)))
       spec highest += 1
     }
 
@@ -78,34 +81,4 @@ fn held_to_booking(item: Item, standing: Standing) -> Item {
   } else {
     item
   }
-}
-
-// Shifts chains of items out of the overfull slots, and returns whether it found any.
-fn shift_chains(edit search: Search, edit layout: Layout) -> Bool {
-  proved require search.is_in_step(layout) and search.is_thorough(layout, [])
-  claim layout.terms == old layout.terms and layout.prices == old layout.prices
-  claim keep_same_items(old layout.slots, layout.slots)
-  claim every slot, room in layout.room { room >= min((old layout.room)[slot], 0) }
-  claim excess(layout.room) + Int(result) <= excess(old layout.room)
-  claim result or layout.is_closed(search.is_visited)
-  claim result or every slot, room in layout.room { room >= 0 or search.is_visited[slot] }
-
-  var has_shifted = false
-  for slot in 0..layout.room.size {
-    invariant search.is_in_step(layout) and has_eased(old layout, layout, has_shifted)
-    invariant has_shifted or has_searched(search, layout, slot)
-
-    while layout.room[slot] < 0 and not search.is_visited[slot] {
-      invariant has_shifted or has_searched(search, layout, slot)
-      decreases excess(layout.room)
-
-      chain = search.chain_from(layout, slot) else break
-      spec before = layout.room
-      search.follow(edit layout, chain)
-      proof excess_falls(before, layout.room, slot, chain[chain.size - 1])
-      has_shifted = true
-    }
-  }
-
-  has_shifted
 }

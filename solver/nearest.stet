@@ -4,11 +4,12 @@ import ../slotfit {
   Item, Preference, Standing, Stretch, is_filled, is_in_bounds, is_moved, is_nearer, is_placement,
   is_rearrangement, load,
 }
-import ./board { Board, hull, is_in }
+import ./board { Board }
 import ./proofs/fit { fits }
 import ./proofs/outcomes { full_is_filled }
 import ./proofs/pinned { placed_items_fit }
 import ./proofs/turns { keep_same_items }
+import ./stretches { hull, is_in }
 
 part proofs/nearest
 

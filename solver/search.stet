@@ -3,65 +3,44 @@
 
 import ../slotfit { Stretch }
 import ./layout { Layout, Resident, charge }
-import ./pool { Pool }
-import ./proofs/turns { keep_same_items }
-import ./tournament { Bid }
+import ./routes { Routes }
+import ./stretches { hull }
+import ./tournament { Bid, Tournament, weaker_of }
 
-part proofs/search
+// One round of depth-first searches, whose chains only go to slots of higher rank. So a chain never
+// stands in its own way, and a slot that's a dead end once stays one.
+//
+// `open` holds a bid for each ranked slot that isn't a dead end, with its price and its rank. The
+// first `tried[s]` residents of slot s have nowhere to go.
+type Search { routes: Routes, open: Tournament, tried: List<Int> }
 
-// One round of depth-first searches. `unvisited` holds one bid for each slot that isn't visited,
-// and the first `untried[s]` residents of slot s are still to be tried. An item isn't tried again
-// once it has shifted or has nowhere new to go, so a whole round takes (n + m) log m.
-pub type Search { pub readonly is_visited: List<Bool>, unvisited: Pool, untried: List<Int> }
-
-pub fn Search.new(layout: Layout) -> Search {
-  claim result.is_in_step(layout) and result.is_thorough(layout, [])
-
-  slot_count = layout.room.size
-  var unvisited = Pool(slot_count)
-  for slot in 0..slot_count {
-    invariant every other in 0..slot_count {
-      is_filed(unvisited, layout.prices, other, other >= slot)
+// Shifts chains of items out of the overfull slots, until no chain of rising ranks leads to room.
+pub fn shift_chains(edit layout: Layout, take routes: Routes) {
+  var search = Search(layout, routes)
+  for slot in 0..layout.room.size {
+    while layout.room[slot] < 0 {
+      chain = search.chain_from(layout, slot) else break
+      search.follow(edit layout, chain)
     }
-
-    unvisited.add(slot, bid_for(layout, slot))
-  }
-
-  Search {
-    is_visited: List.filled(slot_count, false),
-    unvisited,
-    untried: layout.residents.map(residents => Int(residents.size)),
   }
 }
 
+fn Search.new(layout: Layout, take routes: Routes) -> Search {
+  var bids = List<Bid?>.filled(layout.room.size, none)
+  for rank, slot in routes.order { bids[slot] = Bid { value: layout.prices[slot], index: rank } }
+  Search { routes, open: Tournament(bids), tried: List.filled(layout.room.size, 0) }
+}
+
 // Returns the slots of a chain from `start` to a slot with room. The item that leaves each is its
-// last untried one. If there's no chain, every slot that `start` leads to is left visited.
-pub fn Search.chain_from(edit self, layout: Layout, start: Int) -> List<Int>? {
-  proved require @is_in_step(layout) and 0 <= start < layout.room.size and not @is_visited[start]
-  claim @is_in_step(layout)
-  claim if result is some(chain) {
-    @is_chain(layout, chain) and chain.first() == start and layout.room[chain[chain.size - 1]] > 0
-  } else {
-    @is_visited[start]
-      and (every slot, was_visited in old @is_visited {
-        if was_visited { @is_visited[slot] }
-      })
-      and if (old self).is_thorough(layout, []) { @is_thorough(layout, []) }
-  }
-
-  spec was_thorough = @is_thorough(layout, [])
+// first untried one. If there's no chain, `start` is left as a dead end.
+fn Search.chain_from(edit self, layout: Layout, start: Int) -> List<Int>? {
   var chain: List<Int> = [start]
-  @visit(proof_only(layout), start)
   while chain.last() is some(slot) {
-    invariant @is_in_step(layout) and @is_chain(layout, chain) and @is_visited[start]
-    invariant if was_thorough { @is_thorough(layout, chain) }
-    decreases 2 * @is_visited.count(is_visited => not is_visited) + chain.size
-
     if layout.room[slot] > 0 { return chain }
     if @next_slot(layout, slot) is some(next) {
-      @visit(proof_only(layout), next)
       chain.push(next)
     } else {
+      @open.set(slot, none)
       chain.pop()
     }
   }
@@ -69,102 +48,45 @@ pub fn Search.chain_from(edit self, layout: Layout, start: Int) -> List<Int>? {
   none
 }
 
-// Shifts an item along each link of a chain, and lets later searches pass through its slots again.
-pub fn Search.follow(edit self, edit layout: Layout, chain: [Int]) {
-  proved require @is_in_step(layout) and @is_chain(layout, chain) and chain.size > 0
-  proved require layout.room[chain[0]] < 0 and layout.room[chain[chain.size - 1]] > 0
-  claim @is_in_step(layout) and layout.terms == old layout.terms
-  claim layout.prices == old layout.prices and keep_same_items(old layout.slots, layout.slots)
-  claim is_shifted(old layout.room, layout.room, chain[0], chain[chain.size - 1])
-
+// Shifts an item along each link of a chain.
+fn Search.follow(self, edit layout: Layout, chain: [Int]) {
   for at in 1..chain.size {
-    invariant is_shifted(old layout.room, layout.room, chain[0], chain[at - 1])
-    invariant every link in at..chain.size { @is_link(layout, chain[link - 1], chain[link]) }
-
     from = chain[at - 1]
-    @untried[from] -= 1
-    layout.shift(from, @untried[from], chain[at])
-  }
-
-  for at, slot in chain {
-    invariant @is_in_step(layout) and every rest in at..chain.size { @is_visited[chain[rest]] }
-
-    @is_visited[slot] = false
-    @unvisited.add(slot, bid_for(layout, slot))
+    layout.shift(from, @tried[from], chain[at])
   }
 }
 
-fn Search.visit(edit self, layout: ProofOnly<Layout>, slot: Int) {
-  proved require @is_in_step(layout) and 0 <= slot < @is_visited.size and not @is_visited[slot]
-  claim @is_in_step(layout) and @untried == old @untried
-  claim @is_visited == (old @is_visited).with_item_at(slot, true)
-
-  @is_visited[slot] = true
-  @unvisited.remove_weakest(slot)
-}
-
-// Tries a slot's items, until one could go to a slot that isn't visited and pay no more.
+// Tries a slot's items, until one could go to an open slot of higher rank and pay no more. It goes
+// to its booked slot or else to the highest that it can, so it shifts at most twice in a round.
 fn Search.next_slot(edit self, layout: Layout, from: Int) -> Int? {
-  proved require @is_in_step(layout) and 0 <= from < layout.room.size and @is_visited[from]
-  claim @is_in_step(layout) and @is_visited == old @is_visited
-  claim @untried == (old @untried).with_item_at(from, @untried[from])
-  claim every at in @untried[from]..(old @untried)[from] {
-    layout.residents[from][at].is_held_by(@is_visited, from, layout.prices)
-  }
-
-  claim if result is some(to) {
-    @is_link(layout, from, to) and not @is_visited[to]
-  } else {
-    @untried[from] == 0
-  }
-
   // The ranges that have been searched in vain, for the items that are booked here and for the
-  // others. Most items' ranges are inside these, and skipping them saves most of a round's time.
+  // others. Looking only outside these saves most of a round's time.
   var for_booked = Stretch { first: from, last: from }, for_others = copy for_booked
-  while @untried[from] > 0 {
-    invariant costs_at_least(@is_visited, layout.prices, from, for_booked, layout.prices[from])
-    invariant costs_at_least(@is_visited, layout.prices, from, for_others, layout.prices[from] + 1)
-    decreases @untried[from]
-
-    // An item is only dropped when it has nowhere new to go, even if its range was skipped.
-    invariant every at in @untried[from]..(old @untried)[from] {
-      layout.residents[from][at].is_held_by(@is_visited, from, layout.prices)
-    }
-
-    Resident { item, standing, .. } = layout.residents[from][@untried[from] - 1]
+  while @tried[from] < layout.residents[from].size {
+    Resident { item, standing, .. } = layout.residents[from][@tried[from]]
     paid = charge(standing, layout.prices, from)
     if standing is :booked(slot) and item.earliest <= slot <= item.latest {
-      if not @is_visited[slot] and layout.prices[slot] <= paid { return slot }
+      if @is_ahead(from, slot) and layout.prices[slot] <= paid { return slot }
     }
 
     edit searched = if standing == :booked(from) { for_booked } else { for_others }
     if item.earliest < searched.first or searched.last < item.latest {
-      if @cheapest(proof_only(layout), item.earliest, item.latest) is some(cheapest) {
-        if charge(standing, layout.prices, cheapest) <= paid { return cheapest }
+      back = @open.weakest(item.earliest, searched.first - 1)
+      if weaker_of(back, @open.weakest(searched.last + 1, item.latest)) is some(bid) {
+        cheapest = @routes.order[bid.index]
+        is_ahead = bid.index > @routes.ranks[from]
+        if is_ahead and charge(standing, layout.prices, cheapest) <= paid { return cheapest }
       }
 
-      searched.first = min(searched.first, item.earliest)
-      searched.last = max(searched.last, item.latest)
+      searched = hull(searched, item.earliest, item.latest)
     }
 
-    @untried[from] -= 1
+    @tried[from] += 1
   }
 
   none
 }
 
-// Returns the cheapest of the slots from `first` to `last` that aren't visited.
-fn Search.cheapest(self, layout: ProofOnly<Layout>, first: Int, last: Int) -> Int? {
-  proved require @is_in_step(layout) and 0 <= first <= last < @is_visited.size
-  claim if result is some(found) { first <= found <= last and not @is_visited[found] }
-  claim every slot in first..=last {
-    @is_visited[slot] or (result is some(found) and layout.prices[found] <= layout.prices[slot])
-  }
-
-  @unvisited.weakest(first, last)?.index
-}
-
-// The cheapest slot comes first, and then one with room, which keeps the chains short.
-fn bid_for(layout: Layout, slot: Int) -> Bid {
-  Bid { value: 2 * layout.prices[slot] + Int(layout.room[slot] <= 0), index: slot }
+fn Search.is_ahead(self, from: Int, to: Int) -> Bool {
+  @routes.ranks[to] > @routes.ranks[from] and @open.bid(to) is not none
 }

@@ -32,6 +32,12 @@ pub fn Tournament.new(bids: [Bid?]) -> Tournament {
   Tournament { slot_count, nodes }
 }
 
+pub fn Tournament.bid(self, slot: Int) -> Bid? {
+  require 0 <= slot < @slot_count
+
+  @nodes[@slot_count + slot]
+}
+
 pub fn Tournament.set(edit self, slot: Int, bid: Bid?) {
   require 0 <= slot < @slot_count
   claim @slot_count == old @slot_count
@@ -42,9 +48,10 @@ pub fn Tournament.set(edit self, slot: Int, bid: Bid?) {
   set_leaf(edit @nodes, @slot_count + slot, bid)
 }
 
-// Returns the weakest bid in the slots from `first` to `last`, or none if they have no bids.
+// Returns the weakest bid in the slots from `first` to `last`, or none if they have no bids or
+// there are no such slots.
 pub fn Tournament.weakest(self, first: Int, last: Int) -> Bid? {
-  require 0 <= first <= last < @slot_count
+  require 0 <= first <= @slot_count, -1 <= last < @slot_count
   claim result is none or any slot in first..=last { @bid(slot) == result }
   claim every slot in first..=last {
     if @bid(slot) is some(bid) { result is some(found) and not is_weaker(bid, found) }
@@ -100,8 +107,4 @@ pub fn weaker_of(a: Bid?, b: Bid?) -> Bid? {
   first = a else return b
   second = b else return a
   if is_weaker(second, first) { b } else { a }
-}
-
-pub spec fn Tournament.bid(self, slot: Int) -> Bid? {
-  if 0 <= slot < @slot_count { @nodes[@slot_count + slot] } else { none }
 }
