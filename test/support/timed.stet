@@ -19,6 +19,10 @@ pub fn Request.add(edit self, count: Size, earliest: Int, latest: Int, standing:
   @standings.grow_by(count, standing)
 }
 
+pub fn Request.reversed(self) -> Request {
+  Request { items: @items.reversed(), standings: @standings.reversed(), capacities: @capacities }
+}
+
 pub fn Request.shuffled(self, seed: u32) -> Request {
   var order = List.filled_by(@items.size, index => Int(index)), rng = random.new(seed)
   rng.shuffle(edit order)
