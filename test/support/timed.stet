@@ -19,18 +19,22 @@ pub fn Request.add(edit self, count: Size, earliest: Int, latest: Int, standing:
   @standings.grow_by(count, standing)
 }
 
-pub fn Request.reversed(self) -> Request {
-  Request { items: @items.reversed(), standings: @standings.reversed(), capacities: @capacities }
-}
-
-pub fn Request.shuffled(self, seed: u32) -> Request {
-  var order = List.filled_by(@items.size, index => Int(index)), rng = random.new(seed)
-  rng.shuffle(edit order)
+// Lists the items in another order, by a key for each one's position.
+pub fn Request.listed_by(self, key: fn(Int) -> Int) -> Request {
+  order = List.filled_by(@items.size, index => Int(index)).sorted_by(index => key(index))
   Request {
     items: order.map(index => @items[index]),
     standings: order.map(index => @standings[index]),
     capacities: @capacities,
   }
+}
+
+pub fn Request.reversed(self) -> Request { @listed_by(index => -index) }
+
+pub fn Request.shuffled(self, seed: u32) -> Request {
+  var keys = List.filled_by(@items.size, index => Int(index)), rng = random.new(seed)
+  rng.shuffle(edit keys)
+  @listed_by(index => keys[index])
 }
 
 // Replans a request, and panics if that's too slow or breaks a range or a capacity.
