@@ -88,14 +88,14 @@ pub fn Layout.shift(edit self, from: Int, at: Int, to: Int) {
   @room[to] -= 1
 }
 
-// Adds 1 to the prices of some full slots, whose items would all pay more in any of the others.
-pub fn Layout.raise_prices(edit self, is_raised: [Bool]) {
-  proved require @is_closed(is_raised) and every price in @prices { price < @prices.size }
+// Adds to the prices of some full slots, so long as every item is still where it pays least.
+pub fn Layout.raise_prices(edit self, rises: [Int]) {
+  proved require @can_rise(rises)
   claim @terms == old @terms and @slots == old @slots and @room == old @room
-  claim every slot, price in @prices { price == (old @prices)[slot] + Int(is_raised[slot]) }
+  claim @residents == old @residents
+  claim every slot, price in @prices { price == (old @prices)[slot] + rises[slot] }
 
-  spec before = self
-  @prices = List.filled_by(@prices.size, slot => @prices[slot] + Int(is_raised[slot]))
+  @prices = List.filled_by(@prices.size, slot => @prices[slot] + rises[slot])
 }
 
 // What an item pays in a slot: its price, and 1 more if being there is a move.
@@ -117,18 +117,16 @@ pub spec fn Resident.can_shift(self, from: Int, to: Int, prices: [Int]) -> Bool 
   @item.earliest <= to <= @item.latest and @pays(to, prices) <= @pays(from, prices)
 }
 
-// Whether every slot that an item could shift to is in a set.
-pub spec fn Resident.is_held_by(self, is_member: [Bool], from: Int, prices: [Int]) -> Bool {
-  every to in 0..is_member.size { is_member[to] or not @can_shift(from, to, prices) }
-}
-
-// Whether a set of slots are all full, and none of their items could shift out of the set.
-pub spec fn Layout.is_closed(self, is_member: [Bool]) -> Bool {
-  is_member.size == @room.size and every slot, residents in @residents {
-    if is_member[slot] {
-      @room[slot] <= 0
-        and every resident in residents { resident.is_held_by(is_member, slot, @prices) }
-    }
+// Whether only full slots would rise, and by so little that no item would rather be in another.
+pub spec fn Layout.can_rise(self, rises: [Int]) -> Bool {
+  rises.size == @room.size and every slot, residents in @residents {
+    0 <= rises[slot] <= @room.size - @prices[slot]
+      and (rises[slot] == 0 or @room[slot] <= 0)
+      and every resident in residents {
+        every other in resident.item.earliest..=resident.item.latest {
+          resident.pays(slot, @prices) + rises[slot] <= resident.pays(other, @prices) + rises[other]
+        }
+      }
   }
 }
 

@@ -33,7 +33,7 @@ pub fn fewest_moves(
   var layout = Layout(items, standings, capacities, squeeze_in(held, capacities, chosen))
 
   // The overfull slots all have the highest price, which can't pass the number of slots.
-  spec var highest = 0
+  var highest = 0
   spec var rounds = 0
   while layout.room.any(room => room < 0) {
     invariant layout.terms == Terms { items, standings, capacities }
@@ -49,15 +49,8 @@ pub fn fewest_moves(
       overfull_price_is_limited(layout, chosen, slot, slot, slot, highest)
     }
 
-    // If no route leads to room, the slots that were reached are too much in demand.
-    routes = find_routes(layout)
-    if routes.order.any(slot => layout.room[slot] > 0) {
-      shift_chains(edit layout, routes)
-    } else {
-      layout.raise_prices(List.filled_by(capacities.size, slot => routes.has(slot)))
-      spec highest += 1
-    }
-
+    routes = find_routes(edit layout, edit highest)
+    shift_chains(edit layout, routes)
     spec rounds += 1
   }
 
