@@ -12,6 +12,8 @@ part proofs/board
 
 // `with_room` holds one bid for each slot that has room. `starts` and `ends` file each placed item
 // under its slot, unless it has no other to go to. Their lowest bids reach the furthest.
+// `last_filled` has a stretch around each slot that was once found to be filled. It's only a guess
+// at what is now, since an item may have been lifted from it.
 pub type Board {
   pub readonly items: List<Item>,
   pub readonly slots: List<Int?>,
@@ -20,6 +22,7 @@ pub type Board {
   with_room: Pool,
   starts: SortedPool,
   ends: SortedPool,
+  last_filled: List<Stretch>,
 }
   claim is_in_bounds(@items, @capacities) and is_placement(@items, @capacities, @slots)
   claim @room.size == @capacities.size
@@ -27,6 +30,11 @@ pub type Board {
   claim marks_room(@with_room, @room)
   claim files(@starts, :start, @items, @slots, @room.size)
   claim files(@ends, :end, @items, @slots, @room.size)
+  claim @last_filled.size == @room.size
+    and every stretch in @last_filled { 0 <= stretch.first and stretch.last < @room.size }
+
+// A search tries a guess once in this many passes, so short searches don't pay for any.
+const passes_per_guess = 8
 
 // A slot that has room, or else a stretch that's filled by items which can't leave it.
 pub type Opening = found(Int) | filled(Stretch)
@@ -55,6 +63,7 @@ pub fn Board.new(items: [Item], capacities: [Int], slots: [Int?]) -> Board {
     with_room,
     starts: SortedPool(capacities.size),
     ends: SortedPool(capacities.size),
+    last_filled: List.filled_by(capacities.size, slot => Stretch { first: slot, last: slot }),
   }
 
   for index, placement in slots {
@@ -107,7 +116,8 @@ pub fn Board.pin(edit self, index: Int, slot: Int) {
 // returns a filled stretch that covers them all.
 //
 // The `seen` slots are full, and `stretch` is widened to cover their items' ranges. Each pass looks
-// only at new slots, which keeps a long chain of short ranges cheap.
+// only at new slots, which keeps a long chain of short ranges cheap. A chain that an earlier search
+// followed to no avail isn't followed again, or each booking along it would cost its whole length.
 pub fn Board.make_room(edit self, wanted: Stretch) -> Opening {
   proved require 0 <= wanted.first <= wanted.last < @capacities.size
   claim @items == old @items and @capacities == old @capacities
@@ -120,7 +130,7 @@ pub fn Board.make_room(edit self, wanted: Stretch) -> Opening {
   }
 
   var stretch = wanted, seen = Stretch { first: wanted.first, last: wanted.first - 1 }
-  var links = List<Link>()
+  var links = List<Link>(), passes = 0
   while seen != stretch {
     invariant covers(stretch, seen) and seen.first <= wanted.first <= seen.last + 1
     invariant 0 <= stretch.first and stretch.last < @room.size
@@ -128,6 +138,12 @@ pub fn Board.make_room(edit self, wanted: Stretch) -> Opening {
     invariant every slot in seen.first..=seen.last { @room[slot] == 0 }
     invariant are_held(@items, @slots, seen, stretch)
     decreases @room.size - (seen.last - seen.first)
+
+    passes += 1
+    if passes % passes_per_guess == 0 {
+      guess = @guess_at_end(seen, stretch)
+      if @is_shut(guess) { return @give_up(links, guess) }
+    }
 
     Stretch { first, last } = next_part(wanted, seen, stretch)
     if @with_room.weakest(first, last) is some(bid) {
@@ -148,7 +164,32 @@ pub fn Board.make_room(edit self, wanted: Stretch) -> Opening {
     seen = hull(seen, first, last)
   }
 
-  :filled(stretch)
+  @give_up(links, stretch)
+}
+
+// Widens a stretch, on each side that has yet to be seen, as far as the last search through there.
+fn Board.guess_at_end(self, seen: Stretch, stretch: Stretch) -> Stretch {
+  first = if stretch.first < seen.first { @last_filled[stretch.first].first } else { stretch.first }
+  last = if seen.last < stretch.last { @last_filled[stretch.last].last } else { stretch.last }
+  hull(stretch, first, last)
+}
+
+// Whether a stretch has no room, and no item that could leave it.
+fn Board.is_shut(self, stretch: Stretch) -> Bool {
+  Stretch { first, last } = stretch
+  if @with_room.weakest(first, last) is not none { return false }
+  if @starts.lowest_in(first, last) is some(bid) and bid.value < first { return false }
+  not (@ends.lowest_in(first, last) is some(bid) and -bid.value > last)
+}
+
+// Notes where a search ended, at each place that it passed.
+fn Board.give_up(edit self, links: [Link], filled: Stretch) -> Opening {
+  for link in links {
+    @last_filled[link.stretch.first] = filled
+    @last_filled[link.stretch.last] = filled
+  }
+
+  :filled(filled)
 }
 
 // Returns the slots of a stretch on one side of those that have been seen. It takes the side that's

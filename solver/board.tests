@@ -16,6 +16,17 @@ test "a pinned item doesn't shift" {
   expect board.slots == [0, 1]
 }
 
+test "a long chain that was filled has room again, once an item is lifted from its far end" {
+  items = List.filled_by(40, at => item(max(at - 1, 0), at, 1))
+  var board = Board(items, [1; 40], List<Int?>.filled_by(40, at => at))
+  for last in reverse 30..40 {
+    expect board.make_room(only(last)) == :filled(Stretch { first: 0, last })
+  }
+
+  expect board.lift(3) == 3
+  expect board.make_room(only(35)) == :found(35)
+}
+
 test "it makes room just where one more item would fit" (seed: u32, picks: List<(u8, u8)>) {
   request = random_request(seed, 30, 12)
   slots = plain_outcomes(request, :early).map(outcome => outcome.slot())
