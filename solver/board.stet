@@ -145,7 +145,7 @@ pub fn Board.make_room(edit self, wanted: Stretch) -> Opening {
       if @is_shut(guess) { return @give_up(links, guess) }
     }
 
-    Stretch { first, last } = next_part(wanted, seen, stretch)
+    Stretch { first, last } = next_part(seen, stretch, passes % 2 == 0)
     if @with_room.weakest(first, last) is some(bid) {
       return :found(@follow(proof_only(wanted), links, proof_only(stretch), bid.index))
     }
@@ -192,14 +192,12 @@ fn Board.give_up(edit self, links: [Link], filled: Stretch) -> Opening {
   :filled(filled)
 }
 
-// Returns the slots of a stretch on one side of those that have been seen. It takes the side that's
-// nearer to `wanted`, so that a long chain on the other doesn't hide a short one.
-fn next_part(wanted: Stretch, seen: Stretch, stretch: Stretch) -> Stretch {
-  require 0 <= seen.first <= wanted.first <= wanted.last,
-    wanted.first - 1 <= seen.last <= stretch.last
+// Returns the slots of a stretch on one side of those that have been seen. The sides take turns, so
+// that a long chain on one doesn't hide a short one on the other.
+fn next_part(seen: Stretch, stretch: Stretch, is_back_next: Bool) -> Stretch {
+  require 0 <= seen.first, seen.last <= stretch.last
 
-  is_back_nearer = wanted.first - seen.first < seen.last - wanted.last
-  if seen.last == stretch.last or (stretch.first < seen.first and is_back_nearer) {
+  if seen.last == stretch.last or (stretch.first < seen.first and is_back_next) {
     Stretch { first: stretch.first, last: seen.first - 1 }
   } else {
     Stretch { first: seen.last + 1, last: stretch.last }

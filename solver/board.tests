@@ -8,6 +8,15 @@ test "a chain of items makes room, though it has to turn back" {
   expect board.slots == [3, 0]
 }
 
+test "a chain of two long shifts is found before one of many short ones" {
+  // Slots 0 and 21 have room, and slots 9 to 19 are closed.
+  items = List.filled_by(8, at => item(at, at + 1, 1)) + [item(8, 20, 1), item(20, 21, 1)]
+  capacities = List.filled(8, 1) + [2] + List.filled(11, 0) + [1, 1]
+  var board = Board(items, capacities, [1, 2, 3, 4, 5, 6, 7, 8, 8, 20])
+  expect board.make_room(only(8)) == :found(8)
+  expect board.slots == [1, 2, 3, 4, 5, 6, 7, 8, 20, 21]
+}
+
 test "a pinned item doesn't shift" {
   var board = Board([item(0, 1, 1), item(0, 2, 1)], [1, 1, 1], [0, 2])
   expect board.lift(1) == 2
