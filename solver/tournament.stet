@@ -64,8 +64,9 @@ pub fn Tournament.weakest(self, first: Int, last: Int) -> Bid? {
     decreases levels(high)  // This keeps the walk logarithmic.
 
     proof weakest_by_pairs(@nodes, @slot_count, low, high)
-    if low % 2 == 1 { weakest = weaker_of(weakest, @nodes[low]) }
-    if high % 2 == 1 { weakest = weaker_of(weakest, @nodes[high - 1]) }
+
+    // The row above may cover these two as well, but it's quicker to read them than to ask.
+    weakest = weaker_of(weaker_of(weakest, @nodes[low]), @nodes[high - 1])
     low = (low + 1) / 2
     high /= 2
   }
