@@ -137,6 +137,7 @@ pub fn Board.make_room(edit self, wanted: Stretch) -> Opening {
     invariant is_chain(@items, @slots, wanted, links, stretch)
     invariant every slot in seen.first..=seen.last { @room[slot] == 0 }
     invariant are_held(@items, @slots, seen, stretch)
+    invariant 0 <= passes <= seen.last + 1 - seen.first
     decreases @room.size - (seen.last - seen.first)
 
     passes += 1
@@ -176,14 +177,26 @@ fn Board.guess_at_end(self, seen: Stretch, stretch: Stretch) -> Stretch {
 
 // Whether a stretch has no room, and no item that could leave it.
 fn Board.is_shut(self, stretch: Stretch) -> Bool {
+  proved require 0 <= stretch.first <= stretch.last < @room.size
+  claim if result { is_filled(@items, @capacities, @slots, stretch) }
+
   Stretch { first, last } = stretch
   if @with_room.weakest(first, last) is not none { return false }
-  if @starts.lowest_in(first, last) is some(bid) and bid.value < first { return false }
-  not (@ends.lowest_in(first, last) is some(bid) and -bid.value > last)
+  start = @starts.lowest_in(first, last)
+  end = @ends.lowest_in(first, last)
+  if start is some(bid) and bid.value < first { return false }
+  if end is some(bid) and -bid.value > last { return false }
+  proof furthest_hold_all(self, first, last, start, end, stretch)
+  true
 }
 
 // Notes where a search ended, at each place that it passed.
 fn Board.give_up(edit self, links: [Link], filled: Stretch) -> Opening {
+  proved require 0 <= filled.first and filled.last < @room.size
+  proved require every link in links { 0 <= link.stretch.first <= link.stretch.last < @room.size }
+  claim @items == old @items and @capacities == old @capacities and @slots == old @slots
+  claim result == :filled(filled)
+
   for link in links {
     @last_filled[link.stretch.first] = filled
     @last_filled[link.stretch.last] = filled

@@ -76,6 +76,10 @@ pub fn Layout.shift(edit self, from: Int, at: Int, to: Int) {
   claim @room
     == (old @room).with_item_at(from, (old @room)[from] + 1).with_item_at(to, (old @room)[to] - 1)
   claim @residents[from].size == (old @residents)[from].size - 1
+  claim every other, resident in @residents[from] {
+    resident == (old @residents)[from][if other == at { @residents[from].size } else { other }]
+  }
+
   claim @residents[to] == (old @residents)[to] + [(old @residents)[from][at]]
   claim every slot, residents in @residents {
     slot == from or slot == to or residents == (old @residents)[slot]
@@ -130,9 +134,19 @@ pub spec fn Layout.can_rise(self, rises: [Int]) -> Bool {
   }
 }
 
-// How many items would have to leave the overfull slots.
-pub spec fn excess(room: [Int]) -> Int {
-  claim result >= 0
+// Whether an item can't shift to any slot that's more than one hop beyond its own.
+pub spec fn Resident.is_graded(self, hops: [Int], from: Int, prices: [Int]) -> Bool {
+  0 <= from < hops.size
+    and every to, count in hops { count <= hops[from] + 1 or not @can_shift(from, to, prices) }
+}
 
-  room.sum(left => max(-left, 0))
+pub spec fn Layout.is_graded(self, hops: [Int]) -> Bool {
+  hops.size == @room.size and every slot, residents in @residents {
+    every resident in residents { resident.is_graded(hops, slot, @prices) }
+  }
+}
+
+// Whether no chain from an overfull slot to any slot s can have fewer than `hops[s]` shifts.
+pub spec fn Layout.has_floor(self, hops: [Int]) -> Bool {
+  @is_graded(hops) and every slot, room in @room { room >= 0 or hops[slot] <= 0 }
 }

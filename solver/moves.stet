@@ -1,9 +1,9 @@
 // Decides which bookings stay where they are.
 
 import ../slotfit { Item, Standing, is_placement, is_rearrangement, move_count, moves_fewest }
-import ./layout { Layout, Terms, excess, no_placement_moves_fewer, overfull_price_is_limited }
+import ./layout { Layout, Terms, no_placement_moves_fewer, overfull_price_is_limited }
 import ./proofs/fit { fits }
-import ./routes { find_routes }
+import ./routes { find_routes, is_highest }
 import ./schedule { squeeze_in }
 import ./search { shift_chains }
 
@@ -34,14 +34,19 @@ pub fn fewest_moves(
 
   // The overfull slots all have the highest price, which can't pass the number of slots.
   var highest = 0
+
+  // Every chain to room has at least `streak` shifts, which counts the rounds since prices rose.
+  var floor: ProofOnly<List<Int>> = proof_only(List.filled(capacities.size, 0))
   spec var rounds = 0
+  spec var streak = 0
   while layout.room.any(room => room < 0) {
     invariant layout.terms == Terms { items, standings, capacities }
-    invariant every slot, price in layout.prices {
-      price <= highest and (layout.room[slot] >= 0 or price == highest)
-    }
-
-    decreases excess(layout.room) + capacities.size - highest
+    invariant every index, slot in layout.slots { (slot is not none) == chosen[index] }
+    invariant 0 <= highest <= capacities.size and is_highest(layout, highest)
+    invariant layout.has_floor(floor)
+      and every slot, room in layout.room { room <= 0 or floor[slot] >= streak }
+    invariant 0 <= streak <= capacities.size and rounds <= highest * (capacities.size + 1) + streak
+    decreases (capacities.size - highest, capacities.size - streak)
 
     prove every slot, room in layout.room {
       if room < 0 { highest < capacities.size }
@@ -49,8 +54,10 @@ pub fn fewest_moves(
       overfull_price_is_limited(layout, chosen, slot, slot, slot, highest)
     }
 
-    routes = find_routes(edit layout, edit highest)
-    shift_chains(edit layout, routes)
+    spec before = highest
+    routes = find_routes(edit layout, edit highest, floor)
+    floor = shift_chains(edit layout, routes)
+    spec streak = if highest == before { streak + 1 } else { 0 }
     spec rounds += 1
   }
 

@@ -3,19 +3,22 @@
 
 import ../slotfit { Stretch }
 import ./layout { Layout, Resident }
-import ./stretches { hull }
+import ./stretches { hull, is_in }
 import ./tournament { Bid, Tournament }
 
+part proofs/routes
+
 // `order` lists the slots that were reached, those with the shortest chains first. `ranks` has each
-// slot's position in it, or the number of slots if it wasn't reached.
-pub data Routes { order: List<Int>, ranks: List<Int> }
+// slot's position in it, or the number of slots if it wasn't reached. `hops` is for the
+// claims alone, and has the lengths of those chains, or zeros if prices rose during the search.
+pub data Routes { order: List<Int>, ranks: List<Int>, hops: ProofOnly<List<Int>> }
 
 // A breadth-first search, which carries on from where it was when prices rise, as Dijkstra's does.
 //
 // `unreached` holds a bid at the price of each slot that has no rank, and the first `scanned` of
 // the others have been scanned. `highest` is the price of the overfull slots. Slot s was reached
 // when that was `joined[s]`, and its own price has kept pace since then. The slots in `waiting[p]`
-// may lead somewhere new when it gets to p.
+// may lead somewhere new when it gets to p, and `dues` tells the claims which list each is in.
 type Survey {
   routes: Routes,
   unreached: Tournament,
@@ -24,67 +27,145 @@ type Survey {
   highest: Int,
   joined: List<Int>,
   waiting: List<List<Int>>,
+  dues: ProofOnly<List<Int>>,
 }
 
 // Raises prices as little as it takes for some route to lead to room, and returns the routes.
 // `highest` is the price of the overfull slots.
-pub fn find_routes(edit layout: Layout, edit highest: Int) -> Routes {
+pub fn find_routes(edit layout: Layout, edit highest: Int, floor: ProofOnly<List<Int>>) -> Routes {
+  proved require 0 <= highest < layout.room.size and is_highest(layout, highest)
+  proved require layout.has_floor(floor)
+  claim layout.terms == old layout.terms
+    and layout.slots == old layout.slots
+    and layout.room == old layout.room
+  claim old highest <= highest <= layout.room.size and is_highest(layout, highest)
+  claim result.suit(layout) and layout.has_floor(result.hops)
+  claim every hops in result.hops { 0 <= hops <= layout.room.size + 1 }
+  claim if highest == old highest { result.are_shortest(layout, floor) }
+
   var survey = Survey(layout, highest)
-  for slot, room in layout.room {
-    if room < 0 { survey.reach(slot) }
-  }
+  survey.spread(layout, floor)
 
   // Until a route leads to room, the slots that were reached are too much in demand.
-  survey.spread(layout)
   while not survey.has_room and survey.highest < layout.room.size {
+    invariant survey.is_in_step(layout)
+      and survey.is_thorough(layout)
+      and survey.scanned == survey.routes.order.size
+    invariant highest <= survey.highest
+    invariant every slot, room in layout.room { room >= 0 or survey.joined[slot] == highest }
+    invariant survey.highest > highest or survey.is_breadth_first(layout, floor)
+    decreases layout.room.size - survey.highest
+
     survey.raise(layout)
-    survey.spread(layout)
+    survey.spread(layout, floor)
   }
 
-  highest = survey.highest
-  layout.raise_prices(List.filled_by(layout.room.size, slot => survey.rise(slot)))
+  if survey.highest > highest {
+    prove every joined in survey.joined { joined >= 0 }
+    highest = survey.highest
+    layout.raise_prices(survey.joined.map(joined => max(highest - joined, 0)))
+    survey.routes.hops = proof_only(List.filled(layout.room.size, 0))
+  }
+
   survey.routes
 }
 
-fn Routes.has(self, slot: Int) -> Bool { @ranks[slot] < @ranks.size }
+pub fn Routes.has(self, slot: Int) -> Bool { @ranks[slot] < @ranks.size }
 
+// Starts from the overfull slots.
 fn Survey.new(layout: Layout, highest: Int) -> Survey {
+  proved require 0 <= highest <= layout.room.size and is_highest(layout, highest)
+  claim result.is_in_step(layout)
+    and result.highest == highest
+    and result.scanned == 0
+    and not result.has_room
+  claim result.routes.hops.size == layout.room.size and every slot, room in layout.room {
+    result.is_reached(slot) == (room < 0)
+      and result.joined[slot] == (if room < 0 { highest } else { layout.room.size + 1 })
+      and result.routes.hops[slot] == if room < 0 { 0 } else { layout.room.size + 1 }
+  }
+
   slot_count = layout.room.size
   bids = List<Bid?>.filled_by(slot_count, slot => Bid { value: layout.prices[slot], index: slot })
-  Survey {
-    routes: Routes { order: [], ranks: List.filled(slot_count, Int(slot_count)) },
+  spec hops = layout.room.map(room => if room < 0 { 0 } else { slot_count + 1 })
+  var survey = Survey {
+    routes: Routes {
+      order: [],
+      ranks: List.filled(slot_count, Int(slot_count)),
+      hops: proof_only(hops),
+    },
     unreached: Tournament(bids),
     scanned: 0,
     has_room: false,
     highest,
-    joined: List.filled(slot_count, highest),
+    joined: List.filled(slot_count, slot_count + 1),
     waiting: List.filled(slot_count + 2, List<Int>()),
+    dues: proof_only(List.filled(slot_count, 0)),
   }
-}
 
-// How far a slot's price has risen in this survey.
-fn Survey.rise(self, slot: Int) -> Int {
-  if @routes.has(slot) { @highest - @joined[slot] } else { 0 }
+  spec blank = survey
+  for slot, room in layout.room {
+    invariant survey.is_in_step(layout) and survey.extends(blank)
+    invariant every other, left in layout.room {
+      survey.is_reached(other) == (other < slot and left < 0)
+    }
+
+    if room < 0 { survey.reach(proof_only(layout), slot) }
+  }
+
+  survey
 }
 
 // Scans the slots that have been reached, and those that they lead to.
-fn Survey.spread(edit self, layout: Layout) {
+fn Survey.spread(edit self, layout: Layout, floor: ProofOnly<List<Int>>) {
+  proved require @is_in_step(layout) and @is_thorough(layout)
+  claim @is_in_step(layout) and @is_thorough(layout) and @scanned == @routes.order.size
+  claim @highest == old @highest and @keeps_joined(old self)
+  claim if (old self).is_breadth_first(layout, floor) { @is_breadth_first(layout, floor) }
+
   while @scanned < @routes.order.size {
+    invariant @is_in_step(layout) and @is_thorough(layout)
+    invariant @highest == old @highest and @keeps_joined(old self)
+    invariant if (old self).is_breadth_first(layout, floor) { @is_breadth_first(layout, floor) }
+    decreases layout.room.size - @scanned
+
+    spec before = self
     slot = @routes.order[@scanned]
-    if layout.room[slot] > 0 { @has_room = true }
     @scan(layout, slot)
+    proof one_more_is_scanned(before, self, layout, floor, slot)
+    @routes.hops = proof_only(@hops_through(before, slot))
     @scanned += 1
+    if layout.room[slot] > 0 { @has_room = true }
   }
 }
 
 // Adds 1 to the prices of the slots that have been reached, and scans those that were waiting for
 // it.
 fn Survey.raise(edit self, layout: Layout) {
+  proved require @is_in_step(layout) and @is_thorough(layout) and @scanned == @routes.order.size
+  proved require not @has_room and @highest < layout.room.size
+  claim @is_in_step(layout) and @is_thorough(layout)
+  claim @highest == old @highest + 1 and @keeps_joined(old self)
+
   @highest += 1
-  for slot in replace(edit @waiting[@highest], []) { @scan(layout, slot) }
+  woken = replace(edit @waiting[@highest], [])
+  spec raised = self
+  for at, slot in woken {
+    invariant @is_in_step(layout) and @extends(raised)
+    invariant every other, due in @dues {
+      not raised.is_reached(other) or due > @highest or woken[at..].has(other)
+    }
+
+    @scan(layout, slot)
+  }
 }
 
-fn Survey.reach(edit self, slot: Int) {
+fn Survey.reach(edit self, layout: ProofOnly<Layout>, slot: Int) {
+  proved require @is_in_step(layout) and 0 <= slot < @joined.size and not @is_reached(slot)
+  claim @is_in_step(layout) and @extends(old self) and @dues == old @dues
+  claim @routes.order.size == old @routes.order.size + 1
+  claim every other in 0..@joined.size { @is_new(old self, other) == (other == slot) }
+
   @routes.ranks[slot] = @routes.order.size
   @routes.order.push(slot)
   @unreached.set(slot, none)
@@ -93,40 +174,94 @@ fn Survey.reach(edit self, slot: Int) {
 
 // Reaches every slot that an item in `from` could shift to, and waits for the next.
 fn Survey.scan(edit self, layout: Layout, from: Int) {
-  price = layout.prices[from] + @rise(from)
+  proved require @is_in_step(layout) and @is_reached(from)
+  claim @is_in_step(layout) and @extends(old self)
+  claim @dues == (old @dues).with_item_at(from, @dues[from]) and @dues[from] > @highest
+  claim if @joined[from] == @highest {
+    every slot in 0..@joined.size { not @is_new(old self, slot) or leads_to(layout, from, slot) }
+  }
+
+  price = layout.prices[from] + @highest - @joined[from]
   var due = layout.room.size + 1
 
   // Every range here covers `from`, so together they make one stretch for the items that are booked
   // here, and one for the others.
   var for_booked = Stretch { first: from, last: from }, for_others = copy for_booked
-  for resident in layout.residents[from] {
+  for at, resident in layout.residents[from] {
+    invariant @is_in_step(layout) and @extends(old self) and @dues == old @dues
+    invariant @highest < due <= layout.room.size + 1
+    invariant is_hull(for_booked, layout, from, at, true)
+      and is_hull(for_others, layout, from, at, false)
+    invariant every other in layout.residents[from][..at] {
+      if other.standing is :booked(slot) and other.item.earliest <= slot <= other.item.latest {
+        @is_reached(slot) or layout.prices[slot] >= price + 1 + due - @highest
+      }
+    }
+
+    invariant if @joined[from] == @highest {
+      every slot in 0..@joined.size { not @is_new(old self, slot) or leads_to(layout, from, slot) }
+    }
+
     Resident { item, standing, .. } = resident
     if standing == :booked(from) {
       for_booked = hull(for_booked, item.earliest, item.latest)
     } else {
       for_others = hull(for_others, item.earliest, item.latest)
-      if standing is :booked(slot) and item.earliest <= slot <= item.latest {
-        if not @routes.has(slot) {
-          @reach_up_to(Stretch { first: slot, last: slot }, price + 1, edit due)
-        }
+      if standing is :booked(slot)
+          and item.earliest <= slot <= item.latest
+          and not @routes.has(slot) {
+        @reach_up_to(proof_only(layout), Stretch { first: slot, last: slot }, price + 1, edit due)
       }
     }
   }
 
-  @reach_up_to(for_others, price, edit due)
-  @reach_up_to(for_booked, price - 1, edit due)
+  @reach_up_to(proof_only(layout), for_others, price, edit due)
+  @reach_up_to(proof_only(layout), for_booked, price - 1, edit due)
+  prove is_content(layout, @joined, from, due)
   @waiting[due].push(from)
+  @dues = proof_only(@dues.with_item_at(from, due))
 }
 
 // Reaches the slots of a stretch that cost no more than a price. If it leaves any, it brings `due`
 // down to what `highest` will be when that price has caught up with the cheapest.
-fn Survey.reach_up_to(edit self, stretch: Stretch, price: Int, edit due: Int) {
+fn Survey.reach_up_to(
+  edit self,
+  layout: ProofOnly<Layout>,
+  stretch: Stretch,
+  price: Int,
+  edit due: Int,
+) {
+  proved require @is_in_step(layout) and 0 <= stretch.first <= stretch.last < @joined.size
+  proved require -1 <= price <= @highest + 1 and @highest < due
+  claim @is_in_step(layout)
+    and @extends(old self)
+    and @dues == old @dues
+    and @highest < due <= old due
+  claim every slot, cost in layout.prices {
+    if is_in(slot, stretch) {
+      if @is_reached(slot) {
+        (old self).is_reached(slot) or cost <= price
+      } else {
+        cost >= price + due - @highest
+      }
+    } else {
+      not @is_new(old self, slot)
+    }
+  }
+
   while @unreached.weakest(stretch.first, stretch.last) is some(bid) {
+    invariant @is_in_step(layout) and @extends(old self) and @dues == old @dues
+    invariant every slot, cost in layout.prices {
+      if @is_new(old self, slot) { is_in(slot, stretch) and cost <= price }
+    }
+
+    decreases @joined.size - @routes.order.size
+
     if bid.value > price {
       due = min(due, @highest + bid.value - price)
       return
     }
 
-    @reach(bid.index)
+    @reach(layout, bid.index)
   }
 }

@@ -3,9 +3,13 @@
 
 import ../slotfit { Stretch }
 import ./layout { Layout, Resident, charge }
+import ./proofs/turns { keep_same_items }
+import ./proofs/unique { count_grows }
 import ./routes { Routes }
 import ./stretches { hull }
 import ./tournament { Bid, Tournament, weaker_of }
+
+part proofs/search
 
 // One round of depth-first searches, whose chains only go to slots of higher rank. So a chain never
 // stands in its own way, and a slot that's a dead end once stays one.
@@ -15,33 +19,83 @@ import ./tournament { Bid, Tournament, weaker_of }
 type Search { routes: Routes, open: Tournament, tried: List<Int> }
 
 // Shifts chains of items out of the overfull slots, until no chain of rising ranks leads to room.
-pub fn shift_chains(edit layout: Layout, take routes: Routes) {
+// That uses up all the shortest chains, so it returns a higher floor under the lengths of the rest.
+pub fn shift_chains(edit layout: Layout, take routes: Routes) -> ProofOnly<List<Int>> {
+  proved require routes.suit(layout) and layout.has_floor(routes.hops)
+  proved require every hops in routes.hops { hops <= layout.room.size + 1 }
+  claim has_eased(old layout, layout) and layout.has_floor(result)
+  claim every slot, room in layout.room {
+    room <= 0 or result[slot] == routes.hops[slot] + Int(routes.ranks[slot] < layout.room.size)
+  }
+
   var search = Search(layout, routes)
   for slot in 0..layout.room.size {
+    invariant search.is_in_step(layout) and search.leaves_room_open(layout)
+    invariant search.routes == old routes and has_eased(old layout, layout)
+    invariant every done in 0..slot { layout.room[done] >= 0 or not search.is_open(done) }
+
     while layout.room[slot] < 0 {
+      invariant search.is_in_step(layout) and search.leaves_room_open(layout)
+      invariant search.routes == old routes and has_eased(old layout, layout)
+      invariant every done in 0..slot { layout.room[done] >= 0 or not search.is_open(done) }
+      decreases -layout.room[slot]
+
       chain = search.chain_from(layout, slot) else break
       search.follow(edit layout, chain)
     }
   }
+
+  // No shortest chain leads from a dead end to an open slot, so those are all a hop further away.
+  spec floor = range_list(0, layout.room.size)
+    .map(slot => search.routes.hops[slot] + Int(search.is_open(slot)))
+  proof_only(floor)
 }
 
 fn Search.new(layout: Layout, take routes: Routes) -> Search {
-  var bids = List<Bid?>.filled(layout.room.size, none)
-  for rank, slot in routes.order { bids[slot] = Bid { value: layout.prices[slot], index: rank } }
+  proved require routes.suit(layout)
+  claim result.routes == routes and result.is_in_step(layout) and result.leaves_room_open(layout)
+
+  bids = List<Bid?>.filled_by(layout.room.size, slot => {
+    if routes.has(slot) {
+      Bid { value: layout.prices[slot], index: routes.ranks[slot] }
+    } else {
+      none
+    }
+  })
+
   Search { routes, open: Tournament(bids), tried: List.filled(layout.room.size, 0) }
 }
 
 // Returns the slots of a chain from `start` to a slot with room. The item that leaves each is its
 // first untried one. If there's no chain, `start` is left as a dead end.
 fn Search.chain_from(edit self, layout: Layout, start: Int) -> List<Int>? {
+  proved require @is_in_step(layout) and @leaves_room_open(layout) and 0 <= start < layout.room.size
+  claim @is_in_step(layout) and @leaves_room_open(layout)
+  claim @routes == old @routes and @has_opened_none(old self)
+  claim if result is some(chain) {
+    @is_chain(layout, chain) and chain.first() == start and layout.room[chain[chain.size - 1]] > 0
+  } else {
+    not @is_open(start)
+  }
+
   var chain: List<Int> = [start]
   while chain.last() is some(slot) {
+    invariant @is_in_step(layout) and @leaves_room_open(layout) and @is_chain(layout, chain)
+    invariant @routes == old @routes and @has_opened_none(old self)
+    invariant if chain.size > 0 { chain[0] == start } else { not @is_open(start) }
+    decreases (
+      @open_count() + Int(chain.size > 0),
+      layout.room.size - @routes.rank(chain.last() else 0),
+    )
+
+    spec before = self
     if layout.room[slot] > 0 { return chain }
     if @next_slot(layout, slot) is some(next) {
       chain.push(next)
     } else {
       @open.set(slot, none)
       chain.pop()
+      proof dead_end_counts(before, self, slot)
     }
   }
 
@@ -50,7 +104,17 @@ fn Search.chain_from(edit self, layout: Layout, start: Int) -> List<Int>? {
 
 // Shifts an item along each link of a chain.
 fn Search.follow(self, edit layout: Layout, chain: [Int]) {
+  proved require @is_in_step(layout) and @is_chain(layout, chain) and chain.size > 0
+  proved require layout.room[chain[0]] < 0 and layout.room[chain[chain.size - 1]] > 0
+  claim @is_in_step(layout) and layout.terms == old layout.terms
+  claim layout.prices == old layout.prices and keep_same_items(old layout.slots, layout.slots)
+  claim is_shifted(old layout.room, layout.room, chain[0], chain[chain.size - 1])
+
   for at in 1..chain.size {
+    invariant @is_in_step(layout)
+    invariant is_shifted(old layout.room, layout.room, chain[0], chain[at - 1])
+    invariant every link in at..chain.size { @is_link(layout, chain[link - 1], chain[link]) }
+
     from = chain[at - 1]
     layout.shift(from, @tried[from], chain[at])
   }
@@ -59,10 +123,24 @@ fn Search.follow(self, edit layout: Layout, chain: [Int]) {
 // Tries a slot's items, until one could go to an open slot of higher rank and pay no more. It goes
 // to its booked slot or else to the highest that it can, so it shifts at most twice in a round.
 fn Search.next_slot(edit self, layout: Layout, from: Int) -> Int? {
+  proved require @is_in_step(layout) and 0 <= from < layout.room.size
+  claim @is_in_step(layout) and @routes == old @routes and identical(@open, old @open)
+  claim @tried == (old @tried).with_item_at(from, @tried[from])
+  claim if result is some(to) {
+    @is_link(layout, from, to)
+  } else {
+    @tried[from] == layout.residents[from].size
+  }
+
   // The ranges that have been searched in vain, for the items that are booked here and for the
   // others. Looking only outside these saves most of a round's time.
   var for_booked = Stretch { first: from, last: from }, for_others = copy for_booked
   while @tried[from] < layout.residents[from].size {
+    invariant @is_in_step(layout)
+    invariant @costs_at_least(layout.prices, from, for_booked, layout.prices[from])
+    invariant @costs_at_least(layout.prices, from, for_others, layout.prices[from] + 1)
+    decreases layout.residents[from].size - @tried[from]
+
     Resident { item, standing, .. } = layout.residents[from][@tried[from]]
     paid = charge(standing, layout.prices, from)
     if standing is :booked(slot) and item.earliest <= slot <= item.latest {

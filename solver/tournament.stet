@@ -71,7 +71,7 @@ pub fn Tournament.weakest(self, first: Int, last: Int) -> Bid? {
     high /= 2
   }
 
-  proof weakest_node_is_weakest(@nodes, @slot_count + first, @slot_count + last + 1)
+  proof weakest_node_is_weakest(@nodes, @slot_count + first, @slot_count + max(first, last + 1))
   weakest
 }
 

@@ -11,6 +11,7 @@ import ./fit { capacity, confined, fits }
 import ./loads { stretch_load }
 import ./outcomes { places_chosen }
 import ./turns { keep_same_items }
+import ./unique { count_grows }
 
 // Whether `pinned` is the items, with the range of each booking that stays narrowed to its slot.
 pub spec fn is_pinned(items: [Item], standings: [Standing], slots: [Int?], pinned: [Item]) -> Bool {
@@ -59,6 +60,20 @@ pub proof fn schedule_keeps_fewest_moves(
 
   prove every index in 0..items.size {
     if is_moved(standings, slots, index) { is_moved(standings, fewest, index) }
+  }
+
+  prove is_rearrangement(items, capacities, fewest, slots)
+  prove every index in 0..items.size {
+    if is_moved(standings, fewest, index) { is_moved(standings, slots, index) }
+  } by {
+    if not is_moved(standings, slots, index) {
+      count_grows(
+        items.size,
+        index,
+        at => is_moved(standings, slots, at),
+        at => is_moved(standings, fewest, at),
+      )
+    }
   }
 }
 

@@ -1,0 +1,218 @@
+part of routes
+
+pub spec fn Routes.rank(self, slot: Int) -> Int { @ranks.get(slot) else @ranks.size }
+
+// Whether `order` and `ranks` say the same.
+spec fn Routes.is_sound(self, slot_count: Int) -> Bool {
+  @ranks.size == slot_count
+    and @order.size <= slot_count
+    and (every rank, slot in @order { 0 <= slot < slot_count and @ranks[slot] == rank })
+    and every slot, rank in @ranks {
+      rank == slot_count or (0 <= rank < @order.size and @order[rank] == slot)
+    }
+}
+
+// Whether no slot has fewer hops than one of lower rank.
+spec fn Routes.is_in_order(self) -> Bool {
+  @hops.size == @ranks.size and every a, rank in @ranks {
+    every b, other in @ranks { rank > other or @hops[a] <= @hops[b] }
+  }
+}
+
+pub spec fn Routes.suit(self, layout: Layout) -> Bool {
+  @is_sound(layout.room.size) and @is_in_order() and layout.is_graded(@hops)
+}
+
+// Whether some route leads to room, and none has fewer hops than the floor allows.
+pub spec fn Routes.are_shortest(self, layout: Layout, floor: [Int]) -> Bool {
+  slot_count = layout.room.size
+  @hops.size == slot_count
+    and floor.size == slot_count
+    and (any slot, room in layout.room { room > 0 and @rank(slot) < slot_count })
+    and every slot, hops in @hops {
+      if @rank(slot) < slot_count { floor[slot] <= hops < slot_count } else { hops > slot_count }
+    }
+}
+
+// Whether no slot costs more than a price, and the overfull ones all cost just that.
+pub spec fn is_highest(layout: Layout, highest: Int) -> Bool {
+  every slot, price in layout.prices {
+    price <= highest and (layout.room[slot] >= 0 or price == highest)
+  }
+}
+
+spec fn Survey.is_in_step(self, layout: Layout) -> Bool {
+  slot_count = layout.room.size
+  @routes.is_sound(slot_count)
+    and @routes.order.size + @routes.ranks.count(rank => rank == slot_count) == slot_count
+    and @unreached.slot_count == slot_count
+    and @joined.size == slot_count
+    and @dues.size == slot_count
+    and @waiting.size == slot_count + 2
+    and 0 <= @scanned <= @routes.order.size
+    and 0 <= @highest <= slot_count
+    and (every price in layout.prices { price <= @highest })
+    and (every slot, price in layout.prices {
+      if @routes.ranks[slot] < slot_count {
+        @unreached.bid(slot) is none and price <= @joined[slot] <= @highest
+      } else {
+        @unreached.bid(slot) is some(bid)
+          and bid.value == price
+          and bid.index == slot
+          and @joined[slot] == slot_count + 1
+          and @dues[slot] == 0
+      }
+    })
+    and (every slots in @waiting {
+      every slot in slots { @routes.rank(slot) < slot_count }
+    })
+    and (every slot, due in @dues {
+      due <= slot_count + 1 and (due <= @highest or @waiting[due].has(slot))
+    })
+    and every slot, due in @dues {
+      @routes.ranks[slot] == slot_count or is_content(layout, @joined, slot, max(due, @highest))
+    }
+}
+
+// Whether no item in a slot would rather be in another, if prices rose until the highest was
+// `until`.
+spec fn is_content(layout: Layout, joined: [Int], from: Int, until: Int) -> Bool {
+  0 <= from < layout.room.size
+    and joined.size == layout.room.size
+    and every resident in layout.residents[from] {
+      every to in 0..joined.size {
+        if resident.item.earliest <= to <= resident.item.latest {
+          resident.pays(from, layout.prices) - joined[from] + min(joined[to], until)
+            <= resident.pays(to, layout.prices)
+        }
+      }
+    }
+}
+
+// Whether the only change is that some more slots have been reached, apart from who is waiting.
+spec fn Survey.extends(self, before: Survey) -> Bool {
+  @highest == before.highest
+    and @scanned == before.scanned
+    and @has_room == before.has_room
+    and @routes.hops == before.routes.hops
+    and @routes.order.size >= before.routes.order.size
+    and @joined.size == before.joined.size
+    and every slot, joined in @joined {
+      (joined == before.joined[slot] and @routes.rank(slot) == before.routes.rank(slot))
+        or (@is_new(before, slot)
+          and joined == @highest
+          and @routes.rank(slot) >= before.routes.order.size)
+    }
+}
+
+spec fn Survey.is_reached(self, slot: Int) -> Bool { @routes.rank(slot) < @routes.ranks.size }
+
+spec fn Survey.is_new(self, before: Survey, slot: Int) -> Bool {
+  @is_reached(slot) and not before.is_reached(slot)
+}
+
+spec fn Survey.keeps_joined(self, before: Survey) -> Bool {
+  @joined.size == before.joined.size and every slot, joined in @joined {
+    not before.is_reached(slot) or joined == before.joined[slot]
+  }
+}
+
+// Whether a stretch is just `from`, and the ranges of those of its first `count` items that are
+// booked there, or of those that aren't.
+spec fn is_hull(stretch: Stretch, layout: Layout, from: Int, count: Int, are_booked: Bool) -> Bool {
+  0 <= stretch.first <= from <= stretch.last < layout.room.size
+    and (every at, resident in layout.residents[from] {
+      if at < count and is_booked_in(resident, from) == are_booked {
+        stretch.first <= resident.item.earliest and resident.item.latest <= stretch.last
+      }
+    })
+    and (stretch.first == from or any resident in layout.residents[from] {
+      is_booked_in(resident, from) == are_booked and resident.item.earliest == stretch.first
+    })
+    and (stretch.last == from or any resident in layout.residents[from] {
+      is_booked_in(resident, from) == are_booked and resident.item.latest == stretch.last
+    })
+}
+
+spec fn is_booked_in(resident: Resident, slot: Int) -> Bool {
+  resident.standing is :booked(booked) and booked == slot
+}
+
+// Whether each slot that has been scanned can wait for the next rise, and any room was noticed.
+spec fn Survey.is_thorough(self, layout: Layout) -> Bool {
+  @dues.size == layout.room.size
+    and @joined.size == layout.room.size
+    and (every slot, room in layout.room {
+      if @routes.rank(slot) < @scanned { @dues[slot] > @highest and (room <= 0 or @has_room) }
+    })
+    and (every slot, room in layout.room { room <= 0 or @joined[slot] >= @highest })
+    and if @has_room {
+      any slot, room in layout.room { room > 0 and @is_reached(slot) }
+    }
+}
+
+// Whether some item in one slot could shift to another.
+spec fn leads_to(layout: Layout, from: Int, to: Int) -> Bool {
+  0 <= from < layout.room.size
+    and any resident in layout.residents[from] { resident.can_shift(from, to, layout.prices) }
+}
+
+// Whether `hops` has the length of the shortest chain to each slot that has been reached. That's no
+// less than any floor allows.
+spec fn Survey.is_breadth_first(self, layout: Layout, floor: [Int]) -> Bool {
+  slot_count = layout.room.size
+  hops = @routes.hops
+  layout.is_graded(floor)
+    and @routes.is_in_order()
+    and hops.size == slot_count
+    and @joined.size == slot_count
+    and (every slot, rank in @routes.ranks {
+      if rank < slot_count {
+        max(floor[slot], 0) <= hops[slot] <= rank
+          and @joined[slot] == @highest
+          and if @routes.order.get(@scanned) is some(next) and 0 <= next < slot_count {
+            hops[slot] <= hops[next] + 1
+          }
+      } else {
+        hops[slot] == slot_count + 1
+      }
+    })
+    and (every slot, room in layout.room { room >= 0 or hops[slot] == 0 })
+    and every slot, residents in layout.residents {
+      if @routes.ranks[slot] < @scanned {
+        every resident in residents { resident.is_graded(hops, slot, layout.prices) }
+      }
+    }
+}
+
+// The hops, with the slots that a scan of `from` reached put one beyond it.
+spec fn Survey.hops_through(self, before: Survey, from: Int) -> [Int] {
+  claim every hops in result { Int.min_value() <= hops <= Int.max_value() }
+
+  hops = before.routes.hops
+  range_list(0, hops.size).map(slot => if @is_new(before, slot) {
+    min((hops.get(from) else 0) + 1, Int.max_value())
+  } else {
+    hops[slot]
+  })
+}
+
+proof fn one_more_is_scanned(
+  before: Survey,
+  after: Survey,
+  layout: Layout,
+  floor: [Int],
+  from: Int,
+) {
+  require before.is_in_step(layout), after.is_in_step(layout), after.extends(before)
+  require before.routes.order.get(before.scanned) == some(from), after.dues[from] > after.highest
+  require if after.joined[from] == after.highest {
+    every slot in 0..after.joined.size {
+      not after.is_new(before, slot) or leads_to(layout, from, slot)
+    }
+  }
+
+  spec routes = Routes { ..after.routes, hops: proof_only(after.hops_through(before, from)) }
+  spec next = Survey { ..after, routes, scanned: after.scanned + 1 }
+  claim if before.is_breadth_first(layout, floor) { next.is_breadth_first(layout, floor) }
+}

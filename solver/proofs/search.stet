@@ -1,0 +1,118 @@
+part of search
+
+spec fn Search.is_in_step(self, layout: Layout) -> Bool {
+  @routes.suit(layout)
+    and @tried.size == layout.room.size
+    and @open.slot_count == layout.room.size
+    and (every slot, count in @tried { 0 <= count <= layout.residents[slot].size })
+    and (every slot, rank in @routes.ranks {
+      if @open.bid(slot) is some(bid) {
+        rank < @tried.size and bid.value == layout.prices[slot] and bid.index == rank
+      } else {
+        rank == @tried.size or @tried[slot] == layout.residents[slot].size
+      }
+    })
+    and every slot, residents in layout.residents {
+      every at, resident in residents {
+        at >= @tried[slot] or @is_stuck(resident, slot, layout.prices)
+      }
+    }
+}
+
+spec fn Search.is_open(self, slot: Int) -> Bool {
+  0 <= slot < @open.slot_count and @open.bid(slot) is not none
+}
+
+spec fn Search.open_count(self) -> Int {
+  range_list(0, @open.slot_count).count(slot => @is_open(slot))
+}
+
+spec fn Search.leads_on(self, from: Int, to: Int) -> Bool {
+  @is_open(to) and @routes.rank(to) > @routes.rank(from)
+}
+
+// Whether an item can't shift to any open slot of higher rank.
+spec fn Search.is_stuck(self, resident: Resident, from: Int, prices: [Int]) -> Bool {
+  every to in 0..prices.size {
+    not (@leads_on(from, to) and resident.can_shift(from, to, prices))
+  }
+}
+
+// Whether no slot that has room is a dead end.
+spec fn Search.leaves_room_open(self, layout: Layout) -> Bool {
+  every slot, room in layout.room {
+    room <= 0 or @is_open(slot) or @routes.rank(slot) == layout.room.size
+  }
+}
+
+spec fn Search.has_opened_none(self, before: Search) -> Bool {
+  every slot in 0..@tried.size { before.is_open(slot) or not @is_open(slot) }
+}
+
+// Whether the first untried item in one slot can shift to another.
+spec fn Search.is_link(self, layout: Layout, from: Int, to: Int) -> Bool {
+  0 <= from < min(@tried.size, layout.room.size)
+    and 0 <= to < layout.room.size
+    and @leads_on(from, to)
+    and 0 <= @tried[from] < layout.residents[from].size
+    and layout.residents[from][@tried[from]].can_shift(from, to, layout.prices)
+}
+
+// Whether these slots rise in rank, and each but the last is full and linked to the next.
+spec fn Search.is_chain(self, layout: Layout, chain: [Int]) -> Bool {
+  (every at, slot in chain {
+    0 <= slot < layout.room.size
+      and every before in 0..at { @routes.rank(chain[before]) < @routes.rank(slot) }
+  })
+    and every at in 1..chain.size {
+      @is_link(layout, chain[at - 1], chain[at]) and layout.room[chain[at - 1]] <= 0
+    }
+}
+
+// Whether a stretch is around `from`, and its slots that lead on all cost at least so much.
+spec fn Search.costs_at_least(
+  self,
+  prices: [Int],
+  from: Int,
+  stretch: Stretch,
+  least: Int,
+) -> Bool {
+  0 <= stretch.first <= from <= stretch.last < prices.size
+    and every slot in stretch.first..=stretch.last {
+      not @leads_on(from, slot) or prices[slot] >= least
+    }
+}
+
+// Whether the room has changed as if one item had gone from one slot to another.
+spec fn is_shifted(before: [Int], after: [Int], from: Int, to: Int) -> Bool {
+  after.size == before.size
+    and every slot, room in after { room == before[slot] + Int(slot == from) - Int(slot == to) }
+}
+
+// Whether only the items' slots have changed, and no slot has become overfull or gained room.
+pub spec fn has_eased(before: Layout, after: Layout) -> Bool {
+  after.terms == before.terms
+    and after.prices == before.prices
+    and keep_same_items(before.slots, after.slots)
+    and every slot, room in after.room {
+      min(before.room[slot], 0) <= room <= max(before.room[slot], 0)
+    }
+}
+
+proof fn dead_end_counts(before: Search, after: Search, dead_end: Int) {
+  require after.open.slot_count == before.open.slot_count
+  require every slot in 0..after.open.slot_count {
+    after.is_open(slot) == (before.is_open(slot) and slot != dead_end)
+  }
+
+  claim after.open_count() + Int(before.is_open(dead_end)) <= before.open_count()
+
+  if before.is_open(dead_end) {
+    count_grows(
+      after.open.slot_count,
+      dead_end,
+      slot => after.is_open(slot),
+      slot => before.is_open(slot),
+    )
+  }
+}
