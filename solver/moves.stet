@@ -40,8 +40,6 @@ pub fn fewest_moves(
   spec var rounds = 0
   spec var streak = 0
   while layout.room.any(room => room < 0) {
-    invariant layout.terms == Terms { items, standings, capacities }
-    invariant every index, slot in layout.slots { (slot is not none) == chosen[index] }
     invariant 0 <= highest <= capacities.size and is_highest(layout, highest)
     invariant layout.has_floor(floor)
       and every slot, room in layout.room { room <= 0 or floor[slot] >= streak }

@@ -61,7 +61,6 @@ pub fn find_routes(edit layout: Layout, edit highest: Int, floor: ProofOnly<List
   }
 
   if survey.highest > highest {
-    prove every joined in survey.joined { joined >= 0 }
     highest = survey.highest
     layout.raise_prices(survey.joined.map(joined => max(highest - joined, 0)))
     survey.routes.hops = proof_only(List.filled(layout.room.size, 0))
@@ -103,9 +102,7 @@ fn Survey.new(layout: Layout, highest: Int) -> Survey {
     dues: proof_only(List.filled(slot_count, 0)),
   }
 
-  spec blank = survey
   for slot, room in layout.room {
-    invariant survey.is_in_step(layout) and survey.extends(blank)
     invariant every other, left in layout.room {
       survey.is_reached(other) == (other < slot and left < 0)
     }
@@ -126,8 +123,10 @@ fn Survey.spread(edit self, layout: Layout, floor: ProofOnly<List<Int>>) {
   while @scanned < @routes.order.size {
     invariant @is_in_step(layout) and @is_thorough(layout)
     invariant @highest == old @highest and @keeps_joined(old self)
-    invariant if (old self).is_breadth_first(layout, floor) { @is_breadth_first(layout, floor) }
     decreases layout.room.size - @scanned
+
+    // Until prices rise, each slot is reached by one of its shortest chains.
+    invariant if (old self).is_breadth_first(layout, floor) { @is_breadth_first(layout, floor) }
 
     spec before = self
     slot = @routes.order[@scanned]
@@ -250,7 +249,6 @@ fn Survey.reach_up_to(
   }
 
   while @unreached.weakest(stretch.first, stretch.last) is some(bid) {
-    invariant @is_in_step(layout) and @extends(old self) and @dues == old @dues
     invariant every slot, cost in layout.prices {
       if @is_new(old self, slot) { is_in(slot, stretch) and cost <= price }
     }

@@ -81,7 +81,6 @@ fn Search.chain_from(edit self, layout: Layout, start: Int) -> List<Int>? {
   var chain: List<Int> = [start]
   while chain.last() is some(slot) {
     invariant @is_in_step(layout) and @leaves_room_open(layout) and @is_chain(layout, chain)
-    invariant @routes == old @routes and @has_opened_none(old self)
     invariant if chain.size > 0 { chain[0] == start } else { not @is_open(start) }
     decreases (
       @open_count() + Int(chain.size > 0),

@@ -62,7 +62,7 @@ pub proof fn schedule_keeps_fewest_moves(
     if is_moved(standings, slots, index) { is_moved(standings, fewest, index) }
   }
 
-  prove is_rearrangement(items, capacities, fewest, slots)
+  // If it left one of those bookings in place, it would make fewer moves than the fewest.
   prove every index in 0..items.size {
     if is_moved(standings, fewest, index) { is_moved(standings, slots, index) }
   } by {

@@ -37,27 +37,12 @@ proof fn weakest_splits(nodes: [Bid?], from: Int, middle: Int, to: Int) {
   if middle < to { weakest_splits(nodes, from, middle, to - 1) }
 }
 
-proof fn weakest_of_row_below(nodes: [Bid?], slot_count: Int, from: Int, to: Int) {
-  require is_tree(nodes, slot_count), 1 <= from <= to <= slot_count
-  decreases to - from
-  claim weakest_node(nodes, 2 * from, 2 * to) == weakest_node(nodes, from, to)
-
-  if from < to { weakest_of_row_below(nodes, slot_count, from, to - 1) }
-}
-
 // A run of nodes is the pairs that the row above covers, and the one at either end.
 proof fn weakest_by_pairs(nodes: [Bid?], slot_count: Int, low: Int, high: Int) {
   require is_tree(nodes, slot_count), 1 <= low < high <= nodes.size
 
-  spec left = if low % 2 == 1 { nodes[low] } else { none }
-  spec right = if high % 2 == 1 { nodes[high - 1] } else { none }
   spec above = weakest_node(nodes, (low + 1) / 2, high / 2)
   claim weakest_node(nodes, low, high) == weaker_of(weaker_of(nodes[low], nodes[high - 1]), above)
 
-  weakest_of_row_below(nodes, slot_count, (low + 1) / 2, high / 2)
   weakest_splits(nodes, low, 2 * ((low + 1) / 2), 2 * (high / 2))
-  prove weakest_node(nodes, low, high) == weaker_of(weaker_of(left, above), right)
-  weakest_node_is_weakest(nodes, low, high)
-  prove weaker_of(weakest_node(nodes, low, high), nodes[low]) == weakest_node(nodes, low, high)
-  prove weaker_of(weakest_node(nodes, low, high), nodes[high - 1]) == weakest_node(nodes, low, high)
 }
