@@ -33,8 +33,8 @@ pub type Board {
   claim @last_filled.size == @room.size
     and every stretch in @last_filled { 0 <= stretch.first and stretch.last < @room.size }
 
-// A search tries a guess once in this many passes, so short searches don't pay for any.
-const passes_per_guess = 8
+// A search tries a guess once in this many passes, so that wrong guesses add little to its time.
+const passes_per_guess = 32
 
 // A slot that has room, or else a stretch that's filled by items which can't leave it.
 pub type Opening = found(Int) | filled(Stretch)

@@ -26,14 +26,14 @@ test "a pinned item doesn't shift" {
 }
 
 test "a long chain that was filled has room again, once an item is lifted from its far end" {
-  items = List.filled_by(40, at => item(max(at - 1, 0), at, 1))
-  var board = Board(items, [1; 40], List<Int?>.filled_by(40, at => at))
-  for last in reverse 30..40 {
+  items = List.filled_by(100, at => item(max(at - 1, 0), at, 1))
+  var board = Board(items, [1; 100], List<Int?>.filled_by(100, at => at))
+  for last in reverse 90..100 {
     expect board.make_room(only(last)) == :filled(Stretch { first: 0, last })
   }
 
   expect board.lift(3) == 3
-  expect board.make_room(only(35)) == :found(35)
+  expect board.make_room(only(95)) == :found(95)
 }
 
 test "it makes room just where one more item would fit" (seed: u32, picks: List<(u8, u8)>) {

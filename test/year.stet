@@ -104,6 +104,16 @@ fn blocked_year() -> Request {
   year
 }
 
+// The same from the other end, but the chain's last order could go back to its start, so the board
+// never guesses where a search will end.
+fn looped_year() -> Request {
+  var year = Request([0] + List.filled(days - 2, 1) + [booking_count])
+  year.add(booking_count, 2, days - 1, :booked(0))
+  year.add(1, 1, days - 2, :open)
+  for day in 1..days - 2 { year.add(1, day, day + 1, :open) }
+  year
+}
+
 // Slot 5 closes. Half of its bookings start a chain back to slot 0, and the rest start one that
 // goes forward and then turns back. The later days have no room, but are within that chain's reach.
 fn closed_day_year(pair: [Item]) -> Request {
@@ -167,6 +177,9 @@ fn main() {
 
   blocked = timed_plan("blocked days", blocked_year(), :early)
   if blocked.moves.count(move => move.to == 0) != booking_count { panic("the plan is wrong") }
+
+  looped = timed_plan("a loop of blocked days", looped_year(), :early)
+  if looped.moves.count(move => move.to == days - 1) != booking_count { panic("the plan is wrong") }
 
   back = Item { earliest: 4, latest: 5, value: 1 }
   ahead = Item { earliest: 5, latest: 6, value: 1 }
