@@ -1,12 +1,7 @@
 # Notes
 
 ## Open questions about the spec
-- **A moved booking's nearest slot may be one that another kept item can't do without.** Taking it
-  would leave that item unplaced, or move one more booking, against rules 3, 12 and 13. So a slot
-  only has room for a moved booking if the items that have yet to pick still fit. Otherwise the
-  booking goes further, even for the sake of an open item. Is that what "has room for it" means?
-- **Where several sets of bookings could move, nearness plays no part in which one does.** Another
-  set of the same size might have had less far to go. Should that decide between them?
+None.
 
 ## Rules that must always hold
 These hold of `place` and of `replan`, unless they name one. An item *outranks* another if it's
@@ -29,7 +24,9 @@ listed first. To `place`, every item is open.
 9. A failure names a slot or an item that really has that fault.
 10. For n items and m slots, time grows no faster than (n + m) log (n + m), and memory than n + m.
     A replan in which a booking has to move may take longer. But 365 slots with 100,000 bookings and
-    2,000 new orders take a few seconds at most, whatever their ranges, also when a week closes.
+    2,000 new orders take a few seconds at most, whatever their ranges and list order, and whichever
+    slots have closed. So do 35,040 slots of capacity 1, with at most one booking in each, ranges of
+    up to three slots and up to a dozen new orders, however many bookings shift, and whichever way.
 11. A roster lists a stretch of k items in time that grows no faster than log n + k log k.
 12. No placement of the items that `replan` keeps moves fewer bookings.
 13. Neither the booked slots nor the preference affect which items are kept.
@@ -39,7 +36,8 @@ listed first. To `place`, every item is open.
 17. The same request always gets the same answer.
 18. With the unmoved bookings in place, the moved ones pick one at a time, in list order. Each takes
     the slot in its range that's nearest to its booked one, of those that leave room for all the
-    kept items. Of two that are as near, it takes the earlier going early, and the later going late.
+    kept items, open ones too. Of two that are as near, it takes the earlier going early, and the
+    later going late.
 19. No moved booking passes over a nearer slot in its range that ends up with room to spare.
 
 ## Other rules

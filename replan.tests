@@ -106,6 +106,22 @@ test "a moved booking takes a nearer slot if a chain of other items can make way
   expect plan.outcomes == placed([1, 2, 3, 4])
 }
 
+test "an open item that's worth nothing can send a booking further" {
+  prefer = each(Preference.all)
+  capacities = [1] + List.filled(13, 0) + [1]
+  plan = replan([item(0, 14, 99), item(14, 14, 0)], [:booked(13), :open], capacities, prefer)
+  expect plan.outcomes == placed([0, 14]) and plan.moves == [Move { item: 0, from: 13, to: 0 }]
+  expect replan([item(0, 14, 99)], [:booked(13)], capacities, prefer).outcomes == placed([14])
+}
+
+test "either of two bookings may be the one that moves, however far it has to go" {
+  capacities = [1] + List.filled(12, 0) + [1, 1]
+  items = [item(13, 14, 5), item(0, 13, 5)]
+  plan = replan(items, [Standing.booked(13); 2], capacities, each(Preference.all))
+  expect plan.moves.size == 1
+  expect plan.outcomes == placed([14, 13]) or plan.outcomes == placed([13, 0])
+}
+
 test "the largest values and capacities don't overflow in a replan" {
   most = Int.max_value()
   items = [item(0, 0, most), item(0, 0, 0), item(0, 2, most), item(0, 2, 0)]
