@@ -115,13 +115,24 @@ For n items and m slots, time grows as (n + m) log (n + m) and memory as n + m. 
 takes n log n, and listing a stretch of k items takes log n + k log k. Many refusals can cite one
 crowded stretch, so in a large report, list each different stretch once.
 
-A replan grows in the same way if no booking has to move. **Otherwise its time can grow faster,** up
-to (n + m)² log² (n + m), though its memory still grows as n + m. It decides which bookings move
-in up to n + m rounds, each of which takes (n + m) log m. Finding the nearest slot then takes up to
-m log m log (n + m) for each move. With 365 slots, up to 100,000 bookings and 2,000 new orders, with
-or without a closed week, most of 1,600 generated requests took under 0.2 seconds, and the slowest
-took 2. Many more slots can take much longer: with 100,000 of them, half of 60 generated requests
-took under a second, but a third took over 25.
+A replan grows in the same way if no booking has to move. If some do, **it takes a few seconds at
+most within either of these limits,** early or late, and in any list order:
+
+| Slots | Bookings | New orders | Ranges | Slowest that was found |
+|-|-|-|-|-|
+| 365, any of which may have closed | 100,000 | 2,000 | Any | 0.6 seconds |
+| Up to 35,040, of capacity 1 | At most one in each slot, and all may have to shift, either way | Up to 12 | Up to three slots | 0.5 seconds |
+
+**Beyond them, a replan can still be slow.** Its time can grow as fast as (n + m)² log² (n + m),
+though its memory still grows as n + m. It takes many slots, and one of these:
+
+- **Many bookings to displace.** Deciding which move takes rounds, each of which may look at every
+  item and slot. With 100,000 nearly full slots of capacity 1, ranges of thousands, a closed week
+  and 2,000 new orders, a replan took 3 to 12 seconds. Random ones of 35,040 slots took under one.
+- **Long ranges among chains of short ones.** Each moved booking may then have to look along a whole
+  chain to find its nearest slot, in up to m log m log (n + m). With 17,520 slots, as many moved
+  bookings, and a chain of new orders across them all, that took 4 seconds. It grows as the square
+  of the size.
 
 ## What's proved
 
@@ -177,6 +188,9 @@ Of `replan`:
 - With every item open, the outcomes are those of `place`.
 - It fails exactly for the faults that are listed above, and names the first. Otherwise it ends with
   an outcome for each item, and with no overflow or other panic.
+- For m slots, it decides which bookings move in at most (m + 1)² rounds, however many items there
+  are, and in whatever order (solver/moves.stet). That's too loose to give the times above, which
+  are only tested.
 
 A module that says `must not panic` can't call `place` or `replan`, since that line doesn't accept
 this package's proof. Write `must only panic explicitly` there, and on your own function
@@ -190,9 +204,10 @@ this package's proof. Write `must only panic explicitly` there, and on your own 
   It fails if either count outgrows its promise by more than a tenth. It wouldn't notice a step
   that's only slow on another shape, or code that's slower by the same factor at every size. The
   seconds and megabytes above were measured by hand.
-- **The time of a replan that moves bookings.** test/year.stet replans 21 years of 100,000 bookings
-  or more, and fails if one takes over 10 seconds. Other ranges could be slower than those that were
-  tried. The limits on the growth of its time and memory come from reading the code.
+- **The time of a replan that moves bookings.** test/year.stet makes 30 replans of about 100,000
+  bookings in 365 slots, and test/diary.stet makes 192 of 35,040 slots. They fail if one takes over
+  10 seconds. Other requests could be slower than those that were tried. The limits on the growth of
+  its time and memory come from reading the code.
 - **The text of a `Problem` or a `ReplanProblem`,** and that `prefer` is `:early` by default.
 
 The tests also compare every slot, stretch and `Problem` with a plain version (model.tests), on
@@ -212,6 +227,8 @@ Each step is in solver/, and its lemmas are in solver/proofs/.
 
 A replan ranks the promises first, and takes the same steps. Before the third, moves.stet decides
 which bookings stay. It starts with each in its own slot, and shifts chains of items out of the
-overfull slots, cheapest in moves first. The bookings that stay are then pinned to their slots.
-nearest.stet pins each of the others to its new one. It keeps a placement of all the kept items on a
-board (board.stet), and a slot has room if a chain of items there can shift to make some.
+overfull slots, cheapest in moves first. In each round, routes.stet ranks the slots by their
+shortest chains, and search.stet shifts items along them. The bookings that stay are then pinned to
+their slots. nearest.stet pins each of the others to its new one. It keeps a placement of all the
+kept items on a board (board.stet), and a slot has room if a chain of items there can shift to make
+some.

@@ -14,7 +14,7 @@ import ./search { shift_chains }
 // price. Once no slot is overfull, that shows that no placement makes fewer moves.
 //
 // Between rises in price, it's Dinic's method: each round uses up all the shortest chains from an
-// overfull slot to one with room. The next round's are longer, and none is longer than the slots.
+// overfull slot to one with room. The next round's are longer, and no chain passes a slot twice.
 //
 // At first the slots are free, and each booking is in its own slot if its range allows. If no
 // booking has to move, that overfills nothing, and there's no more to do.

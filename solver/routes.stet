@@ -9,8 +9,8 @@ import ./tournament { Bid, Tournament }
 part proofs/routes
 
 // `order` lists the slots that were reached, those with the shortest chains first. `ranks` has each
-// slot's position in it, or the number of slots if it wasn't reached. `hops` is for the
-// claims alone, and has the lengths of those chains, or zeros if prices rose during the search.
+// slot's position in it, or the number of slots if it wasn't reached. `hops` is for the claims
+// alone, and has the lengths of those chains, or zeros if prices rose during the search.
 pub data Routes { order: List<Int>, ranks: List<Int>, hops: ProofOnly<List<Int>> }
 
 // A breadth-first search, which carries on from where it was when prices rise, as Dijkstra's does.
@@ -31,7 +31,7 @@ type Survey {
 }
 
 // Raises prices as little as it takes for some route to lead to room, and returns the routes.
-// `highest` is the price of the overfull slots.
+// `highest` is the price of the overfull slots, and `floor` is what the last round left.
 pub fn find_routes(edit layout: Layout, edit highest: Int, floor: ProofOnly<List<Int>>) -> Routes {
   proved require 0 <= highest < layout.room.size and is_highest(layout, highest)
   proved require layout.has_floor(floor)

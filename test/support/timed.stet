@@ -3,7 +3,7 @@
 import random
 import slotfit { Item, Plan, Preference, Standing }
 
-// The slowest request takes about 2 s in a script's build. This leaves room for a slow or busy
+// The slowest request takes under 2 s in a script's build. This leaves room for a slow or busy
 // machine.
 const time_limit = 10s
 
