@@ -122,6 +122,50 @@ test "either of two bookings may be the one that moves, however far it has to go
   expect plan.outcomes == placed([14, 13]) or plan.outcomes == placed([13, 0])
 }
 
+test "closing a day that has gone by moves its booking, or breaks the promise" {
+  prefer = each(Preference.all)
+  moves: List<Move> = [Move { item: 0, from: 0, to: 1 }]
+  expect replan([item(0, 2, 5)], [:booked(0)], [0, 1, 1], prefer)
+    == Plan { outcomes: placed([1]), moves, broken_promises: [] }
+
+  plan = replan([item(0, 0, 5)], [:booked(0)], [0, 1, 1], prefer)
+  expect plan == Plan { outcomes: [refusal(0, 0)], moves: [], broken_promises: [0] }
+  expect Stretch { first: 0, last: 0 }.occupants(plan.outcomes).is_empty()
+}
+
+test "a booking whose range is one slot doesn't make way, though other slots are free" {
+  items = [item(0, 0, 5), item(0, 0, 99)]
+  plan = replan(items, [:booked(0), :open], [1, 1, 1], each(Preference.all))
+  expect plan == Plan { outcomes: [:placed(0), refusal(0, 0)], moves: [], broken_promises: [] }
+  expect Stretch { first: 0, last: 0 }.occupants(plan.outcomes) == [0]
+}
+
+test "a broken promise is open in the next round" {
+  prefer = each(Preference.all)
+  first = replan([item(0, 0, 5)], [:promised], [0], prefer)
+  expect first == Plan { outcomes: [refusal(0, 0)], moves: [], broken_promises: [0] }
+
+  var standings = next_standings(first.outcomes)
+  expect standings == [:open]
+  standings.push(:open)
+  expect replan([item(0, 0, 5), item(0, 0, 9)], standings, [1], prefer)
+    == Plan { outcomes: [refusal(0, 0), :placed(0)], moves: [], broken_promises: [] }
+}
+
+test "two bookings can swap" {
+  items = [item(1, 1, 5), item(0, 0, 5)]
+  plan = replan(items, [:booked(0), :booked(1)], [1, 1], each(Preference.all))
+  expect plan.outcomes == placed([1, 0])
+  expect plan.moves == [Move { item: 0, from: 0, to: 1 }, Move { item: 1, from: 1, to: 0 }]
+}
+
+test "a stretch takes in the closed slots of its occupant's range, but not an unlimited one beside it" {
+  items = [item(1, 2, 5), item(2, 3, 9)]
+  plan = replan(items, [:promised, :open], [Int.max_value(), 0, 1, 0], each(Preference.all))
+  expect plan.outcomes == [:placed(2), refusal(1, 3)]
+  expect Stretch { first: 1, last: 3 }.occupants(plan.outcomes) == [0]
+}
+
 test "the largest values and capacities don't overflow in a replan" {
   most = Int.max_value()
   items = [item(0, 0, most), item(0, 0, 0), item(0, 2, most), item(0, 2, 0)]
@@ -188,6 +232,13 @@ test "a booked slot that doesn't exist is reported after the item's other faults
   expect replan([item(0, 1, 5), bad], standings, [1, 1], prefer) fails :booked_outside_slots(0)
   expect replan([bad, bad], standings, [1, 1], prefer) fails :request(:negative_value(0))
   expect replan([bad, bad], standings, [1, -1], prefer) fails :request(:negative_capacity(1))
+}
+
+test "with no slots, a booked item is reported for its range" {
+  expect replan([item(0, 0, 5)], [:booked(0)], [], each(Preference.all)) fails :request(
+    :outside_slots(0)
+  )
+  expect "{ReplanProblem.request(:outside_slots(0))}" == "item 0 names a slot that doesn't exist"
 }
 
 test "each item needs exactly one standing" {

@@ -6,6 +6,7 @@ import slotfit { Plan, Preference, Standing }
 import ./support/timed { Request, timed_plan }
 
 const slot_count = 35_040
+const middle = slot_count / 2
 const order_count = 12
 
 // The diary is in equal runs. A new order needs the first slot of each, and only the last is free.
@@ -24,6 +25,15 @@ fn pushed_back() -> Request {
   var diary = Request(List.filled(slot_count, 1))
   for slot in 1..slot_count { diary.add(1, slot - 1, slot, :booked(slot)) }
   diary.add(1, slot_count - 1, slot_count - 1, :open)
+  diary
+}
+
+// Two new orders that are worth nothing need the middle, and only the two ends are free.
+fn pushed_apart() -> Request {
+  var diary = Request(List.filled(slot_count, 1))
+  for slot in 1..middle { diary.add(1, slot - 1, slot, :booked(slot)) }
+  for slot in middle..slot_count - 1 { diary.add(1, slot, slot + 1, :booked(slot)) }
+  for slot in [middle - 1, middle] { diary.add(1, slot, slot, :open, value: 0) }
   diary
 }
 
@@ -97,7 +107,7 @@ fn relisted(diary: Request, listing: Listing) -> Request {
     :forward => diary
     :backward => diary.reversed()
     :shuffled => diary.shuffled(1)
-    :from_the_middle => diary.listed_by(index => (index - slot_count / 2).abs())
+    :from_the_middle => diary.listed_by(index => (index - middle).abs())
     :in_strides => diary.listed_by(index => -(index % (slot_count / order_count)))
   }
 }
@@ -131,6 +141,16 @@ fn check_shift(name: Str, diary: Request, prefer: Preference, count: Int, step: 
   }
 }
 
+fn check_pushed_apart(prefer: Preference) {
+  plan = timed_plan("two orders in the middle", pushed_apart(), prefer)
+  check_all_placed(plan)
+  are_outward =
+    plan.moves.all(move => move.to - move.from == if move.from < middle { -1 } else { 1 })
+  if plan.moves.size != 35_038 or not are_outward {
+    panic("not every booking moved one slot outward")
+  }
+}
+
 fn main() {
   for prefer in Preference.all {
     check_shift("one order", pushed_on(1), prefer, 35_039, 1)
@@ -138,6 +158,7 @@ fn main() {
     check_shift("its list shuffled", pushed_on(1).shuffled(1), prefer, 35_039, 1)
     check_shift("one order at the end", pushed_back(), prefer, 35_039, -1)
     check_shift("a dozen orders", pushed_on(12), prefer, 35_028, 1)
+    check_pushed_apart(prefer)
   }
 
   var rng = random.new(1)

@@ -13,9 +13,16 @@ pub fn Request.new(take capacities: List<Int>) -> Request {
   Request { items: [], standings: [], capacities }
 }
 
-// Lists some more items, which are all alike and worth 1.
-pub fn Request.add(edit self, count: Size, earliest: Int, latest: Int, standing: Standing) {
-  @items.grow_by(count, Item { earliest, latest, value: 1 })
+// Lists some more items, which are all alike.
+pub fn Request.add(
+  edit self,
+  count: Size,
+  earliest: Int,
+  latest: Int,
+  standing: Standing,
+  value: Int = 1,
+) {
+  @items.grow_by(count, Item { earliest, latest, value })
   @standings.grow_by(count, standing)
 }
 
