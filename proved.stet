@@ -5,9 +5,11 @@ import ./slotfit {
   is_promise, is_rearrangement, is_shortest_filled, is_well_formed, is_well_formed_replan,
   move_count, next_standings, place, replan, slots_of,
 }
+import ./solver/proofs/counts { count_grows }
+import ./solver/proofs/placements { have_same_ranges, keep_same_items }
 import ./solver/proofs/promises { replans_refuse_alike }
-import ./solver/proofs/turns { have_same_ranges, keep_same_items, slots_are_unique }
-import ./solver/proofs/unique { count_grows, refusals_are_unique }
+import ./solver/proofs/turns { slots_are_unique }
+import ./solver/proofs/unique { refusals_are_unique }
 
 // The claims on `place` speak of `slots_of`, so this makes them hold of the slots that callers
 // read.

@@ -145,8 +145,7 @@ fn schedule_around_bookings(
 ) -> List<Int?> {
   proved require fits(items, capacities, chosen)
   proved require are_bookable(standings, items.size, capacities.size)
-  claim is_placement(items, capacities, result)
-  claim every index, slot in result { (slot is not none) == chosen[index] }
+  claim places_chosen(items, capacities, chosen, result)
   claim moves_fewest(items, standings, capacities, result)
   claim moves_are_nearest(items, standings, capacities, result, prefer)
   claim rest_take_turns(items, standings, capacities, result, prefer)

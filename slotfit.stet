@@ -16,6 +16,7 @@ import ./solver/proofs/outcomes { shortest_explains }
 import ./solver/proofs/pinned {
   is_pinned, nearer_slots_are_full, schedule_keeps_fewest_moves, schedule_keeps_the_picks,
 }
+import ./solver/proofs/placements { places_chosen }
 import ./solver/proofs/promises { is_ranked, no_placement_keeps_more, ranked_choice_is_explained }
 import ./solver/schedule { schedule_early, schedule_late }
 

@@ -3,7 +3,7 @@
 import ../slotfit { Item, Stretch, is_filled, is_in_bounds, is_placement, is_within, load }
 import ./pool { Pool }
 import ./proofs/loads { is_placed_in }
-import ./proofs/turns { keep_same_items }
+import ./proofs/placements { keep_same_items }
 import ./sorted_pool { SortedPool }
 import ./stretches { covers, hull, is_in }
 import ./tournament { Bid }

@@ -6,7 +6,7 @@ import ../slotfit {
 import ./proofs/fit { capacity, confined, fits, is_confined }
 import ./proofs/loads { is_placed_in, load_by_index, placed_in }
 import ./proofs/payments { no_placement_pays_more, payment, payments }
-import ./proofs/turns { keep_same_items }
+import ./proofs/placements { holds_chosen, keep_same_items }
 
 part proofs/layout
 

@@ -1,8 +1,9 @@
 // Decides which bookings stay where they are.
 
-import ../slotfit { Item, Standing, is_placement, is_rearrangement, move_count, moves_fewest }
+import ../slotfit { Item, Standing, is_rearrangement, move_count, moves_fewest }
 import ./layout { Layout, Terms, no_placement_moves_fewer, overfull_price_is_limited }
 import ./proofs/fit { fits }
+import ./proofs/placements { places_chosen }
 import ./routes { find_routes, is_highest }
 import ./schedule { squeeze_in }
 import ./search { shift_chains }
@@ -25,8 +26,7 @@ pub fn fewest_moves(
   chosen: [Bool],
 ) -> List<Int?> {
   proved require fits(items, capacities, chosen) and standings.size == items.size
-  claim is_placement(items, capacities, result)
-  claim every index, slot in result { (slot is not none) == chosen[index] }
+  claim places_chosen(items, capacities, chosen, result)
   claim moves_fewest(items, standings, capacities, result)
 
   held = List.filled_by(items.size, index => held_to_booking(items[index], standings[index]))

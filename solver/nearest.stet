@@ -8,7 +8,7 @@ import ./board { Board }
 import ./proofs/fit { fits }
 import ./proofs/outcomes { full_is_filled }
 import ./proofs/pinned { placed_items_fit }
-import ./proofs/turns { keep_same_items }
+import ./proofs/placements { keep_same_items }
 import ./stretches { hull, is_in }
 
 part proofs/nearest

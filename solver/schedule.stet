@@ -6,6 +6,7 @@ import ../slotfit {
 import ./order { by_deadline, has_arrived, is_by_deadline, next_arrival }
 import ./proofs/fit { capacity, confined, confined_after_change, fits }
 import ./proofs/loads { placed_in, stretch_load }
+import ./proofs/placements { holds_chosen, places_chosen }
 
 part proofs/schedule
 
@@ -23,9 +24,8 @@ pub fn schedule_early(
   order: [Int],
 ) -> List<Int?> {
   proved require fits(items, capacities, chosen) and is_by_deadline(items, order)
-  claim is_placement(items, capacities, result) and is_packed(items, capacities, result, :early)
-  claim respects_turns(items, result, :early)
-  claim every index, slot in result { (slot is not none) == chosen[index] }
+  claim places_chosen(items, capacities, chosen, result)
+  claim is_packed(items, capacities, result, :early) and respects_turns(items, result, :early)
 
   var slots = List<Int?>.filled(items.size, none), vacancies = Vacancies(capacities)
   for at, index in order {
@@ -55,9 +55,8 @@ pub fn schedule_early(
 // Schedules the mirror image of the request early, and turns the answer back around.
 pub fn schedule_late(items: [Item], capacities: [Int], chosen: [Bool]) -> List<Int?> {
   proved require fits(items, capacities, chosen)
-  claim is_placement(items, capacities, result) and is_packed(items, capacities, result, :late)
-  claim respects_turns(items, result, :late)
-  claim every index, slot in result { (slot is not none) == chosen[index] }
+  claim places_chosen(items, capacities, chosen, result)
+  claim is_packed(items, capacities, result, :late) and respects_turns(items, result, :late)
 
   last = capacities.size - 1
   mirrored = items.map(item => mirror(item, last))
@@ -72,8 +71,7 @@ pub fn schedule_late(items: [Item], capacities: [Int], chosen: [Bool]) -> List<I
 // One that finds no room overfills its latest slot.
 pub fn squeeze_in(items: [Item], capacities: [Int], chosen: [Bool]) -> List<Int?> {
   proved require is_in_bounds(items, capacities) and chosen.size == items.size
-  claim are_in_range(items, result)
-  claim every index, slot in result { (slot is not none) == chosen[index] }
+  claim are_in_range(items, result) and holds_chosen(chosen, result)
 
   var slots = List<Int?>.filled(items.size, none), vacancies = Vacancies(capacities)
   order = by_deadline(items)

@@ -3,8 +3,8 @@
 
 import ../slotfit { Stretch }
 import ./layout { Layout, Resident, charge }
-import ./proofs/turns { keep_same_items }
-import ./proofs/unique { count_grows }
+import ./proofs/counts { count_grows }
+import ./proofs/placements { keep_same_items }
 import ./routes { Routes }
 import ./stretches { hull }
 import ./tournament { Bid, Tournament, weaker_of }

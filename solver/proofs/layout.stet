@@ -92,7 +92,7 @@ pub proof fn overfull_price_is_limited(
   spec prices = layout.prices
 
   require fits(items, layout.terms.capacities, chosen)
-  require every index, slot in layout.slots { (slot is not none) == chosen[index] }
+  require holds_chosen(chosen, layout.slots)
   require 0 <= first <= overfull <= last < prices.size, layout.room[overfull] < 0
   require every slot in first..=last { prices[slot] >= least }
   decreases prices.size - (last - first)

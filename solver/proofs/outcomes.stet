@@ -5,6 +5,7 @@ import ../../slotfit {
 }
 import ./fit { confined, is_confined, is_crowded_out, is_full, is_shortest_full }
 import ./loads { is_placed_in, placed_in, stretch_load }
+import ./placements { places_chosen }
 
 pub spec fn are_explained(items: [Item], capacities: [Int], outcomes: [Outcome]) -> Bool {
   is_in_bounds(items, capacities)
@@ -14,12 +15,6 @@ pub spec fn are_explained(items: [Item], capacities: [Int], outcomes: [Outcome])
         explains(items, capacities, slots_of(outcomes), index, stretch)
       }
     }
-}
-
-pub spec fn places_chosen(items: [Item], capacities: [Int], chosen: [Bool], slots: [Int?]) -> Bool {
-  is_placement(items, capacities, slots)
-    and chosen.size == slots.size
-    and every index, slot in slots { (slot is not none) == chosen[index] }
 }
 
 // A stretch's confined items use up its capacity exactly when they, and no others, fill its slots.

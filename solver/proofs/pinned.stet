@@ -7,11 +7,10 @@ import ../../slotfit {
   rest_take_turns, stays,
 }
 import ../nearest { pins_moved_before, ranges_at_turn }
+import ./counts { count_grows }
 import ./fit { capacity, confined, fits }
 import ./loads { stretch_load }
-import ./outcomes { places_chosen }
-import ./turns { keep_same_items }
-import ./unique { count_grows }
+import ./placements { keep_same_items, places_chosen }
 
 // Whether `pinned` is the items, with the range of each booking that stays narrowed to its slot.
 pub spec fn is_pinned(items: [Item], standings: [Standing], slots: [Int?], pinned: [Item]) -> Bool {

@@ -7,8 +7,8 @@ import ../../slotfit {
 }
 import ./fit { is_crowded_out, is_shortest_full }
 import ./greatest { no_placement_is_worth_more, total_worth, worth_placed }
-import ./outcomes { are_explained, places_chosen, shortest_explains }
-import ./turns { have_same_ranges }
+import ./outcomes { are_explained, shortest_explains }
+import ./placements { have_same_ranges, places_chosen }
 import ./unique { refusals_are_unique }
 
 // Whether `ranked` is the items with each open one's value shifted below 0.

@@ -4,19 +4,9 @@ import ../../slotfit {
   Item, Preference, is_packed, is_placement, is_in_bounds, picks_before, respects_turns,
   would_prefer,
 }
+import ./counts { count_grows }
 import ./loads { is_placed_in, load_by_index }
-import ./unique { count_grows }
-
-// Whether two lists of items differ only in their values, if at all.
-pub spec fn have_same_ranges(items: [Item], others: [Item]) -> Bool {
-  items.size == others.size and every index, item in items {
-    others[index].earliest == item.earliest and others[index].latest == item.latest
-  }
-}
-
-pub spec fn keep_same_items(a: [Int?], b: [Int?]) -> Bool {
-  a.size == b.size and every index, slot in a { (slot is none) == (b[index] is none) }
-}
+import ./placements { have_same_ranges, keep_same_items }
 
 spec fn is_schedule(items: [Item], capacities: [Int], slots: [Int?], prefer: Preference) -> Bool {
   is_placement(items, capacities, slots)

@@ -2,6 +2,7 @@
 // stretches. Nothing here is built.
 
 import ../../slotfit { Item, Outcome, outranks, slots_of }
+import ./counts { count_grows }
 import ./loads { is_placed_in, stretch_load }
 import ./outcomes { are_explained, full_is_filled }
 
@@ -55,16 +56,4 @@ proof fn refused_in_both(items: [Item], capacities: [Int], a: [Outcome], b: [Out
       at => is_placed_in(slots_of(b), at, first, last),
     )
   }
-}
-
-pub proof fn count_grows(size: Int, extra: Int, few: fn(Int) -> Bool, more: fn(Int) -> Bool) {
-  require 0 <= extra < size,
-    more(extra) and not few(extra),
-    every at in 0..size {
-      if few(at) { more(at) }
-    }
-
-  claim range_list(0, size).count(few) < range_list(0, size).count(more)
-
-  count_differs_at(range_list(0, size), extra, few, at => few(at) or at == extra)
 }
