@@ -154,10 +154,7 @@ fn schedule_around_bookings(
   var pinned = pin_unmoved(items, standings, fewest)
   spec unmoved = pinned
   pinned = pin_moved(pinned, standings, capacities, fewest, prefer)
-  slots = match prefer {
-    :early => schedule_early(pinned, capacities, chosen, by_deadline(pinned))
-    :late => schedule_late(pinned, capacities, chosen)
-  }
+  slots = schedule(pinned, capacities, chosen, prefer)
 
   proof schedule_keeps_fewest_moves(items, standings, capacities, fewest, unmoved, slots)
   proof schedule_keeps_the_picks(

@@ -18,7 +18,7 @@ import ./solver/proofs/pinned {
 }
 import ./solver/proofs/placements { places_chosen }
 import ./solver/proofs/promises { is_ranked, no_placement_keeps_more, ranked_choice_is_explained }
-import ./solver/schedule { schedule_early, schedule_late }
+import ./solver/schedule { schedule }
 
 part replan
 
@@ -108,10 +108,7 @@ pub fn place(items: [Item], capacities: [Int], prefer: Preference = :early) -> L
   order = by_deadline(items)
   chosen = choose(items, capacities, order)
   stretches = explain(items, capacities, chosen, order)
-  slots = match prefer {
-    :early => schedule_early(items, capacities, chosen, order)
-    :late => schedule_late(items, capacities, chosen)
-  }
+  slots = schedule(items, capacities, chosen, prefer, order)
 
   var outcomes = List<Outcome>()
   for index, slot in slots { outcomes.push(outcome_of(slot, stretches[index])) }

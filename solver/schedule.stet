@@ -1,7 +1,7 @@
 // Gives a slot to each chosen item.
 
 import ../slotfit {
-  Item, are_in_range, is_packed, is_placement, is_in_bounds, load, respects_turns,
+  Item, Preference, are_in_range, is_packed, is_placement, is_in_bounds, load, respects_turns,
 }
 import ./order { by_deadline, has_arrived, is_by_deadline, next_arrival }
 import ./proofs/fit { capacity, confined, confined_after_change, fits }
@@ -15,14 +15,29 @@ part proofs/schedule
 type Vacancies { left: List<Int>, skip_to: List<Int> }
   claim skips_are_full(@left, @skip_to)
 
-// Returns each item's slot, or none if it wasn't chosen. `order` is what `by_deadline` returned.
-// The most urgent item goes first, into the first slot of its range that has room.
-pub fn schedule_early(
+// Returns each item's slot, or none if it wasn't chosen. A caller that already has the items'
+// `by_deadline` order can pass it, to save sorting them again.
+pub fn schedule(
   items: [Item],
   capacities: [Int],
   chosen: [Bool],
-  order: [Int],
+  prefer: Preference,
+  known_order: [Int]? = none,
 ) -> List<Int?> {
+  proved require fits(items, capacities, chosen)
+  proved require if known_order is some(order) { is_by_deadline(items, order) }
+  claim places_chosen(items, capacities, chosen, result)
+  claim is_packed(items, capacities, result, prefer) and respects_turns(items, result, prefer)
+
+  match prefer {
+    :early if known_order is some(order) => schedule_early(items, capacities, chosen, order)
+    :early => schedule_early(items, capacities, chosen, by_deadline(items))
+    :late => schedule_late(items, capacities, chosen)
+  }
+}
+
+// The most urgent item goes first, into the first slot of its range that has room.
+fn schedule_early(items: [Item], capacities: [Int], chosen: [Bool], order: [Int]) -> List<Int?> {
   proved require fits(items, capacities, chosen) and is_by_deadline(items, order)
   claim places_chosen(items, capacities, chosen, result)
   claim is_packed(items, capacities, result, :early) and respects_turns(items, result, :early)
@@ -53,7 +68,7 @@ pub fn schedule_early(
 }
 
 // Schedules the mirror image of the request early, and turns the answer back around.
-pub fn schedule_late(items: [Item], capacities: [Int], chosen: [Bool]) -> List<Int?> {
+fn schedule_late(items: [Item], capacities: [Int], chosen: [Bool]) -> List<Int?> {
   proved require fits(items, capacities, chosen)
   claim places_chosen(items, capacities, chosen, result)
   claim is_packed(items, capacities, result, :late) and respects_turns(items, result, :late)

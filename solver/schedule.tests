@@ -4,8 +4,9 @@ test "the more urgent item goes first, and a slot with no capacity is skipped" {
   items = [item(0, 4, 9), item(0, 2, 1), item(0, 0, 1)]
   capacities = [0, 1, 1, 1, 0]
   chosen = [true, true, false]
-  expect schedule_early(items, capacities, chosen, by_deadline(items)) == [2, 1, none]
-  expect schedule_late(items, capacities, chosen) == [3, 2, none]
+  order = each(none, some(by_deadline(items)))
+  expect schedule(items, capacities, chosen, :early, order) == [2, 1, none]
+  expect schedule(items, capacities, chosen, :late, order) == [3, 2, none]
 }
 
 test "an item that finds no room is squeezed into its latest slot" {
@@ -16,7 +17,7 @@ test "an item that finds no room is squeezed into its latest slot" {
 test "by every slot, as many items are placed as could be" (seed: u32) {
   request = random_request(seed, 30, 12)
   chosen = plain_choice(request)
-  slots = schedule_early(request.items, request.capacities, chosen, by_deadline(request.items))
+  slots = schedule(request.items, request.capacities, chosen, :early)
   expect slots.map(slot => slot is not none) == chosen
 
   counts = checked_counts(request, slots)
@@ -28,7 +29,7 @@ test "by every slot, as many items are placed as could be" (seed: u32) {
 test "from every slot on, as many items are placed as could be" (seed: u32) {
   request = random_request(seed, 30, 12)
   chosen = plain_choice(request)
-  slots = schedule_late(request.items, request.capacities, chosen)
+  slots = schedule(request.items, request.capacities, chosen, :late)
   expect slots.map(slot => slot is not none) == chosen
 
   counts = checked_counts(request, slots)
