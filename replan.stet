@@ -134,50 +134,6 @@ fn rank_promises_first(items: [Item], standings: [Standing]) -> List<Item> {
   ranked
 }
 
-// Gives a slot to each chosen item. The bookings that stay are pinned to theirs, and then those
-// that move. The rest pick from the room that's left.
-fn schedule_around_bookings(
-  items: [Item],
-  standings: [Standing],
-  capacities: [Int],
-  chosen: [Bool],
-  prefer: Preference,
-) -> List<Int?> {
-  proved require fits(items, capacities, chosen)
-  proved require are_bookable(standings, items.size, capacities.size)
-  claim places_chosen(items, capacities, chosen, result)
-  claim moves_fewest(items, standings, capacities, result)
-  claim moves_are_nearest(items, standings, capacities, result, prefer)
-  claim rest_take_turns(items, standings, capacities, result, prefer)
-
-  fewest = fewest_moves(items, standings, capacities, chosen)
-  var pinned = pin_unmoved(items, standings, fewest)
-  spec unmoved = pinned
-  pinned = pin_moved(pinned, standings, capacities, fewest, prefer)
-  slots = schedule(pinned, capacities, chosen, prefer)
-
-  proof schedule_keeps_fewest_moves(items, standings, capacities, fewest, unmoved, slots)
-  proof schedule_keeps_the_picks(
-    items, standings, capacities, fewest, unmoved, pinned, slots, prefer,
-  )
-  slots
-}
-
-// Narrows the range of each item that's placed where it's booked to that one slot.
-fn pin_unmoved(items: [Item], standings: [Standing], slots: [Int?]) -> List<Item> {
-  proved require standings.size == items.size and slots.size == items.size
-  claim is_pinned(items, standings, slots, result)
-
-  var pinned = copy items
-  for index, standing in standings {
-    if standing is :booked(slot) and slots[index] == slot {
-      pinned[index] = Item { ..items[index], earliest: slot, latest: slot }
-    }
-  }
-
-  pinned
-}
-
 fn plan_of(standings: [Standing], slots: [Int?], stretches: [Stretch?]) -> Plan {
   proved require slots.size == standings.size and stretches.size == standings.size
   claim slots_of(result.outcomes) == slots and lists_changes(standings, result)

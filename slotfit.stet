@@ -4,19 +4,13 @@
 pub module
 
 import ./roster
+import ./solver/bookings { nearer_slots_are_full, schedule_around_bookings }
 import ./solver/choose { choose }
 import ./solver/explain { explain }
-import ./solver/moves { fewest_moves }
-import ./solver/nearest { are_bookable, pin_moved }
 import ./solver/order { by_deadline }
 import ./solver/proofs/earliest { no_rearrangement_is_ahead }
-import ./solver/proofs/fit { fits }
 import ./solver/proofs/greatest { no_placement_has_more_value }
 import ./solver/proofs/outcomes { shortest_explains }
-import ./solver/proofs/pinned {
-  is_pinned, nearer_slots_are_full, schedule_keeps_fewest_moves, schedule_keeps_the_picks,
-}
-import ./solver/proofs/placements { places_chosen }
 import ./solver/proofs/promises { is_ranked, no_placement_keeps_more, ranked_choice_is_explained }
 import ./solver/schedule { schedule }
 

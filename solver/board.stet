@@ -5,7 +5,7 @@ import ./pool { Pool }
 import ./proofs/loads { is_placed_in }
 import ./proofs/placements { keep_same_items }
 import ./sorted_pool { SortedPool }
-import ./stretches { covers, hull, is_in }
+import ./stretches { covers, hull, is_in, pinned_to }
 import ./tournament { Bid }
 
 part proofs/board
@@ -108,7 +108,7 @@ pub fn Board.pin(edit self, index: Int, slot: Int) {
   claim @items == (old @items).with_item_at(index, @items[index])
   claim @items[index].earliest == slot and @items[index].latest == slot
 
-  @items[index] = Item { ..@items[index], earliest: slot, latest: slot }
+  @items[index] = pinned_to(@items[index], slot)
   @put(index, slot)
 }
 

@@ -7,6 +7,7 @@ import ./proofs/placements { places_chosen }
 import ./routes { find_routes, is_highest }
 import ./schedule { squeeze_in }
 import ./search { shift_chains }
+import ./stretches { pinned_to }
 
 // Returns a placement of the chosen items that moves the fewest bookings.
 //
@@ -75,7 +76,7 @@ pub fn fewest_moves(
 
 fn held_to_booking(item: Item, standing: Standing) -> Item {
   if standing is :booked(slot) and item.earliest <= slot <= item.latest {
-    Item { ..item, earliest: slot, latest: slot }
+    pinned_to(item, slot)
   } else {
     item
   }

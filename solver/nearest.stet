@@ -1,13 +1,10 @@
-// Decides where the bookings that move go.
+// Finds the nearest slot that can have room for a booking that moves.
 
 import ../slotfit {
-  Item, Preference, Standing, Stretch, is_filled, is_in_bounds, is_moved, is_nearer, is_placement,
-  is_rearrangement, load,
+  Item, Preference, Stretch, is_filled, is_nearer, is_placement, is_rearrangement, load,
 }
 import ./board { Board }
-import ./proofs/fit { fits }
 import ./proofs/outcomes { full_is_filled }
-import ./proofs/pinned { placed_items_fit }
 import ./proofs/placements { keep_same_items }
 import ./stretches { hull, is_in }
 
@@ -15,60 +12,14 @@ part proofs/nearest
 
 // A booked slot, from which the others are ranked: the nearest first, and of two that are as near,
 // the one on the preferred side.
-data Origin { slot: Size, prefer: Preference }
-
-// Narrows the range of each booking that `slots` moves to the nearest slot that leaves room for the
-// other placed items. The bookings pick in list order.
-pub fn pin_moved(
-  take items: List<Item>,
-  standings: [Standing],
-  capacities: [Int],
-  slots: [Int?],
-  prefer: Preference,
-) -> List<Item> {
-  proved require is_in_bounds(items, capacities) and is_placement(items, capacities, slots)
-  proved require are_bookable(standings, items.size, capacities.size)
-  claim pins_moved_before(old items, standings, capacities, slots, result, prefer, slots.size)
-  claim fits(result, capacities, slots.map(slot => slot is not none))
-
-  if not any index, standing in standings { moved_from(standing, slots[index]) is not none } {
-    proof placed_items_fit(items, capacities, slots.map(slot => slot is not none), slots)
-    return items
-  }
-
-  var board = Board(items, capacities, slots)
-  for index, standing in standings {
-    invariant board.capacities == capacities and keep_same_items(slots, board.slots)
-    invariant pins_moved_before(items, standings, capacities, slots, board.items, prefer, index)
-
-    booked = moved_from(standing, slots[index]) else continue
-    spec before = board.items
-    vacated = board.lift(index)
-    nearest = nearest_room(edit board, items[index], Origin { slot: booked, prefer }, vacated)
-    proof full_slots_are_no_choice(
-      before, capacities, slots, board.slots, index, booked, nearest, prefer,
-    )
-    board.pin(index, nearest)
-    proof one_more_is_pinned(
-      items, standings, capacities, slots, before, board.items, prefer, index,
-    )
-  }
-
-  proof placed_items_fit(board.items, capacities, slots.map(slot => slot is not none), board.slots)
-  board.items
-}
-
-// Returns an item's booked slot, if it's placed in another.
-fn moved_from(standing: Standing, placement: Int?) -> Int? {
-  if standing is :booked(from) and placement is some(to) and from != to { from } else { none }
-}
+pub data Origin { slot: Size, prefer: Preference }
 
 // Makes room in the first slot of an item's range, by rank, that can have any. `vacated` has some.
 //
 // This is a binary search on rank, which starts with short steps since the answer is usually near.
 // The slots that rank below `low` are in `passed`, a stretch that's filled by items which can't
 // leave it. Each try starts from that stretch, to save working it out again.
-fn nearest_room(edit board: Board, item: Item, origin: Origin, vacated: Int) -> Int {
+pub fn nearest_room(edit board: Board, item: Item, origin: Origin, vacated: Int) -> Int {
   proved require 0 <= item.earliest <= vacated <= item.latest < board.capacities.size
   proved require board.has_room(vacated) and origin.slot < board.capacities.size
   claim board.items == old board.items and board.capacities == old board.capacities

@@ -1,19 +1,14 @@
-// Shows that the bookings can be pinned to their slots, and the items scheduled again. Nothing here
-// is built.
+part of bookings
 
-import ../../slotfit {
-  Item, Preference, Standing, agrees_before, is_in_bounds, is_moved, is_nearer, is_packed,
-  is_placement, is_rearrangement, load, moves_are_nearest, moves_fewest, respects_turns,
-  rest_take_turns, stays,
+// Whether there's a standing for each item, and each booked slot exists.
+pub spec fn are_bookable(standings: [Standing], item_count: Int, slot_count: Int) -> Bool {
+  standings.size == item_count and every standing in standings {
+    if standing is :booked(slot) { 0 <= slot < slot_count }
+  }
 }
-import ../nearest { pins_moved_before, ranges_at_turn }
-import ./counts { count_grows }
-import ./fit { capacity, confined, fits }
-import ./loads { stretch_load }
-import ./placements { keep_same_items, places_chosen }
 
 // Whether `pinned` is the items, with the range of each booking that stays narrowed to its slot.
-pub spec fn is_pinned(items: [Item], standings: [Standing], slots: [Int?], pinned: [Item]) -> Bool {
+spec fn is_pinned(items: [Item], standings: [Standing], slots: [Int?], pinned: [Item]) -> Bool {
   pinned.size == items.size and slots.size == items.size and every index, item in pinned {
     if stays(standings, slots, index) {
       slots[index] == some(item.earliest) and item.latest == item.earliest
@@ -23,7 +18,58 @@ pub spec fn is_pinned(items: [Item], standings: [Standing], slots: [Int?], pinne
   }
 }
 
-pub proof fn placed_items_fit(items: [Item], capacities: [Int], chosen: [Bool], slots: [Int?]) {
+// The items as they were when one of them picked, with only those before it pinned.
+spec fn ranges_at_turn(items: [Item], pinned: [Item], index: Int) -> [Item] {
+  if 0 <= index <= min(items.size, pinned.size) { pinned[..index] + items[index..] } else { items }
+}
+
+// Whether `pinned` is the items, with each moved booking before `end` narrowed to the nearest slot
+// that it could have at its turn.
+spec fn pins_moved_before(
+  items: [Item],
+  standings: [Standing],
+  capacities: [Int],
+  slots: [Int?],
+  pinned: [Item],
+  prefer: Preference,
+  end: Int,
+) -> Bool {
+  pinned.size == items.size and every index, item in pinned {
+    if index < end and is_moved(standings, slots, index) and standings[index] is :booked(booked) {
+      ranges = ranges_at_turn(items, pinned, index)
+      items[index].earliest <= item.earliest <= items[index].latest
+        and item.latest == item.earliest
+        and is_nearest(ranges, capacities, slots, index, booked, item.earliest, prefer)
+    } else {
+      item == items[index]
+    }
+  }
+}
+
+proof fn one_more_is_pinned(
+  items: [Item],
+  standings: [Standing],
+  capacities: [Int],
+  slots: [Int?],
+  before: [Item],
+  after: [Item],
+  prefer: Preference,
+  index: Int,
+) {
+  require pins_moved_before(items, standings, capacities, slots, before, prefer, index)
+  require 0 <= index < items.size, is_moved(standings, slots, index), after.size == before.size
+  require after == before.with_item_at(index, after[index])
+
+  spec to = after[index].earliest
+
+  require items[index].earliest <= to <= items[index].latest, after[index].latest == to
+  require standings[index] is :booked(booked)
+    and is_nearest(before, capacities, slots, index, booked, to, prefer)
+
+  claim pins_moved_before(items, standings, capacities, slots, after, prefer, index + 1)
+}
+
+proof fn placed_items_fit(items: [Item], capacities: [Int], chosen: [Bool], slots: [Int?]) {
   require is_in_bounds(items, capacities), places_chosen(items, capacities, chosen, slots)
   claim fits(items, capacities, chosen)
 
@@ -36,13 +82,13 @@ pub proof fn placed_items_fit(items: [Item], capacities: [Int], chosen: [Bool], 
   }
 }
 
-pub spec fn have_same_stays(standings: [Standing], a: [Int?], b: [Int?]) -> Bool {
+spec fn have_same_stays(standings: [Standing], a: [Int?], b: [Int?]) -> Bool {
   every index in 0..standings.size { stays(standings, a, index) == stays(standings, b, index) }
 }
 
 // The new schedule moves no booking that `fewest` didn't. It can't move fewer either, so none of
 // the others lands in its booked slot.
-pub proof fn schedule_keeps_fewest_moves(
+proof fn schedule_keeps_fewest_moves(
   items: [Item],
   standings: [Standing],
   capacities: [Int],
@@ -77,7 +123,7 @@ pub proof fn schedule_keeps_fewest_moves(
 }
 
 // Every booking is pinned, so the schedule leaves it in the slot that it picked.
-pub proof fn schedule_keeps_the_picks(
+proof fn schedule_keeps_the_picks(
   items: [Item],
   standings: [Standing],
   capacities: [Int],
