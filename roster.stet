@@ -3,16 +3,16 @@
 import ./slotfit { Outcome, Stretch, slots_of }
 
 // The placed items of one answer, in order of their slots. `slots` is for the claims alone.
-pub type Roster { bookings: List<Booking>, pub readonly slots: ProofOnly<List<Int?>> }
-  // Each placed item is booked once, in its own slot.
-  claim is_permutation(@bookings.map(booking => booking.index), placed_items(@slots))
-  claim every booking in @bookings {
-    0 <= booking.index < @slots.size and @slots[booking.index] == some(booking.slot)
+pub type Roster { entries: List<Entry>, pub readonly slots: ProofOnly<List<Int?>> }
+  // Each placed item is listed once, with its own slot.
+  claim is_permutation(@entries.map(entry => entry.index), placed_items(@slots))
+  claim every entry in @entries {
+    0 <= entry.index < @slots.size and @slots[entry.index] == some(entry.slot)
   }
-  claim @bookings.sorted((a, b) => a.slot < b.slot)
+  claim @entries.sorted((a, b) => a.slot < b.slot)
 
 // `index` is the item's position in the request.
-data Booking { slot: Int, index: Int }
+data Entry { slot: Int, index: Int }
 
 pub fn Roster.new(outcomes: [Outcome]) -> Roster {
   claim terminates
@@ -20,18 +20,18 @@ pub fn Roster.new(outcomes: [Outcome]) -> Roster {
   claim result.slots == slots_of(outcomes)
 
   spec slots = slots_of(outcomes)
-  var bookings = List<Booking>()
+  var entries = List<Entry>()
   for index, outcome in outcomes {
-    invariant bookings.map(booking => booking.index)
+    invariant entries.map(entry => entry.index)
       == range_list(0, index).filter(other => is_placed(slots, other))
 
-    if outcome is :placed(slot) { bookings.push(Booking { slot, index }) }
+    if outcome is :placed(slot) { entries.push(Entry { slot, index }) }
   }
 
-  spec listed = bookings
-  bookings.sort_by_int(booking => booking.slot)
-  proof permutation_map(bookings, listed, booking => booking.index)
-  Roster { bookings, slots: proof_only(slots) }
+  spec listed = entries
+  entries.sort_by_int(entry => entry.slot)
+  proof permutation_map(entries, listed, entry => entry.index)
+  Roster { entries, slots: proof_only(slots) }
 }
 
 // Returns the positions of the items that were placed in a stretch, in list order. For k of n
@@ -41,16 +41,16 @@ pub fn Roster.occupants(self, stretch: Stretch) -> List<Int> {
   claim never panics
   claim result == range_list(0, @slots.size).filter(index => stretch.holds(@slots, index))
 
-  start = @bookings.partition_point(booking => booking.slot < stretch.first)
-  end = start + @bookings[start..].partition_point(booking => booking.slot <= stretch.last)
-  var occupants = @bookings[start..end].map(booking => booking.index)
+  start = @entries.partition_point(entry => entry.slot < stretch.first)
+  end = start + @entries[start..].partition_point(entry => entry.slot <= stretch.last)
+  var occupants = @entries[start..end].map(entry => entry.index)
 
   // The two searches found just the stretch's items, so sorting them gives the list that's wanted.
-  spec booked = @bookings.map(booking => booking.index)
+  spec indexes = @entries.map(entry => entry.index)
   spec wanted = range_list(0, @slots.size).filter(index => stretch.holds(@slots, index))
-  prove every at, index in booked { stretch.holds(@slots, index) == (start <= at < end) }
-  proof filter_keeps_a_run(booked, start, end, index => stretch.holds(@slots, index))
-  prove occupants == booked[start..end]
+  prove every at, index in indexes { stretch.holds(@slots, index) == (start <= at < end) }
+  proof filter_keeps_a_run(indexes, start, end, index => stretch.holds(@slots, index))
+  prove occupants == indexes[start..end]
   proof held_items_are_placed_and_in_order(@slots, stretch, @slots.size)
   occupants.sort()
   proof permutation_sorted(occupants, wanted, (a, b) => a < b)

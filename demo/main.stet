@@ -1,4 +1,4 @@
-// Books a week of deliveries into a depot, and says why any of them didn't fit.
+// Places a week of deliveries in a depot, and says why any of them didn't fit.
 import slotfit { Item, Preference, Roster }
 
 data Delivery { name: Text, item: Item }
