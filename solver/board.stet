@@ -1,12 +1,11 @@
 // A placement whose items can shift within their ranges, to make room in a chosen run of slots.
 
 import ../slotfit { Item, Stretch, is_filled, is_in_bounds, is_placement, is_within, load }
-import ./pool { Pool }
 import ./proofs/loads { is_placed_in }
 import ./proofs/placements { keep_same_items }
 import ./sorted_pool { SortedPool }
 import ./stretches { covers, hull, is_in, pinned_to }
-import ./tournament { Bid }
+import ./tournament { Bid, Tournament }
 
 part proofs/board
 
@@ -19,7 +18,7 @@ pub type Board {
   pub readonly slots: List<Int?>,
   pub readonly capacities: ProofOnly<List<Int>>,
   room: List<Int>,
-  with_room: Pool,
+  with_room: Tournament,
   starts: SortedPool,
   ends: SortedPool,
   last_filled: List<Stretch>,
@@ -27,7 +26,9 @@ pub type Board {
   claim is_in_bounds(@items, @capacities) and is_placement(@items, @capacities, @slots)
   claim @room.size == @capacities.size
     and every slot, room in @room { room == @capacities[slot] - load(@slots, slot) }
-  claim marks_room(@with_room, @room)
+  claim @with_room.slot_count == @room.size and every slot, room in @room {
+    if @with_room.bid(slot) is some(bid) { room > 0 and bid.index == slot } else { room <= 0 }
+  }
   claim files(@starts, :start, @items, @slots, @room.size)
   claim files(@ends, :end, @items, @slots, @room.size)
   claim @last_filled.size == @room.size
@@ -46,14 +47,9 @@ pub fn Board.new(items: [Item], capacities: [Int], slots: [Int?]) -> Board {
   proved require is_in_bounds(items, capacities) and is_placement(items, capacities, slots)
   claim result.items == items and result.capacities == capacities and result.slots == slots
 
-  var with_room = Pool(capacities.size)
-  for slot, capacity in capacities {
-    invariant every other in 0..capacities.size {
-      is_marked(with_room, other, other < slot and capacities[other] > 0)
-    }
-
-    if capacity > 0 { with_room.add(slot, Bid { value: 0, index: slot }) }
-  }
+  with_room = Tournament(List<Bid?>.filled_by(capacities.size, slot => {
+    if capacities[slot] > 0 { Bid { value: 0, index: slot } } else { none }
+  }))
 
   var board = Board {
     items: copy items,
@@ -90,7 +86,7 @@ pub fn Board.lift(edit self, index: Int) -> Int {
   slot = @slots[index] else panic("the item isn't on the board")
   item = @items[index]
   @slots[index] = none
-  if @room[slot] == 0 { @with_room.add(slot, Bid { value: 0, index: slot }) }
+  if @room[slot] == 0 { @with_room.set(slot, Bid { value: 0, index: slot }) }
   @room[slot] += 1
   if item.earliest < item.latest {
     @starts.remove(slot, Bid { value: item.earliest, index })
@@ -276,7 +272,7 @@ fn Board.put(edit self, index: Int, slot: Int) {
   item = @items[index]
   @slots[index] = slot
   @room[slot] -= 1
-  if @room[slot] == 0 { @with_room.remove_weakest(slot) }
+  if @room[slot] == 0 { @with_room.set(slot, none) }
   if item.earliest < item.latest {
     @starts.add(slot, Bid { value: item.earliest, index })
     @ends.add(slot, Bid { value: -item.latest, index })

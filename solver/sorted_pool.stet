@@ -2,14 +2,13 @@
 // slot's weakest. That takes several times as long.
 
 import sorted { SortedMap }
-import ./pool { Pool }
-import ./tournament { Bid }
+import ./tournament { Bid, Tournament }
 
 // `keys` has the value and the index of each bid in a slot, and `lowest` has just the first of
 // them.
-pub type SortedPool { keys: List<SortedMap<(Int, Int), ()>>, lowest: Pool }
+pub type SortedPool { keys: List<SortedMap<(Int, Int), ()>>, lowest: Tournament }
   claim @keys.size == @lowest.slot_count
-  claim every slot, keys in @keys { keys.is_valid() and is_first_of(@lowest.bids(slot), keys) }
+  claim every slot, keys in @keys { keys.is_valid() and @lowest.bid(slot) == first_bid(keys) }
 
 pub fn SortedPool.new(slot_count: Size) -> SortedPool {
   claim result.slot_count() == slot_count
@@ -19,7 +18,7 @@ pub fn SortedPool.new(slot_count: Size) -> SortedPool {
 
   SortedPool {
     keys: List.filled(slot_count, SortedMap<(Int, Int), ()>()),
-    lowest: Pool(slot_count),
+    lowest: Tournament(List<Bid?>.filled(slot_count, none)),
   }
 }
 
@@ -35,7 +34,7 @@ pub fn SortedPool.add(edit self, slot: Int, bid: Bid) {
   }
 
   _ = @keys[slot].put((bid.value, bid.index), ())
-  refile(edit @lowest, slot, @keys[slot])
+  @lowest.set(slot, first_bid(@keys[slot]))
 }
 
 pub fn SortedPool.remove(edit self, slot: Int, bid: Bid) {
@@ -49,7 +48,7 @@ pub fn SortedPool.remove(edit self, slot: Int, bid: Bid) {
   }
 
   _ = @keys[slot].remove((bid.value, bid.index))
-  refile(edit @lowest, slot, @keys[slot])
+  @lowest.set(slot, first_bid(@keys[slot]))
 }
 
 // Returns a bid of the lowest value in the slots from `first` to `last`, or none if they have none.
@@ -64,17 +63,9 @@ pub fn SortedPool.lowest_in(self, first: Int, last: Int) -> Bid? {
   @lowest.weakest(first, last)
 }
 
-fn refile(edit lowest: Pool, slot: Int, keys: SortedMap<(Int, Int), ()>) {
-  proved require 0 <= slot < lowest.slot_count and lowest.bids(slot).size <= 1 and keys.is_valid()
-  claim lowest.slot_count == old lowest.slot_count and is_first_of(lowest.bids(slot), keys)
-  claim every other in 0..lowest.slot_count {
-    other == slot or lowest.bids(other) == (old lowest).bids(other)
-  }
-
-  lowest.remove_weakest(slot)
-  if keys.first() is some(entry) {
-    lowest.add(slot, Bid { value: entry.key.0, index: entry.key.1 })
-  }
+fn first_bid(keys: SortedMap<(Int, Int), ()>) -> Bid? {
+  entry = try keys.first()
+  Bid { value: entry.key.0, index: entry.key.1 }
 }
 
 pub spec fn SortedPool.slot_count(self) -> Int { @keys.size }
@@ -94,11 +85,4 @@ pub spec fn SortedPool.has_none_below(self, first: Int, last: Int, lowest: Bid?)
 
 pub spec fn SortedPool.count(self, slot: Int) -> Int {
   if 0 <= slot < @keys.size { @keys[slot].size } else { 0 }
-}
-
-// Whether `bids` holds just a bid of the lowest value among the keys, or nothing if there's none.
-spec fn is_first_of(bids: [Bid], keys: SortedMap<(Int, Int), ()>) -> Bool {
-  bids.size <= 1 and (every bid in bids { keys.has((bid.value, bid.index)) }) and every bid: Bid {
-    if keys.has((bid.value, bid.index)) { bids.size == 1 and bids[0].value <= bid.value }
-  }
 }

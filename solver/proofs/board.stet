@@ -1,14 +1,5 @@
 part of board
 
-// Whether a pool holds just a slot's own bid if it has room, and otherwise none.
-spec fn is_marked(pool: Pool, slot: Int, has_room: Bool) -> Bool {
-  pool.bids(slot).size == Int(has_room) and if has_room { pool.bids(slot)[0].index == slot }
-}
-
-spec fn marks_room(pool: Pool, room: [Int]) -> Bool {
-  pool.slot_count == room.size and every slot, left in room { is_marked(pool, slot, left > 0) }
-}
-
 // Whether an item is in a slot, and has another to go to.
 spec fn is_loose_in(items: [Item], slots: [Int?], index: Int, slot: Int) -> Bool {
   0 <= index < min(items.size, slots.size)
