@@ -3,14 +3,14 @@
 import ../slotfit { Item, Stretch, is_filled, is_in_bounds, is_placement, is_within, load }
 import ./proofs/loads { is_placed_in }
 import ./proofs/placements { keep_same_items }
-import ./sorted_pool { SortedPool }
+import ./sorted_pool { Entry, SortedPool }
 import ./stretches { covers, hull, is_in, pinned_to }
-import ./tournament { Bid, Tournament }
+import ./tournament { Entrant, Tournament }
 
 part proofs/board
 
-// `with_room` holds one bid for each slot that has room. `starts` and `ends` file each placed item
-// under its slot, unless it has no other to go to. Their lowest bids reach the furthest.
+// `with_room` holds each slot that has room. `starts` and `ends` file each placed item under its
+// slot, unless it has no other to go to. Their lowest entries reach the furthest.
 // `last_filled` has a stretch around each slot that was once found to be filled. It's only a guess
 // at what is now, since an item may have been lifted from it.
 pub type Board {
@@ -18,7 +18,7 @@ pub type Board {
   pub readonly slots: List<Int?>,
   pub readonly capacities: ProofOnly<List<Int>>,
   room: List<Int>,
-  with_room: Tournament,
+  with_room: Tournament<Vacancy>,
   starts: SortedPool,
   ends: SortedPool,
   last_filled: List<Stretch>,
@@ -27,7 +27,11 @@ pub type Board {
   claim @room.size == @capacities.size
     and every slot, room in @room { room == @capacities[slot] - load(@slots, slot) }
   claim @with_room.slot_count == @room.size and every slot, room in @room {
-    if @with_room.bid(slot) is some(bid) { room > 0 and bid.index == slot } else { room <= 0 }
+    if @with_room.entrant(slot) is some(vacancy) {
+      room > 0 and vacancy.slot == slot
+    } else {
+      room <= 0
+    }
   }
   claim files(@starts, :start, @items, @slots, @room.size)
   claim files(@ends, :end, @items, @slots, @room.size)
@@ -40,6 +44,13 @@ const passes_per_guess = 32
 // A slot that has room, or else a stretch that's filled by items which can't leave it.
 pub type Opening = found(Int) | filled(Stretch)
 
+// A slot that has room. Any of several would do, and the last is taken.
+data Vacancy { slot: Int }
+
+Vacancy is Entrant {
+  fn beats(self, other: Vacancy) -> Bool { @slot > other.slot }
+}
+
 // An item that's in a stretch, and could leave it.
 data Link { index: Int, stretch: Stretch }
 
@@ -47,8 +58,8 @@ pub fn Board.new(items: [Item], capacities: [Int], slots: [Int?]) -> Board {
   proved require is_in_bounds(items, capacities) and is_placement(items, capacities, slots)
   claim result.items == items and result.capacities == capacities and result.slots == slots
 
-  with_room = Tournament(List<Bid?>.filled_by(capacities.size, slot => {
-    if capacities[slot] > 0 { Bid { value: 0, index: slot } } else { none }
+  with_room = Tournament(List<Vacancy?>.filled_by(capacities.size, slot => {
+    if capacities[slot] > 0 { Vacancy { slot } } else { none }
   }))
 
   var board = Board {
@@ -86,11 +97,11 @@ pub fn Board.lift(edit self, index: Int) -> Int {
   slot = @slots[index] else panic("the item isn't on the board")
   item = @items[index]
   @slots[index] = none
-  if @room[slot] == 0 { @with_room.set(slot, Bid { value: 0, index: slot }) }
+  if @room[slot] == 0 { @with_room.set(slot, Vacancy { slot }) }
   @room[slot] += 1
   if item.earliest < item.latest {
-    @starts.remove(slot, Bid { value: item.earliest, index })
-    @ends.remove(slot, Bid { value: -item.latest, index })
+    @starts.remove(slot, start_entry(item, index))
+    @ends.remove(slot, end_entry(item, index))
   }
 
   proof count_after_change(@items, before.slots, index, none)
@@ -143,18 +154,18 @@ pub fn Board.make_room(edit self, wanted: Stretch) -> Opening {
     }
 
     Stretch { first, last } = next_part(seen, stretch, passes % 2 == 0)
-    if @with_room.weakest(first, last) is some(bid) {
-      return :found(@follow(proof_only(wanted), links, proof_only(stretch), bid.index))
+    if @with_room.best(first, last) is some(vacancy) {
+      return :found(@follow(proof_only(wanted), links, proof_only(stretch), vacancy.slot))
     }
 
     start = @starts.lowest_in(first, last)
     end = @ends.lowest_in(first, last)
-    if start is some(bid) {
-      @widen(proof_only(wanted), edit links, edit stretch, bid.index)
+    if start is some(entry) {
+      @widen(proof_only(wanted), edit links, edit stretch, entry.index)
     }
 
-    if end is some(bid) {
-      @widen(proof_only(wanted), edit links, edit stretch, bid.index)
+    if end is some(entry) {
+      @widen(proof_only(wanted), edit links, edit stretch, entry.index)
     }
 
     proof furthest_hold_all(self, first, last, start, end, stretch)
@@ -177,11 +188,11 @@ fn Board.is_shut(self, stretch: Stretch) -> Bool {
   claim if result { is_filled(@items, @capacities, @slots, stretch) }
 
   Stretch { first, last } = stretch
-  if @with_room.weakest(first, last) is not none { return false }
+  if @with_room.best(first, last) is not none { return false }
   start = @starts.lowest_in(first, last)
   end = @ends.lowest_in(first, last)
-  if start is some(bid) and bid.value < first { return false }
-  if end is some(bid) and -bid.value > last { return false }
+  if start is some(entry) and @items[entry.index].earliest < first { return false }
+  if end is some(entry) and @items[entry.index].latest > last { return false }
   proof furthest_hold_all(self, first, last, start, end, stretch)
   true
 }
@@ -274,10 +285,15 @@ fn Board.put(edit self, index: Int, slot: Int) {
   @room[slot] -= 1
   if @room[slot] == 0 { @with_room.set(slot, none) }
   if item.earliest < item.latest {
-    @starts.add(slot, Bid { value: item.earliest, index })
-    @ends.add(slot, Bid { value: -item.latest, index })
+    @starts.add(slot, start_entry(item, index))
+    @ends.add(slot, end_entry(item, index))
   }
 }
+
+fn start_entry(item: Item, index: Int) -> Entry { Entry { key: item.earliest, index } }
+
+// A pool finds its lowest key, so negating this one makes it find the range that ends last.
+fn end_entry(item: Item, index: Int) -> Entry { Entry { key: -item.latest, index } }
 
 pub spec fn Board.has_room(self, slot: Int) -> Bool {
   0 <= slot < @capacities.size and load(@slots, slot) < @capacities[slot]

@@ -2,14 +2,13 @@
 
 import ../slotfit { Item, is_in_bounds, is_within, outranks }
 import ./balances { Balances }
-import ./pool { Pool }
+import ./pool { Bid, Pool, is_weaker }
 import ./order { has_arrived, is_by_deadline, next_arrival }
 import ./proofs/fit {
   all_end_by, capacity, confined, confined_after_change, crowded_out_by, crowds_out, fits,
   full_overlap, has_room, is_confined, is_crowded_out, is_full,
 }
 import ./proofs/room { balance_fits, spent_is_full, tracks, tracks_change }
-import ./tournament { Bid, is_weaker }
 
 part proofs/choose
 

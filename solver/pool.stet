@@ -1,13 +1,26 @@
 // Files bids under slots, and finds the weakest in a run of slots. Changes and searches take
 // logarithmic time.
 
-import ./tournament { Bid, Tournament, is_weaker }
+import ./tournament { Entrant, Tournament }
+
+// An item's claim to a place. `index` is its position in the request.
+pub data Bid { value: Int, index: Int }
+
+// A pool looks for the item to drop, so its best entrant is the weakest bid.
+pub Bid is Entrant {
+  fn beats(self, other: Bid) -> Bool { is_weaker(self, other) }
+}
+
+// Between equal values, the item that's listed later loses.
+pub fn is_weaker(a: Bid, b: Bid) -> Bool {
+  a.value < b.value or (a.value == b.value and a.index > b.index)
+}
 
 // `firsts` has the weakest bid in each slot's heap.
-pub type Pool { pub readonly slot_count: Size, heaps: List<Heap<Bid>>, firsts: Tournament }
+pub type Pool { pub readonly slot_count: Size, heaps: List<Heap<Bid>>, firsts: Tournament<Bid> }
   claim @heaps.size == @slot_count and @firsts.slot_count == @slot_count
   claim every slot, heap in @heaps {
-    is_heap(heap.items(), is_weaker) and @firsts.bid(slot) == heap.items().first()
+    is_heap(heap.items(), is_weaker) and @firsts.entrant(slot) == heap.items().first()
   }
 
 pub fn Pool.new(slot_count: Size) -> Pool {
@@ -52,7 +65,7 @@ pub fn Pool.weakest(self, first: Int, last: Int) -> Bid? {
     every bid in @bids(slot) { result is some(found) and not is_weaker(bid, found) }
   }
 
-  weakest = @firsts.weakest(first, last)
+  weakest = @firsts.best(first, last)
   prove every slot in first..=last {
     every bid in @bids(slot) { weakest is some(found) and not is_weaker(bid, found) }
   } by {

@@ -4,7 +4,7 @@
 import ../slotfit { Stretch }
 import ./layout { Layout, Resident }
 import ./stretches { hull, is_in }
-import ./tournament { Bid, Tournament }
+import ./tournament { Entrant, Tournament }
 
 part proofs/routes
 
@@ -13,15 +13,26 @@ part proofs/routes
 // alone, and has the lengths of those chains, or zeros if prices rose during the search.
 pub data Routes { order: List<Int>, ranks: List<Int>, hops: ProofOnly<List<Int>> }
 
+// A slot that has yet to be reached, and what it costs.
+data Offer { price: Int, slot: Int }
+
+// The cheapest is reached first, and then the latest slot. That sets their ranks, so another rule
+// for ties would change which bookings move.
+Offer is Entrant {
+  fn beats(self, other: Offer) -> Bool {
+    @price < other.price or (@price == other.price and @slot > other.slot)
+  }
+}
+
 // A breadth-first search, which carries on from where it was when prices rise, as Dijkstra's does.
 //
-// `unreached` holds a bid at the price of each slot that has no rank, and the first `scanned` of
+// `unreached` holds an offer for each slot that has no rank, and the first `scanned` of
 // the others have been scanned. `highest` is the price of the overfull slots. Slot s was reached
 // when that was `joined[s]`, and its own price has kept pace since then. The slots in `waiting[p]`
 // may lead somewhere new when it gets to p, and `dues` tells the claims which list each is in.
 type Survey {
   routes: Routes,
-  unreached: Tournament,
+  unreached: Tournament<Offer>,
   scanned: Int,
   has_room: Bool,
   highest: Int,
@@ -85,7 +96,7 @@ fn Survey.new(layout: Layout, highest: Int) -> Survey {
   }
 
   slot_count = layout.room.size
-  bids = List<Bid?>.filled_by(slot_count, slot => Bid { value: layout.prices[slot], index: slot })
+  offers = List<Offer?>.filled_by(slot_count, slot => Offer { price: layout.prices[slot], slot })
   spec hops = layout.room.map(room => if room < 0 { 0 } else { slot_count + 1 })
   var survey = Survey {
     routes: Routes {
@@ -93,7 +104,7 @@ fn Survey.new(layout: Layout, highest: Int) -> Survey {
       ranks: List.filled(slot_count, Int(slot_count)),
       hops: proof_only(hops),
     },
-    unreached: Tournament(bids),
+    unreached: Tournament(offers),
     scanned: 0,
     has_room: false,
     highest,
@@ -248,18 +259,18 @@ fn Survey.reach_up_to(
     }
   }
 
-  while @unreached.weakest(stretch.first, stretch.last) is some(bid) {
+  while @unreached.best(stretch.first, stretch.last) is some(cheapest) {
     invariant every slot, cost in layout.prices {
       if @is_new(old self, slot) { is_in(slot, stretch) and cost <= price }
     }
 
     decreases @joined.size - @routes.order.size
 
-    if bid.value > price {
-      due = min(due, @highest + bid.value - price)
+    if cheapest.price > price {
+      due = min(due, @highest + cheapest.price - price)
       return
     }
 
-    @reach(layout, bid.index)
+    @reach(layout, cheapest.slot)
   }
 }

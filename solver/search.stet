@@ -7,16 +7,27 @@ import ./proofs/counts { count_grows }
 import ./proofs/placements { keep_same_items }
 import ./routes { Routes }
 import ./stretches { hull }
-import ./tournament { Bid, Tournament, weaker_of }
+import ./tournament { Entrant, Tournament, better_of }
 
 part proofs/search
 
 // One round of depth-first searches, whose chains only go to slots of higher rank. So a chain never
 // stands in its own way, and a slot that's a dead end once stays one.
 //
-// `open` holds a bid for each ranked slot that isn't a dead end, with its price and its rank. The
+// `open` holds each ranked slot that isn't a dead end. The
 // first `tried[s]` residents of slot s have nowhere to go.
-type Search { routes: Routes, open: Tournament, tried: List<Int> }
+type Search { routes: Routes, open: Tournament<Stop>, tried: List<Int> }
+
+// A slot that a chain could go to, by its price and its rank.
+data Stop { price: Int, rank: Int }
+
+// The cheapest wins, and then the latest in rank. `Search.next_slot` needs that rule for ties,
+// since it only looks at the winner.
+Stop is Entrant {
+  fn beats(self, other: Stop) -> Bool {
+    @price < other.price or (@price == other.price and @rank > other.rank)
+  }
+}
 
 // Shifts chains of items out of the overfull slots, until no chain of rising ranks leads to room.
 // That uses up all the shortest chains, so it returns a higher floor under the lengths of the rest.
@@ -55,15 +66,15 @@ fn Search.new(layout: Layout, take routes: Routes) -> Search {
   proved require routes.suit(layout)
   claim result.routes == routes and result.is_in_step(layout) and result.leaves_room_open(layout)
 
-  bids = List<Bid?>.filled_by(layout.room.size, slot => {
+  stops = List<Stop?>.filled_by(layout.room.size, slot => {
     if routes.has(slot) {
-      Bid { value: layout.prices[slot], index: routes.ranks[slot] }
+      Stop { price: layout.prices[slot], rank: routes.ranks[slot] }
     } else {
       none
     }
   })
 
-  Search { routes, open: Tournament(bids), tried: List.filled(layout.room.size, 0) }
+  Search { routes, open: Tournament(stops), tried: List.filled(layout.room.size, 0) }
 }
 
 // Returns the slots of a chain from `start` to a slot with room. The item that leaves each is its
@@ -148,10 +159,11 @@ fn Search.next_slot(edit self, layout: Layout, from: Int) -> Int? {
 
     edit searched = if standing == :booked(from) { for_booked } else { for_others }
     if item.earliest < searched.first or searched.last < item.latest {
-      back = @open.weakest(item.earliest, searched.first - 1)
-      if weaker_of(back, @open.weakest(searched.last + 1, item.latest)) is some(bid) {
-        cheapest = @routes.order[bid.index]
-        is_ahead = bid.index > @routes.ranks[from]
+      back = @open.best(item.earliest, searched.first - 1)
+      if better_of(back, @open.best(searched.last + 1, item.latest)) is some(stop) {
+        // Ties go to the latest in rank, so if this isn't ahead, no slot that's as cheap is.
+        cheapest = @routes.order[stop.rank]
+        is_ahead = stop.rank > @routes.ranks[from]
         if is_ahead and charge(standing, layout.prices, cheapest) <= paid { return cheapest }
       }
 
@@ -165,5 +177,5 @@ fn Search.next_slot(edit self, layout: Layout, from: Int) -> Int? {
 }
 
 fn Search.is_ahead(self, from: Int, to: Int) -> Bool {
-  @routes.ranks[to] > @routes.ranks[from] and @open.bid(to) is not none
+  @routes.ranks[to] > @routes.ranks[from] and @open.entrant(to) is not none
 }

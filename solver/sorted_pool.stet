@@ -1,58 +1,69 @@
-// Finds the lowest bid in a run of slots, as Pool does, but can remove any bid and not just a
-// slot's weakest. That takes several times as long.
+// Files entries under slots, and finds the one with the lowest key in a run of slots. Unlike Pool,
+// it can remove any of a slot's entries, which takes several times as long.
 
 import sorted { SortedMap }
-import ./tournament { Bid, Tournament }
+import ./tournament { Entrant, Tournament }
 
-// `keys` has the value and the index of each bid in a slot, and `lowest` has just the first of
+// An item's position in the request, and the key that it's sorted by.
+pub data Entry { key: Int, index: Int }
+
+// No caller minds which of two equal keys wins.
+pub Entry is Entrant {
+  fn beats(self, other: Entry) -> Bool {
+    @key < other.key or (@key == other.key and @index > other.index)
+  }
+}
+
+// `sets` has the key and the index of each entry in a slot, and `lowest` has just the first of
 // them.
-pub type SortedPool { keys: List<SortedMap<(Int, Int), ()>>, lowest: Tournament }
-  claim @keys.size == @lowest.slot_count
-  claim every slot, keys in @keys { keys.is_valid() and @lowest.bid(slot) == first_bid(keys) }
+pub type SortedPool { sets: List<SortedMap<(Int, Int), ()>>, lowest: Tournament<Entry> }
+  claim @sets.size == @lowest.slot_count
+  claim every slot, set in @sets { set.is_valid() and @lowest.entrant(slot) == first_entry(set) }
 
 pub fn SortedPool.new(slot_count: Size) -> SortedPool {
   claim result.slot_count() == slot_count
   claim every slot in 0..slot_count {
-    result.count(slot) == 0 and every bid: Bid { not result.has(slot, bid) }
+    result.count(slot) == 0 and every entry: Entry { not result.has(slot, entry) }
   }
 
   SortedPool {
-    keys: List.filled(slot_count, SortedMap<(Int, Int), ()>()),
-    lowest: Tournament(List<Bid?>.filled(slot_count, none)),
+    sets: List.filled(slot_count, SortedMap<(Int, Int), ()>()),
+    lowest: Tournament(List<Entry?>.filled(slot_count, none)),
   }
 }
 
-pub fn SortedPool.add(edit self, slot: Int, bid: Bid) {
-  require 0 <= slot < @keys.size, @keys[slot].size < 1 << 48  // That's all that a SortedMap holds.
-  proved require not @has(slot, bid)
+pub fn SortedPool.add(edit self, slot: Int, entry: Entry) {
+  require 0 <= slot < @sets.size, @sets[slot].size < 1 << 48  // That's all that a SortedMap holds.
+  proved require not @has(slot, entry)
   claim @slot_count() == (old self).slot_count()
   claim every at in 0..@slot_count() { @count(at) == (old self).count(at) + Int(at == slot) }
   claim every at in 0..@slot_count() {
-    every other: Bid {
-      @has(at, other) == ((old self).has(at, other) or (at == slot and other == bid))
+    every other: Entry {
+      @has(at, other) == ((old self).has(at, other) or (at == slot and other == entry))
     }
   }
 
-  _ = @keys[slot].put((bid.value, bid.index), ())
-  @lowest.set(slot, first_bid(@keys[slot]))
+  _ = @sets[slot].put((entry.key, entry.index), ())
+  @lowest.set(slot, first_entry(@sets[slot]))
 }
 
-pub fn SortedPool.remove(edit self, slot: Int, bid: Bid) {
-  proved require @has(slot, bid)
+pub fn SortedPool.remove(edit self, slot: Int, entry: Entry) {
+  proved require @has(slot, entry)
   claim @slot_count() == (old self).slot_count()
   claim every at in 0..@slot_count() { @count(at) == (old self).count(at) - Int(at == slot) }
   claim every at in 0..@slot_count() {
-    every other: Bid {
-      @has(at, other) == ((old self).has(at, other) and (at != slot or other != bid))
+    every other: Entry {
+      @has(at, other) == ((old self).has(at, other) and (at != slot or other != entry))
     }
   }
 
-  _ = @keys[slot].remove((bid.value, bid.index))
-  @lowest.set(slot, first_bid(@keys[slot]))
+  _ = @sets[slot].remove((entry.key, entry.index))
+  @lowest.set(slot, first_entry(@sets[slot]))
 }
 
-// Returns a bid of the lowest value in the slots from `first` to `last`, or none if they have none.
-pub fn SortedPool.lowest_in(self, first: Int, last: Int) -> Bid? {
+// Returns an entry with the lowest key in the slots from `first` to `last`, or none if they have
+// none.
+pub fn SortedPool.lowest_in(self, first: Int, last: Int) -> Entry? {
   proved require 0 <= first <= last < @slot_count()
   claim if result is some(found) {
     any slot in first..=last { @has(slot, found) }
@@ -60,29 +71,30 @@ pub fn SortedPool.lowest_in(self, first: Int, last: Int) -> Bid? {
 
   claim @has_none_below(first, last, result)
 
-  @lowest.weakest(first, last)
+  @lowest.best(first, last)
 }
 
-fn first_bid(keys: SortedMap<(Int, Int), ()>) -> Bid? {
-  entry = try keys.first()
-  Bid { value: entry.key.0, index: entry.key.1 }
+fn first_entry(set: SortedMap<(Int, Int), ()>) -> Entry? {
+  (key, index) = (try set.first()).key
+  Entry { key, index }
 }
 
-pub spec fn SortedPool.slot_count(self) -> Int { @keys.size }
+pub spec fn SortedPool.slot_count(self) -> Int { @sets.size }
 
-pub spec fn SortedPool.has(self, slot: Int, bid: Bid) -> Bool {
-  0 <= slot < @keys.size and @keys[slot].has((bid.value, bid.index))
+pub spec fn SortedPool.has(self, slot: Int, entry: Entry) -> Bool {
+  0 <= slot < @sets.size and @sets[slot].has((entry.key, entry.index))
 }
 
-// Whether no bid in some slots is lower than `lowest`. If that's none, they have no bids at all.
-pub spec fn SortedPool.has_none_below(self, first: Int, last: Int, lowest: Bid?) -> Bool {
+// Whether no entry in some slots is lower than `lowest`. If that's none, they have no entries at
+// all.
+pub spec fn SortedPool.has_none_below(self, first: Int, last: Int, lowest: Entry?) -> Bool {
   every slot in first..=last {
-    every bid: Bid {
-      if @has(slot, bid) { lowest is some(found) and found.value <= bid.value }
+    every entry: Entry {
+      if @has(slot, entry) { lowest is some(found) and found.key <= entry.key }
     }
   }
 }
 
 pub spec fn SortedPool.count(self, slot: Int) -> Int {
-  if 0 <= slot < @keys.size { @keys[slot].size } else { 0 }
+  if 0 <= slot < @sets.size { @sets[slot].size } else { 0 }
 }

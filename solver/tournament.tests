@@ -1,3 +1,5 @@
+import ./pool { Bid }
+
 type Value = Int where 0 <= it <= 3
 
 fn bid_for(value: Value?, index: Int) -> Bid? { Bid { value: try value, index } }
@@ -15,7 +17,7 @@ test "it agrees with a plain list" (values: List<Value?>, changes: List<(u8, Val
   for last in 0..plain.size {
     for first in 0..=last + 1 {
       bids = plain[first..last + 1].filter_map(bid => bid)
-      expect tournament.weakest(first, last) == bids.min_by(bid => (bid.value, -bid.index))
+      expect tournament.best(first, last) == bids.min_by(bid => (bid.value, -bid.index))
     }
   }
 }

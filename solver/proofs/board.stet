@@ -14,19 +14,19 @@ spec fn loose_count(items: [Item], slots: [Int?], slot: Int) -> Int {
 
 spec type Side = start | end
 
-spec fn bid_value(item: Item, side: Side) -> Int {
+spec fn key_of(item: Item, side: Side) -> Int {
   if side is :start { item.earliest } else { -item.latest }
 }
 
-// Whether a pool has a bid for one side of each loose item's range, and no others.
+// Whether a pool has an entry for one side of each loose item's range, and no others.
 spec fn files(pool: SortedPool, side: Side, items: [Item], slots: [Int?], slot_count: Int) -> Bool {
   pool.slot_count() == slot_count
     and (every slot in 0..slot_count { pool.count(slot) == loose_count(items, slots, slot) })
     and every slot in 0..slot_count {
-      every bid: Bid {
-        pool.has(slot, bid)
-          == (is_loose_in(items, slots, bid.index, slot)
-            and bid.value == bid_value(items[bid.index], side))
+      every entry: Entry {
+        pool.has(slot, entry)
+          == (is_loose_in(items, slots, entry.index, slot)
+            and entry.key == key_of(items[entry.index], side))
       }
     }
 }
@@ -91,23 +91,23 @@ proof fn furthest_hold_all(
   board: Board,
   first: Int,
   last: Int,
-  start: Bid?,
-  end: Bid?,
+  start: Entry?,
+  end: Entry?,
   stretch: Stretch,
 ) {
   require 0 <= first <= last < board.room.size, stretch.first <= first, last <= stretch.last
   require board.starts.has_none_below(first, last, start),
     board.ends.has_none_below(first, last, end)
-  require if start is some(bid) { stretch.first <= bid.value }
-  require if end is some(bid) { -bid.value <= stretch.last }
+  require if start is some(entry) { stretch.first <= entry.key }
+  require if end is some(entry) { -entry.key <= stretch.last }
   claim every index, item in board.items {
     if is_placed_in(board.slots, index, first, last) {
       is_within(item, stretch.first, stretch.last)
     }
   } by {
     if board.slots[index] is some(slot) and item.earliest < item.latest {
-      prove board.starts.has(slot, Bid { value: item.earliest, index })
-      prove board.ends.has(slot, Bid { value: -item.latest, index })
+      prove board.starts.has(slot, Entry { key: item.earliest, index })
+      prove board.ends.has(slot, Entry { key: -item.latest, index })
     }
   }
 }

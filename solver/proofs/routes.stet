@@ -54,11 +54,11 @@ spec fn Survey.is_in_step(self, layout: Layout) -> Bool {
     and (every price in layout.prices { price <= @highest })
     and (every slot, price in layout.prices {
       if @routes.ranks[slot] < slot_count {
-        @unreached.bid(slot) is none and price <= @joined[slot] <= @highest
+        @unreached.entrant(slot) is none and price <= @joined[slot] <= @highest
       } else {
-        @unreached.bid(slot) is some(bid)
-          and bid.value == price
-          and bid.index == slot
+        @unreached.entrant(slot) is some(offer)
+          and offer.price == price
+          and offer.slot == slot
           and @joined[slot] == slot_count + 1
           and @dues[slot] == 0
       }

@@ -6,8 +6,8 @@ spec fn Search.is_in_step(self, layout: Layout) -> Bool {
     and @open.slot_count == layout.room.size
     and (every slot, count in @tried { 0 <= count <= layout.residents[slot].size })
     and (every slot, rank in @routes.ranks {
-      if @open.bid(slot) is some(bid) {
-        rank < @tried.size and bid.value == layout.prices[slot] and bid.index == rank
+      if @open.entrant(slot) is some(stop) {
+        rank < @tried.size and stop.price == layout.prices[slot] and stop.rank == rank
       } else {
         rank == @tried.size or @tried[slot] == layout.residents[slot].size
       }
@@ -20,7 +20,7 @@ spec fn Search.is_in_step(self, layout: Layout) -> Bool {
 }
 
 spec fn Search.is_open(self, slot: Int) -> Bool {
-  0 <= slot < @open.slot_count and @open.bid(slot) is not none
+  0 <= slot < @open.slot_count and @open.entrant(slot) is not none
 }
 
 spec fn Search.open_count(self) -> Int {
