@@ -1,6 +1,7 @@
 // A placement whose items can shift within their ranges, to make room in a chosen run of slots.
 
 import ../slotfit { Item, Stretch, is_filled, is_in_bounds, is_placement, is_within, load }
+import ./guesses { Guesses }
 import ./proofs/loads { is_placed_in }
 import ./proofs/placements { keep_same_items }
 import ./sorted_pool { Entry, SortedPool }
@@ -11,8 +12,6 @@ part proofs/board
 
 // `with_room` holds each slot that has room. `starts` and `ends` file each placed item under its
 // slot, unless it has no other to go to. Their lowest entries reach the furthest.
-// `last_filled` has a stretch around each slot that was once found to be filled. It's only a guess
-// at what is now, since an item may have been lifted from it.
 pub type Board {
   pub readonly items: List<Item>,
   pub readonly slots: List<Int?>,
@@ -21,7 +20,7 @@ pub type Board {
   with_room: Tournament<Vacancy>,
   starts: SortedPool,
   ends: SortedPool,
-  last_filled: List<Stretch>,
+  guesses: Guesses,
 }
   claim is_in_bounds(@items, @capacities) and is_placement(@items, @capacities, @slots)
   claim @room.size == @capacities.size
@@ -35,8 +34,7 @@ pub type Board {
   }
   claim files(@starts, :start, @items, @slots, @room.size)
   claim files(@ends, :end, @items, @slots, @room.size)
-  claim @last_filled.size == @room.size
-    and every stretch in @last_filled { 0 <= stretch.first and stretch.last < @room.size }
+  claim @guesses.slot_count == @room.size
 
 // A search tries a guess once in this many passes, so that wrong guesses add little to its time.
 const passes_per_guess = 32
@@ -54,6 +52,16 @@ Vacancy is Entrant {
 // An item that's in a stretch, and could leave it.
 data Link { index: Int, stretch: Stretch }
 
+// A search for room, outward from the `wanted` slots. The `seen` slots are full, and `stretch` has
+// been widened to cover their items' ranges. `links` has the items that widened it, in order.
+type Sweep {
+  wanted: ProofOnly<Stretch>,
+  stretch: Stretch,
+  seen: Stretch,
+  links: List<Link>,
+  is_back_next: Bool,
+}
+
 pub fn Board.new(items: [Item], capacities: [Int], slots: [Int?]) -> Board {
   proved require is_in_bounds(items, capacities) and is_placement(items, capacities, slots)
   claim result.items == items and result.capacities == capacities and result.slots == slots
@@ -70,7 +78,7 @@ pub fn Board.new(items: [Item], capacities: [Int], slots: [Int?]) -> Board {
     with_room,
     starts: SortedPool(capacities.size),
     ends: SortedPool(capacities.size),
-    last_filled: List.filled_by(capacities.size, slot => Stretch { first: slot, last: slot }),
+    guesses: Guesses(capacities.size),
   }
 
   for index, placement in slots {
@@ -121,10 +129,6 @@ pub fn Board.pin(edit self, index: Int, slot: Int) {
 
 // Shifts items until some slot in `wanted` has room. If none can have any, no item shifts, and it
 // returns a filled stretch that covers them all.
-//
-// The `seen` slots are full, and `stretch` is widened to cover their items' ranges. Each pass looks
-// only at new slots, which keeps a long chain of short ranges cheap. A chain that an earlier search
-// followed to no avail isn't followed again, or each booking along it would cost its whole length.
 pub fn Board.make_room(edit self, wanted: Stretch) -> Opening {
   proved require 0 <= wanted.first <= wanted.last < @capacities.size
   claim @items == old @items and @capacities == old @capacities
@@ -136,131 +140,94 @@ pub fn Board.make_room(edit self, wanted: Stretch) -> Opening {
       and is_filled(@items, @capacities, @slots, stretch)
   }
 
-  var stretch = wanted, seen = Stretch { first: wanted.first, last: wanted.first - 1 }
-  var links = List<Link>(), passes = 0
-  while seen != stretch {
-    invariant covers(stretch, seen) and seen.first <= wanted.first <= seen.last + 1
-    invariant 0 <= stretch.first and stretch.last < @room.size
-    invariant is_chain(@items, @slots, wanted, links, stretch)
-    invariant every slot in seen.first..=seen.last { @room[slot] == 0 }
-    invariant are_held(@items, @slots, seen, stretch)
-    invariant 0 <= passes <= seen.last + 1 - seen.first
-    decreases @room.size - (seen.last - seen.first)
-
-    passes += 1
-    if passes % passes_per_guess == 0 {
-      guess = @guess_at_end(seen, stretch)
-      if @is_shut(guess) { return @give_up(links, guess) }
+  var sweep = Sweep(wanted)
+  match @find_opening(edit sweep) {
+    :found(slot) => :found(@follow(sweep, slot))
+    :filled(stretch) => {
+      for link in sweep.links { @guesses.record(link.stretch, stretch) }
+      :filled(stretch)
     }
+  }
+}
 
-    Stretch { first, last } = next_part(seen, stretch, passes % 2 == 0)
-    if @with_room.best(first, last) is some(vacancy) {
-      return :found(@follow(proof_only(wanted), links, proof_only(stretch), vacancy.slot))
-    }
-
-    start = @starts.lowest_in(first, last)
-    end = @ends.lowest_in(first, last)
-    if start is some(entry) {
-      @widen(proof_only(wanted), edit links, edit stretch, entry.index)
-    }
-
-    if end is some(entry) {
-      @widen(proof_only(wanted), edit links, edit stretch, entry.index)
-    }
-
-    proof furthest_hold_all(self, first, last, start, end, stretch)
-    seen = hull(seen, first, last)
+// Sweeps until it meets room, or has seen its whole stretch. Between runs of passes, it tries to
+// skip to where an earlier sweep ended.
+fn Board.find_opening(self, edit sweep: Sweep) -> Opening {
+  proved require sweep.is_in_step(self)
+  claim sweep.is_in_step(self) and sweep.wanted == old sweep.wanted
+  claim match result {
+    :found(slot) => is_in(slot, sweep.stretch) and @has_room(slot)
+    :filled(stretch) =>
+      covers(stretch, sweep.wanted) and is_filled(@items, @capacities, @slots, stretch)
   }
 
-  @give_up(links, stretch)
+  loop {
+    invariant sweep.is_in_step(self) and sweep.wanted == old sweep.wanted
+    decreases @room.size - sweep.seen_count()
+
+    spec seen_before = sweep.seen_count()
+    for passes in 0..passes_per_guess {
+      invariant sweep.is_in_step(self) and sweep.wanted == old sweep.wanted
+      invariant sweep.seen_count() >= seen_before + passes
+
+      if sweep.is_done() { return :filled(sweep.stretch) }
+      if @make_pass(edit sweep) is some(slot) { return :found(slot) }
+    }
+
+    guess = @guesses.likely_end(sweep.seen, sweep.stretch)
+    if @is_shut(guess) { return :filled(guess) }
+  }
 }
 
-// Widens a stretch, on each side that has yet to be seen, as far as the last search through there.
-fn Board.guess_at_end(self, seen: Stretch, stretch: Stretch) -> Stretch {
-  first = if stretch.first < seen.first { @last_filled[stretch.first].first } else { stretch.first }
-  last = if seen.last < stretch.last { @last_filled[stretch.last].last } else { stretch.last }
-  hull(stretch, first, last)
+// Returns a slot with room in the next part of a sweep, or else widens the sweep by that part's
+// items. It looks only at new slots, which keeps a long chain of short ranges cheap. Without
+// `inline`, following such a chain takes a tenth longer.
+inline fn Board.make_pass(self, edit sweep: Sweep) -> Int? {
+  proved require sweep.is_in_step(self) and not sweep.is_done()
+  claim sweep.is_in_step(self) and sweep.wanted == old sweep.wanted
+  claim if result is some(slot) {
+    is_in(slot, sweep.stretch) and @has_room(slot)
+  } else {
+    sweep.seen_count() > (old sweep).seen_count()
+  }
+
+  Stretch { first, last } = sweep.next_part()
+  if @with_room.best(first, last) is some(vacancy) { return vacancy.slot }
+
+  start = @starts.lowest_in(first, last)
+  end = @ends.lowest_in(first, last)
+  if start is some(entry) { sweep.widen(self, entry.index) }
+  if end is some(entry) { sweep.widen(self, entry.index) }
+  proof furthest_hold_all(self, first, last, start, end, sweep.stretch)
+  sweep.seen = hull(sweep.seen, first, last)
+  sweep.is_back_next = not sweep.is_back_next
+  none
 }
 
-// Whether a stretch has no room, and no item that could leave it.
+// Whether a stretch has no room, and no item that could leave it. If so, a sweep of it ends at
+// once.
 fn Board.is_shut(self, stretch: Stretch) -> Bool {
   proved require 0 <= stretch.first <= stretch.last < @room.size
   claim if result { is_filled(@items, @capacities, @slots, stretch) }
 
-  Stretch { first, last } = stretch
-  if @with_room.best(first, last) is not none { return false }
-  start = @starts.lowest_in(first, last)
-  end = @ends.lowest_in(first, last)
-  if start is some(entry) and @items[entry.index].earliest < first { return false }
-  if end is some(entry) and @items[entry.index].latest > last { return false }
-  proof furthest_hold_all(self, first, last, start, end, stretch)
-  true
-}
-
-// Notes where a search ended, at each place that it passed.
-fn Board.give_up(edit self, links: [Link], filled: Stretch) -> Opening {
-  proved require 0 <= filled.first and filled.last < @room.size
-  proved require every link in links { 0 <= link.stretch.first <= link.stretch.last < @room.size }
-  claim @items == old @items and @capacities == old @capacities and @slots == old @slots
-  claim result == :filled(filled)
-
-  for link in links {
-    @last_filled[link.stretch.first] = filled
-    @last_filled[link.stretch.last] = filled
-  }
-
-  :filled(filled)
-}
-
-// Returns the slots of a stretch on one side of those that have been seen. The sides take turns, so
-// that a long chain on one doesn't hide a short one on the other.
-fn next_part(seen: Stretch, stretch: Stretch, is_back_next: Bool) -> Stretch {
-  require 0 <= seen.first, seen.last <= stretch.last
-
-  if seen.last == stretch.last or (stretch.first < seen.first and is_back_next) {
-    Stretch { first: stretch.first, last: seen.first - 1 }
-  } else {
-    Stretch { first: seen.last + 1, last: stretch.last }
-  }
-}
-
-// Widens a stretch to cover the range of an item that's in it, and notes the link if it had to.
-fn Board.widen(
-  self,
-  wanted: ProofOnly<Stretch>,
-  edit links: List<Link>,
-  edit stretch: Stretch,
-  index: Int,
-) {
-  proved require is_chain(@items, @slots, wanted, links, stretch) and stretch.holds(@slots, index)
-  claim is_chain(@items, @slots, wanted, links, stretch)
-  claim stretch == hull(old stretch, @items[index].earliest, @items[index].latest)
-
-  wider = hull(stretch, @items[index].earliest, @items[index].latest)
-  if wider != stretch { links.push(Link { index, stretch }) }
-  stretch = wider
+  var sweep = Sweep(stretch)
+  @make_pass(edit sweep) is none and sweep.is_done()
 }
 
 // Passes the room in a slot back into each link's stretch in turn, and returns where it ends up.
-fn Board.follow(
-  edit self,
-  wanted: ProofOnly<Stretch>,
-  links: [Link],
-  widest: ProofOnly<Stretch>,
-  with_room: Int,
-) -> Int {
-  proved require is_chain(@items, @slots, wanted, links, widest)
-  proved require is_in(with_room, widest) and @has_room(with_room)
+fn Board.follow(edit self, sweep: Sweep, with_room: Int) -> Int {
+  proved require sweep.is_chain(@items, @slots)
+  proved require is_in(with_room, sweep.stretch) and @has_room(with_room)
   claim @items == old @items and @capacities == old @capacities
-  claim keep_same_items(old @slots, @slots) and is_in(result, wanted) and @has_room(result)
+  claim keep_same_items(old @slots, @slots) and is_in(result, sweep.wanted) and @has_room(result)
 
   var slot = with_room
-  for at, link in reverse links {
+  for at, link in reverse sweep.links {
     invariant keep_same_items(old @slots, @slots)
-    invariant @has_room(slot) and is_in(slot, stretch_at(links, widest, at))
+    invariant @has_room(slot) and is_in(slot, sweep.stretch_at(at))
 
     // An item can be in two links. Once it has shifted, the room is where it was.
-    invariant every earlier in links[..at] {
+    invariant every earlier in sweep.links[..at] {
       is_in(slot, earlier.stretch) or earlier.stretch.holds(@slots, earlier.index)
     }
 
@@ -288,6 +255,36 @@ fn Board.put(edit self, index: Int, slot: Int) {
     @starts.add(slot, start_entry(item, index))
     @ends.add(slot, end_entry(item, index))
   }
+}
+
+fn Sweep.new(wanted: Stretch) -> Sweep {
+  seen = Stretch { first: wanted.first, last: wanted.first - 1 }
+  Sweep { wanted: proof_only(wanted), stretch: wanted, seen, links: [], is_back_next: false }
+}
+
+fn Sweep.is_done(self) -> Bool { @seen == @stretch }
+
+// Returns the slots of the stretch on one side of those that have been seen. The sides take turns,
+// so that a long chain on one doesn't hide a short one on the other.
+fn Sweep.next_part(self) -> Stretch {
+  require 0 <= @seen.first, @seen.last <= @stretch.last
+
+  if @seen.last == @stretch.last or (@stretch.first < @seen.first and @is_back_next) {
+    Stretch { first: @stretch.first, last: @seen.first - 1 }
+  } else {
+    Stretch { first: @seen.last + 1, last: @stretch.last }
+  }
+}
+
+// Widens the stretch to cover the range of an item that's in it, and notes the link if it had to.
+fn Sweep.widen(edit self, board: Board, index: Int) {
+  proved require @is_chain(board.items, board.slots) and @stretch.holds(board.slots, index)
+  claim @is_chain(board.items, board.slots) and @wanted == old @wanted and @seen == old @seen
+  claim @stretch == hull(old @stretch, board.items[index].earliest, board.items[index].latest)
+
+  wider = hull(@stretch, board.items[index].earliest, board.items[index].latest)
+  if wider != @stretch { @links.push(Link { index, stretch: @stretch }) }
+  @stretch = wider
 }
 
 fn start_entry(item: Item, index: Int) -> Entry { Entry { key: item.earliest, index } }

@@ -63,26 +63,33 @@ spec fn are_held(items: [Item], slots: [Int?], seen: Stretch, stretch: Stretch) 
   }
 }
 
-spec fn stretch_at(links: [Link], widest: Stretch, at: Int) -> Stretch {
-  if 0 <= at < links.size { links[at].stretch } else { widest }
+spec fn Sweep.is_in_step(self, board: Board) -> Bool {
+  0 <= @stretch.first
+    and @stretch.last < board.room.size
+    and covers(@stretch, @seen)
+    and @seen.first <= @wanted.first <= min(@seen.last + 1, @wanted.last)
+    and @is_chain(board.items, board.slots)
+    and (every slot in @seen.first..=@seen.last { board.room[slot] == 0 })
+    and are_held(board.items, board.slots, @seen, @stretch)
 }
 
-// Whether the links' stretches grow from `wanted` to `widest`, each by the range of an item in it.
-spec fn is_chain(
-  items: [Item],
-  slots: [Int?],
-  wanted: Stretch,
-  links: [Link],
-  widest: Stretch,
-) -> Bool {
-  stretch_at(links, widest, 0) == wanted and covers(widest, wanted) and every at, link in links {
-    next = stretch_at(links, widest, at + 1)
+spec fn Sweep.seen_count(self) -> Int { @seen.last + 1 - @seen.first }
+
+// The stretch as it was with just so many links.
+spec fn Sweep.stretch_at(self, at: Int) -> Stretch {
+  if 0 <= at < @links.size { @links[at].stretch } else { @stretch }
+}
+
+// Whether the links' stretches grow from `wanted` to `stretch`, each by the range of an item in it.
+spec fn Sweep.is_chain(self, items: [Item], slots: [Int?]) -> Bool {
+  @stretch_at(0) == @wanted and covers(@stretch, @wanted) and every at, link in @links {
+    next = @stretch_at(at + 1)
     0 <= link.index < items.size
       and link.stretch.holds(slots, link.index)
       and next.first == min(link.stretch.first, items[link.index].earliest)
       and next.last == max(link.stretch.last, items[link.index].latest)
-      and covers(widest, link.stretch)
-      and every earlier in 0..at { covers(link.stretch, links[earlier].stretch) }
+      and covers(@stretch, link.stretch)
+      and every earlier in 0..at { covers(link.stretch, @links[earlier].stretch) }
   }
 }
 
