@@ -10,6 +10,9 @@ import ./proofs/placements { holds_chosen, keep_same_items }
 
 part proofs/layout
 
+// What a booked item pays, on top of the price, in any slot but its own.
+pub const move_fee = 1
+
 // `room` is negative in a slot that's overfull. `residents` lists each slot's items. `terms` is
 // for the claims alone.
 pub type Layout {
@@ -102,9 +105,9 @@ pub fn Layout.raise_prices(edit self, rises: [Int]) {
   @prices = List.filled_by(@prices.size, slot => @prices[slot] + rises[slot])
 }
 
-// What an item pays in a slot: its price, and 1 more if being there is a move.
+// What an item pays in a slot: its price, and the fee if being there is a move.
 pub fn charge(standing: Standing, prices: [Int], slot: Int) -> Int {
-  prices[slot] + Int(standing is :booked(booked) and booked != slot)
+  prices[slot] + move_fee * Int(standing is :booked(booked) and booked != slot)
 }
 
 pub spec fn Resident.pays(self, slot: Int, prices: [Int]) -> Int {

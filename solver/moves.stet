@@ -4,16 +4,16 @@ import ../slotfit { Item, Standing, is_rearrangement, move_count, moves_fewest }
 import ./layout { Layout, Terms, no_placement_moves_fewer, overfull_price_is_limited }
 import ./proofs/fit { fits }
 import ./proofs/placements { places_chosen }
-import ./routes { find_routes, is_highest }
+import ./routes { raise_prices_and_route, is_top_price }
 import ./schedule { squeeze_in }
 import ./search { shift_chains }
 import ./stretches { pinned_to }
 
 // Returns a placement of the chosen items that moves the fewest bookings.
 //
-// This is the Hungarian method. Each slot has a price, and an item pays its slot's price, and 1
-// more if it has been moved. Every item is always where it pays least, and only full slots have a
-// price. Once no slot is overfull, that shows that no placement makes fewer moves.
+// This is the Hungarian method. Each slot has a price, and an item pays its slot's price, and a
+// fee of 1 if it has been moved. Every item is always where it pays least, and only full slots have
+// a price. Once no slot is overfull, that shows that no placement makes fewer moves.
 //
 // Between rises in price, it's Dinic's method: each round uses up all the shortest chains from an
 // overfull slot to one with room. The next round's are longer, and no chain passes a slot twice.
@@ -33,30 +33,31 @@ pub fn fewest_moves(
   held = List.filled_by(items.size, index => held_to_booking(items[index], standings[index]))
   var layout = Layout(items, standings, capacities, squeeze_in(held, capacities, chosen))
 
-  // The overfull slots all have the highest price, which can't pass the number of slots.
-  var highest = 0
+  // The overfull slots all have the top price, which can't pass the number of slots.
+  var top_price = 0
 
   // Every chain to room has at least `streak` shifts, which counts the rounds since prices rose.
   var floor: ProofOnly<List<Int>> = proof_only(List.filled(capacities.size, 0))
   spec var rounds = 0
   spec var streak = 0
   while layout.room.any(room => room < 0) {
-    invariant 0 <= highest <= capacities.size and is_highest(layout, highest)
+    invariant 0 <= top_price <= capacities.size and is_top_price(layout, top_price)
     invariant layout.has_floor(floor)
       and every slot, room in layout.room { room <= 0 or floor[slot] >= streak }
-    invariant 0 <= streak <= capacities.size and rounds <= highest * (capacities.size + 1) + streak
-    decreases (capacities.size - highest, capacities.size - streak)
+    invariant 0 <= streak <= capacities.size
+      and rounds <= top_price * (capacities.size + 1) + streak
+    decreases (capacities.size - top_price, capacities.size - streak)
 
     prove every slot, room in layout.room {
-      if room < 0 { highest < capacities.size }
+      if room < 0 { top_price < capacities.size }
     } by {
-      overfull_price_is_limited(layout, chosen, slot, slot, slot, highest)
+      overfull_price_is_limited(layout, chosen, slot, slot, slot, top_price)
     }
 
-    spec before = highest
-    routes = find_routes(edit layout, edit highest, floor)
+    spec before = top_price
+    routes = raise_prices_and_route(edit layout, edit top_price, floor)
     floor = shift_chains(edit layout, routes)
-    spec streak = if highest == before { streak + 1 } else { 0 }
+    spec streak = if top_price == before { streak + 1 } else { 0 }
     spec rounds += 1
   }
 

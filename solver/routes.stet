@@ -2,7 +2,7 @@
 // more. moves.stet says what the prices mean.
 
 import ../slotfit { Stretch }
-import ./layout { Layout, Resident }
+import ./layout { Layout, Resident, move_fee }
 import ./stretches { hull, is_in }
 import ./tournament { Entrant, Tournament }
 
@@ -24,56 +24,73 @@ Offer is Entrant {
   }
 }
 
-// A breadth-first search, which carries on from where it was when prices rise, as Dijkstra's does.
-//
-// `unreached` holds an offer for each slot that has no rank, and the first `scanned` of
-// the others have been scanned. `highest` is the price of the overfull slots. Slot s was reached
-// when that was `joined[s]`, and its own price has kept pace since then. The slots in `waiting[p]`
-// may lead somewhere new when it gets to p, and `dues` tells the claims which list each is in.
+// A breadth-first search from the overfull slots. When it runs out of slots without meeting room,
+// those that it has reached all rise in price together, and it carries on from where it was, as
+// Dijkstra's does. The layout keeps its old prices until the survey is over.
 type Survey {
+  // The slots that have been reached so far.
   routes: Routes,
+
+  // The other slots, at the layout's prices.
   unreached: Tournament<Offer>,
+
+  // How many slots, from the start of `routes.order`, have had their items looked at.
   scanned: Int,
+
+  // Whether any of those has room.
   has_room: Bool,
-  highest: Int,
+
+  // What the overfull slots cost by now. No slot costs more.
+  top_price: Int,
+
+  // What the top price was when each slot was reached. The slot has risen along with it since.
   joined: List<Int>,
+
+  // The slots in `waiting[p]` may lead somewhere new once the top price is p, and are then scanned
+  // again.
   waiting: List<List<Int>>,
+
+  // Tells the claims which of those lists each slot is in.
   dues: ProofOnly<List<Int>>,
 }
 
 // Raises prices as little as it takes for some route to lead to room, and returns the routes.
-// `highest` is the price of the overfull slots, and `floor` is what the last round left.
-pub fn find_routes(edit layout: Layout, edit highest: Int, floor: ProofOnly<List<Int>>) -> Routes {
-  proved require 0 <= highest < layout.room.size and is_highest(layout, highest)
+// `top_price` is the price of the overfull slots, and `floor` is what the last round left.
+pub fn raise_prices_and_route(
+  edit layout: Layout,
+  edit top_price: Int,
+  floor: ProofOnly<List<Int>>,
+) -> Routes {
+  proved require 0 <= top_price < layout.room.size and is_top_price(layout, top_price)
   proved require layout.has_floor(floor)
   claim layout.terms == old layout.terms
     and layout.slots == old layout.slots
     and layout.room == old layout.room
-  claim old highest <= highest <= layout.room.size and is_highest(layout, highest)
+  claim old top_price <= top_price <= layout.room.size and is_top_price(layout, top_price)
   claim result.suit(layout) and layout.has_floor(result.hops)
   claim every hops in result.hops { 0 <= hops <= layout.room.size + 1 }
-  claim if highest == old highest { result.are_shortest(layout, floor) }
+  claim if top_price == old top_price { result.are_shortest(layout, floor) }
 
-  var survey = Survey(layout, highest)
+  var survey = Survey(layout, top_price)
   survey.spread(layout, floor)
 
   // Until a route leads to room, the slots that were reached are too much in demand.
-  while not survey.has_room and survey.highest < layout.room.size {
+  while not survey.has_room and survey.top_price < layout.room.size {
     invariant survey.is_in_step(layout)
       and survey.is_thorough(layout)
       and survey.scanned == survey.routes.order.size
-    invariant highest <= survey.highest
-    invariant every slot, room in layout.room { room >= 0 or survey.joined[slot] == highest }
-    invariant survey.highest > highest or survey.is_breadth_first(layout, floor)
-    decreases layout.room.size - survey.highest
+    invariant top_price <= survey.top_price
+    invariant every slot, room in layout.room { room >= 0 or survey.joined[slot] == top_price }
+    invariant survey.top_price > top_price or survey.is_breadth_first(layout, floor)
+    decreases layout.room.size - survey.top_price
 
     survey.raise(layout)
     survey.spread(layout, floor)
   }
 
-  if survey.highest > highest {
-    highest = survey.highest
-    layout.raise_prices(survey.joined.map(joined => max(highest - joined, 0)))
+  if survey.top_price > top_price {
+    top_price = survey.top_price
+    layout.raise_prices(survey.joined.map(joined => max(top_price - joined, 0)))
     survey.routes.hops = proof_only(List.filled(layout.room.size, 0))
   }
 
@@ -83,15 +100,15 @@ pub fn find_routes(edit layout: Layout, edit highest: Int, floor: ProofOnly<List
 pub fn Routes.has(self, slot: Int) -> Bool { @ranks[slot] < @ranks.size }
 
 // Starts from the overfull slots.
-fn Survey.new(layout: Layout, highest: Int) -> Survey {
-  proved require 0 <= highest <= layout.room.size and is_highest(layout, highest)
+fn Survey.new(layout: Layout, top_price: Int) -> Survey {
+  proved require 0 <= top_price <= layout.room.size and is_top_price(layout, top_price)
   claim result.is_in_step(layout)
-    and result.highest == highest
+    and result.top_price == top_price
     and result.scanned == 0
     and not result.has_room
   claim result.routes.hops.size == layout.room.size and every slot, room in layout.room {
     result.is_reached(slot) == (room < 0)
-      and result.joined[slot] == (if room < 0 { highest } else { layout.room.size + 1 })
+      and result.joined[slot] == (if room < 0 { top_price } else { layout.room.size + 1 })
       and result.routes.hops[slot] == if room < 0 { 0 } else { layout.room.size + 1 }
   }
 
@@ -107,7 +124,7 @@ fn Survey.new(layout: Layout, highest: Int) -> Survey {
     unreached: Tournament(offers),
     scanned: 0,
     has_room: false,
-    highest,
+    top_price,
     joined: List.filled(slot_count, slot_count + 1),
     waiting: List.filled(slot_count + 2, List<Int>()),
     dues: proof_only(List.filled(slot_count, 0)),
@@ -128,12 +145,12 @@ fn Survey.new(layout: Layout, highest: Int) -> Survey {
 fn Survey.spread(edit self, layout: Layout, floor: ProofOnly<List<Int>>) {
   proved require @is_in_step(layout) and @is_thorough(layout)
   claim @is_in_step(layout) and @is_thorough(layout) and @scanned == @routes.order.size
-  claim @highest == old @highest and @keeps_joined(old self)
+  claim @top_price == old @top_price and @keeps_joined(old self)
   claim if (old self).is_breadth_first(layout, floor) { @is_breadth_first(layout, floor) }
 
   while @scanned < @routes.order.size {
     invariant @is_in_step(layout) and @is_thorough(layout)
-    invariant @highest == old @highest and @keeps_joined(old self)
+    invariant @top_price == old @top_price and @keeps_joined(old self)
     decreases layout.room.size - @scanned
 
     // Until prices rise, each slot is reached by one of its shortest chains.
@@ -153,17 +170,17 @@ fn Survey.spread(edit self, layout: Layout, floor: ProofOnly<List<Int>>) {
 // it.
 fn Survey.raise(edit self, layout: Layout) {
   proved require @is_in_step(layout) and @is_thorough(layout) and @scanned == @routes.order.size
-  proved require not @has_room and @highest < layout.room.size
+  proved require not @has_room and @top_price < layout.room.size
   claim @is_in_step(layout) and @is_thorough(layout)
-  claim @highest == old @highest + 1 and @keeps_joined(old self)
+  claim @top_price == old @top_price + 1 and @keeps_joined(old self)
 
-  @highest += 1
-  woken = replace(edit @waiting[@highest], [])
+  @top_price += 1
+  woken = replace(edit @waiting[@top_price], [])
   spec raised = self
   for at, slot in woken {
     invariant @is_in_step(layout) and @extends(raised)
     invariant every other, due in @dues {
-      not raised.is_reached(other) or due > @highest or woken[at..].has(other)
+      not raised.is_reached(other) or due > @top_price or woken[at..].has(other)
     }
 
     @scan(layout, slot)
@@ -179,19 +196,20 @@ fn Survey.reach(edit self, layout: ProofOnly<Layout>, slot: Int) {
   @routes.ranks[slot] = @routes.order.size
   @routes.order.push(slot)
   @unreached.set(slot, none)
-  @joined[slot] = @highest
+  @joined[slot] = @top_price
 }
 
-// Reaches every slot that an item in `from` could shift to, and waits for the next.
+// Reaches every slot that an item in `from` could shift to and pay no more. Then `from` waits for
+// the first rise in price that could bring another within reach.
 fn Survey.scan(edit self, layout: Layout, from: Int) {
   proved require @is_in_step(layout) and @is_reached(from)
   claim @is_in_step(layout) and @extends(old self)
-  claim @dues == (old @dues).with_item_at(from, @dues[from]) and @dues[from] > @highest
-  claim if @joined[from] == @highest {
+  claim @dues == (old @dues).with_item_at(from, @dues[from]) and @dues[from] > @top_price
+  claim if @joined[from] == @top_price {
     every slot in 0..@joined.size { not @is_new(old self, slot) or leads_to(layout, from, slot) }
   }
 
-  price = layout.prices[from] + @highest - @joined[from]
+  price = layout.prices[from] + @top_price - @joined[from]
   var due = layout.room.size + 1
 
   // Every range here covers `from`, so together they make one stretch for the items that are booked
@@ -199,16 +217,16 @@ fn Survey.scan(edit self, layout: Layout, from: Int) {
   var for_booked = Stretch { first: from, last: from }, for_others = copy for_booked
   for at, resident in layout.residents[from] {
     invariant @is_in_step(layout) and @extends(old self) and @dues == old @dues
-    invariant @highest < due <= layout.room.size + 1
+    invariant @top_price < due <= layout.room.size + 1
     invariant is_hull(for_booked, layout, from, at, true)
       and is_hull(for_others, layout, from, at, false)
     invariant every other in layout.residents[from][..at] {
       if other.standing is :booked(slot) and other.item.earliest <= slot <= other.item.latest {
-        @is_reached(slot) or layout.prices[slot] >= price + 1 + due - @highest
+        @is_reached(slot) or layout.prices[slot] >= price + 1 + due - @top_price
       }
     }
 
-    invariant if @joined[from] == @highest {
+    invariant if @joined[from] == @top_price {
       every slot in 0..@joined.size { not @is_new(old self, slot) or leads_to(layout, from, slot) }
     }
 
@@ -220,20 +238,25 @@ fn Survey.scan(edit self, layout: Layout, from: Int) {
       if standing is :booked(slot)
           and item.earliest <= slot <= item.latest
           and not @routes.has(slot) {
-        @reach_up_to(proof_only(layout), Stretch { first: slot, last: slot }, price + 1, edit due)
+        // Going back to its booked slot would save the item its fee, so that slot may cost more.
+        home = Stretch { first: slot, last: slot }
+        @reach_up_to(proof_only(layout), home, price + move_fee, edit due)
       }
     }
   }
 
+  // Any other shift of an item that isn't booked here leaves its fee as it is, if it pays one.
   @reach_up_to(proof_only(layout), for_others, price, edit due)
-  @reach_up_to(proof_only(layout), for_booked, price - 1, edit due)
+
+  // One that's booked here would start to pay the fee, so it needs a slot that's that much cheaper.
+  @reach_up_to(proof_only(layout), for_booked, price - move_fee, edit due)
   prove is_content(layout, @joined, from, due)
   @waiting[due].push(from)
   @dues = proof_only(@dues.with_item_at(from, due))
 }
 
 // Reaches the slots of a stretch that cost no more than a price. If it leaves any, it brings `due`
-// down to what `highest` will be when that price has caught up with the cheapest.
+// down to what the top price will be when that price has caught up with the cheapest.
 fn Survey.reach_up_to(
   edit self,
   layout: ProofOnly<Layout>,
@@ -242,17 +265,17 @@ fn Survey.reach_up_to(
   edit due: Int,
 ) {
   proved require @is_in_step(layout) and 0 <= stretch.first <= stretch.last < @joined.size
-  proved require -1 <= price <= @highest + 1 and @highest < due
+  proved require -1 <= price <= @top_price + 1 and @top_price < due
   claim @is_in_step(layout)
     and @extends(old self)
     and @dues == old @dues
-    and @highest < due <= old due
+    and @top_price < due <= old due
   claim every slot, cost in layout.prices {
     if is_in(slot, stretch) {
       if @is_reached(slot) {
         (old self).is_reached(slot) or cost <= price
       } else {
-        cost >= price + due - @highest
+        cost >= price + due - @top_price
       }
     } else {
       not @is_new(old self, slot)
@@ -267,7 +290,7 @@ fn Survey.reach_up_to(
     decreases @joined.size - @routes.order.size
 
     if cheapest.price > price {
-      due = min(due, @highest + cheapest.price - price)
+      due = min(due, @top_price + cheapest.price - price)
       return
     }
 

@@ -11,12 +11,17 @@ import ./tournament { Entrant, Tournament, better_of }
 
 part proofs/search
 
-// One round of depth-first searches, whose chains only go to slots of higher rank. So a chain never
+// One round of depth-first searches, whose chains only go to slots of later rank. So a chain never
 // stands in its own way, and a slot that's a dead end once stays one.
-//
-// `open` holds each ranked slot that isn't a dead end. The
-// first `tried[s]` residents of slot s have nowhere to go.
-type Search { routes: Routes, open: Tournament<Stop>, tried: List<Int> }
+type Search {
+  routes: Routes,
+
+  // The live slots, which are those that have a rank and aren't known to be dead ends.
+  live: Tournament<Stop>,
+
+  // How many of each slot's residents, from the first on, are known to have nowhere to go.
+  tried: List<Int>,
+}
 
 // A slot that a chain could go to, by its price and its rank.
 data Stop { price: Int, rank: Int }
@@ -41,14 +46,14 @@ pub fn shift_chains(edit layout: Layout, take routes: Routes) -> ProofOnly<List<
 
   var search = Search(layout, routes)
   for slot in 0..layout.room.size {
-    invariant search.is_in_step(layout) and search.leaves_room_open(layout)
+    invariant search.is_in_step(layout) and search.leaves_room_live(layout)
     invariant search.routes == old routes and has_eased(old layout, layout)
-    invariant every done in 0..slot { layout.room[done] >= 0 or not search.is_open(done) }
+    invariant every done in 0..slot { layout.room[done] >= 0 or not search.is_live(done) }
 
     while layout.room[slot] < 0 {
-      invariant search.is_in_step(layout) and search.leaves_room_open(layout)
+      invariant search.is_in_step(layout) and search.leaves_room_live(layout)
       invariant search.routes == old routes and has_eased(old layout, layout)
-      invariant every done in 0..slot { layout.room[done] >= 0 or not search.is_open(done) }
+      invariant every done in 0..slot { layout.room[done] >= 0 or not search.is_live(done) }
       decreases -layout.room[slot]
 
       chain = search.chain_from(layout, slot) else break
@@ -56,15 +61,15 @@ pub fn shift_chains(edit layout: Layout, take routes: Routes) -> ProofOnly<List<
     }
   }
 
-  // No shortest chain leads from a dead end to an open slot, so those are all a hop further away.
+  // No shortest chain leads from a dead end to a live slot, so those are all a hop further away.
   spec floor = range_list(0, layout.room.size)
-    .map(slot => search.routes.hops[slot] + Int(search.is_open(slot)))
+    .map(slot => search.routes.hops[slot] + Int(search.is_live(slot)))
   proof_only(floor)
 }
 
 fn Search.new(layout: Layout, take routes: Routes) -> Search {
   proved require routes.suit(layout)
-  claim result.routes == routes and result.is_in_step(layout) and result.leaves_room_open(layout)
+  claim result.routes == routes and result.is_in_step(layout) and result.leaves_room_live(layout)
 
   stops = List<Stop?>.filled_by(layout.room.size, slot => {
     if routes.has(slot) {
@@ -74,27 +79,27 @@ fn Search.new(layout: Layout, take routes: Routes) -> Search {
     }
   })
 
-  Search { routes, open: Tournament(stops), tried: List.filled(layout.room.size, 0) }
+  Search { routes, live: Tournament(stops), tried: List.filled(layout.room.size, 0) }
 }
 
 // Returns the slots of a chain from `start` to a slot with room. The item that leaves each is its
 // first untried one. If there's no chain, `start` is left as a dead end.
 fn Search.chain_from(edit self, layout: Layout, start: Int) -> List<Int>? {
-  proved require @is_in_step(layout) and @leaves_room_open(layout) and 0 <= start < layout.room.size
-  claim @is_in_step(layout) and @leaves_room_open(layout)
-  claim @routes == old @routes and @has_opened_none(old self)
+  proved require @is_in_step(layout) and @leaves_room_live(layout) and 0 <= start < layout.room.size
+  claim @is_in_step(layout) and @leaves_room_live(layout)
+  claim @routes == old @routes and @has_revived_none(old self)
   claim if result is some(chain) {
     @is_chain(layout, chain) and chain.first() == start and layout.room[chain[chain.size - 1]] > 0
   } else {
-    not @is_open(start)
+    not @is_live(start)
   }
 
   var chain: List<Int> = [start]
   while chain.last() is some(slot) {
-    invariant @is_in_step(layout) and @leaves_room_open(layout) and @is_chain(layout, chain)
-    invariant if chain.size > 0 { chain[0] == start } else { not @is_open(start) }
+    invariant @is_in_step(layout) and @leaves_room_live(layout) and @is_chain(layout, chain)
+    invariant if chain.size > 0 { chain[0] == start } else { not @is_live(start) }
     decreases (
-      @open_count() + Int(chain.size > 0),
+      @live_count() + Int(chain.size > 0),
       layout.room.size - @routes.rank(chain.last() else 0),
     )
 
@@ -103,7 +108,7 @@ fn Search.chain_from(edit self, layout: Layout, start: Int) -> List<Int>? {
     if @next_slot(layout, slot) is some(next) {
       chain.push(next)
     } else {
-      @open.set(slot, none)
+      @live.set(slot, none)
       chain.pop()
       proof dead_end_counts(before, self, slot)
     }
@@ -130,11 +135,12 @@ fn Search.follow(self, edit layout: Layout, chain: [Int]) {
   }
 }
 
-// Tries a slot's items, until one could go to an open slot of higher rank and pay no more. It goes
-// to its booked slot or else to the highest that it can, so it shifts at most twice in a round.
+// Tries a slot's items, until one could go to a live slot of later rank and pay no more. It goes
+// to its booked slot, or else to the latest in rank that it can, so it shifts at most twice in a
+// round.
 fn Search.next_slot(edit self, layout: Layout, from: Int) -> Int? {
   proved require @is_in_step(layout) and 0 <= from < layout.room.size
-  claim @is_in_step(layout) and @routes == old @routes and identical(@open, old @open)
+  claim @is_in_step(layout) and @routes == old @routes and identical(@live, old @live)
   claim @tried == (old @tried).with_item_at(from, @tried[from])
   claim if result is some(to) {
     @is_link(layout, from, to)
@@ -159,8 +165,8 @@ fn Search.next_slot(edit self, layout: Layout, from: Int) -> Int? {
 
     edit searched = if standing == :booked(from) { for_booked } else { for_others }
     if item.earliest < searched.first or searched.last < item.latest {
-      back = @open.best(item.earliest, searched.first - 1)
-      if better_of(back, @open.best(searched.last + 1, item.latest)) is some(stop) {
+      back = @live.best(item.earliest, searched.first - 1)
+      if better_of(back, @live.best(searched.last + 1, item.latest)) is some(stop) {
         // Ties go to the latest in rank, so if this isn't ahead, no slot that's as cheap is.
         cheapest = @routes.order[stop.rank]
         is_ahead = stop.rank > @routes.ranks[from]
@@ -177,5 +183,5 @@ fn Search.next_slot(edit self, layout: Layout, from: Int) -> Int? {
 }
 
 fn Search.is_ahead(self, from: Int, to: Int) -> Bool {
-  @routes.ranks[to] > @routes.ranks[from] and @open.entrant(to) is not none
+  @routes.ranks[to] > @routes.ranks[from] and @live.entrant(to) is not none
 }

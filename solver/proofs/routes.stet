@@ -35,9 +35,9 @@ pub spec fn Routes.are_shortest(self, layout: Layout, floor: [Int]) -> Bool {
 }
 
 // Whether no slot costs more than a price, and the overfull ones all cost just that.
-pub spec fn is_highest(layout: Layout, highest: Int) -> Bool {
+pub spec fn is_top_price(layout: Layout, top_price: Int) -> Bool {
   every slot, price in layout.prices {
-    price <= highest and (layout.room[slot] >= 0 or price == highest)
+    price <= top_price and (layout.room[slot] >= 0 or price == top_price)
   }
 }
 
@@ -50,11 +50,11 @@ spec fn Survey.is_in_step(self, layout: Layout) -> Bool {
     and @dues.size == slot_count
     and @waiting.size == slot_count + 2
     and 0 <= @scanned <= @routes.order.size
-    and 0 <= @highest <= slot_count
-    and (every price in layout.prices { price <= @highest })
+    and 0 <= @top_price <= slot_count
+    and (every price in layout.prices { price <= @top_price })
     and (every slot, price in layout.prices {
       if @routes.ranks[slot] < slot_count {
-        @unreached.entrant(slot) is none and price <= @joined[slot] <= @highest
+        @unreached.entrant(slot) is none and price <= @joined[slot] <= @top_price
       } else {
         @unreached.entrant(slot) is some(offer)
           and offer.price == price
@@ -67,14 +67,14 @@ spec fn Survey.is_in_step(self, layout: Layout) -> Bool {
       every slot in slots { @routes.rank(slot) < slot_count }
     })
     and (every slot, due in @dues {
-      due <= slot_count + 1 and (due <= @highest or @waiting[due].has(slot))
+      due <= slot_count + 1 and (due <= @top_price or @waiting[due].has(slot))
     })
     and every slot, due in @dues {
-      @routes.ranks[slot] == slot_count or is_content(layout, @joined, slot, max(due, @highest))
+      @routes.ranks[slot] == slot_count or is_content(layout, @joined, slot, max(due, @top_price))
     }
 }
 
-// Whether no item in a slot would rather be in another, if prices rose until the highest was
+// Whether no item in a slot would rather be in another, if prices rose until the top price was
 // `until`.
 spec fn is_content(layout: Layout, joined: [Int], from: Int, until: Int) -> Bool {
   0 <= from < layout.room.size
@@ -91,7 +91,7 @@ spec fn is_content(layout: Layout, joined: [Int], from: Int, until: Int) -> Bool
 
 // Whether the only change is that some more slots have been reached, apart from who is waiting.
 spec fn Survey.extends(self, before: Survey) -> Bool {
-  @highest == before.highest
+  @top_price == before.top_price
     and @scanned == before.scanned
     and @has_room == before.has_room
     and @routes.hops == before.routes.hops
@@ -100,7 +100,7 @@ spec fn Survey.extends(self, before: Survey) -> Bool {
     and every slot, joined in @joined {
       (joined == before.joined[slot] and @routes.rank(slot) == before.routes.rank(slot))
         or (@is_new(before, slot)
-          and joined == @highest
+          and joined == @top_price
           and @routes.rank(slot) >= before.routes.order.size)
     }
 }
@@ -143,9 +143,9 @@ spec fn Survey.is_thorough(self, layout: Layout) -> Bool {
   @dues.size == layout.room.size
     and @joined.size == layout.room.size
     and (every slot, room in layout.room {
-      if @routes.rank(slot) < @scanned { @dues[slot] > @highest and (room <= 0 or @has_room) }
+      if @routes.rank(slot) < @scanned { @dues[slot] > @top_price and (room <= 0 or @has_room) }
     })
-    and (every slot, room in layout.room { room <= 0 or @joined[slot] >= @highest })
+    and (every slot, room in layout.room { room <= 0 or @joined[slot] >= @top_price })
     and if @has_room {
       any slot, room in layout.room { room > 0 and @is_reached(slot) }
     }
@@ -169,7 +169,7 @@ spec fn Survey.is_breadth_first(self, layout: Layout, floor: [Int]) -> Bool {
     and (every slot, rank in @routes.ranks {
       if rank < slot_count {
         max(floor[slot], 0) <= hops[slot] <= rank
-          and @joined[slot] == @highest
+          and @joined[slot] == @top_price
           and if @routes.order.get(@scanned) is some(next) and 0 <= next < slot_count {
             hops[slot] <= hops[next] + 1
           }
@@ -205,8 +205,8 @@ proof fn one_more_is_scanned(
   from: Int,
 ) {
   require before.is_in_step(layout), after.is_in_step(layout), after.extends(before)
-  require before.routes.order.get(before.scanned) == some(from), after.dues[from] > after.highest
-  require if after.joined[from] == after.highest {
+  require before.routes.order.get(before.scanned) == some(from), after.dues[from] > after.top_price
+  require if after.joined[from] == after.top_price {
     every slot in 0..after.joined.size {
       not after.is_new(before, slot) or leads_to(layout, from, slot)
     }

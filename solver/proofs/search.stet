@@ -3,10 +3,10 @@ part of search
 spec fn Search.is_in_step(self, layout: Layout) -> Bool {
   @routes.suit(layout)
     and @tried.size == layout.room.size
-    and @open.slot_count == layout.room.size
+    and @live.slot_count == layout.room.size
     and (every slot, count in @tried { 0 <= count <= layout.residents[slot].size })
     and (every slot, rank in @routes.ranks {
-      if @open.entrant(slot) is some(stop) {
+      if @live.entrant(slot) is some(stop) {
         rank < @tried.size and stop.price == layout.prices[slot] and stop.rank == rank
       } else {
         rank == @tried.size or @tried[slot] == layout.residents[slot].size
@@ -19,19 +19,19 @@ spec fn Search.is_in_step(self, layout: Layout) -> Bool {
     }
 }
 
-spec fn Search.is_open(self, slot: Int) -> Bool {
-  0 <= slot < @open.slot_count and @open.entrant(slot) is not none
+spec fn Search.is_live(self, slot: Int) -> Bool {
+  0 <= slot < @live.slot_count and @live.entrant(slot) is not none
 }
 
-spec fn Search.open_count(self) -> Int {
-  range_list(0, @open.slot_count).count(slot => @is_open(slot))
+spec fn Search.live_count(self) -> Int {
+  range_list(0, @live.slot_count).count(slot => @is_live(slot))
 }
 
 spec fn Search.leads_on(self, from: Int, to: Int) -> Bool {
-  @is_open(to) and @routes.rank(to) > @routes.rank(from)
+  @is_live(to) and @routes.rank(to) > @routes.rank(from)
 }
 
-// Whether an item can't shift to any open slot of higher rank.
+// Whether an item can't shift to any live slot of later rank.
 spec fn Search.is_stuck(self, resident: Resident, from: Int, prices: [Int]) -> Bool {
   every to in 0..prices.size {
     not (@leads_on(from, to) and resident.can_shift(from, to, prices))
@@ -39,14 +39,14 @@ spec fn Search.is_stuck(self, resident: Resident, from: Int, prices: [Int]) -> B
 }
 
 // Whether no slot that has room is a dead end.
-spec fn Search.leaves_room_open(self, layout: Layout) -> Bool {
+spec fn Search.leaves_room_live(self, layout: Layout) -> Bool {
   every slot, room in layout.room {
-    room <= 0 or @is_open(slot) or @routes.rank(slot) == layout.room.size
+    room <= 0 or @is_live(slot) or @routes.rank(slot) == layout.room.size
   }
 }
 
-spec fn Search.has_opened_none(self, before: Search) -> Bool {
-  every slot in 0..@tried.size { before.is_open(slot) or not @is_open(slot) }
+spec fn Search.has_revived_none(self, before: Search) -> Bool {
+  every slot in 0..@tried.size { before.is_live(slot) or not @is_live(slot) }
 }
 
 // Whether the first untried item in one slot can shift to another.
@@ -100,19 +100,19 @@ pub spec fn has_eased(before: Layout, after: Layout) -> Bool {
 }
 
 proof fn dead_end_counts(before: Search, after: Search, dead_end: Int) {
-  require after.open.slot_count == before.open.slot_count
-  require every slot in 0..after.open.slot_count {
-    after.is_open(slot) == (before.is_open(slot) and slot != dead_end)
+  require after.live.slot_count == before.live.slot_count
+  require every slot in 0..after.live.slot_count {
+    after.is_live(slot) == (before.is_live(slot) and slot != dead_end)
   }
 
-  claim after.open_count() + Int(before.is_open(dead_end)) <= before.open_count()
+  claim after.live_count() + Int(before.is_live(dead_end)) <= before.live_count()
 
-  if before.is_open(dead_end) {
+  if before.is_live(dead_end) {
     count_grows(
-      after.open.slot_count,
+      after.live.slot_count,
       dead_end,
-      slot => after.is_open(slot),
-      slot => before.is_open(slot),
+      slot => after.is_live(slot),
+      slot => before.is_live(slot),
     )
   }
 }
