@@ -136,20 +136,3 @@ pub spec fn Layout.can_rise(self, rises: [Int]) -> Bool {
       }
   }
 }
-
-// Whether an item can't shift to any slot that's more than one hop beyond its own.
-pub spec fn Resident.is_graded(self, hops: [Int], from: Int, prices: [Int]) -> Bool {
-  0 <= from < hops.size
-    and every to, count in hops { count <= hops[from] + 1 or not @can_shift(from, to, prices) }
-}
-
-pub spec fn Layout.is_graded(self, hops: [Int]) -> Bool {
-  hops.size == @room.size and every slot, residents in @residents {
-    every resident in residents { resident.is_graded(hops, slot, @prices) }
-  }
-}
-
-// Whether no chain from an overfull slot to any slot s can have fewer than `hops[s]` shifts.
-pub spec fn Layout.has_floor(self, hops: [Int]) -> Bool {
-  @is_graded(hops) and every slot, room in @room { room >= 0 or hops[slot] <= 0 }
-}

@@ -4,7 +4,8 @@ import ../slotfit { Item, Standing, is_rearrangement, move_count, moves_fewest }
 import ./layout { Layout, Terms, no_placement_moves_fewer, overfull_price_is_limited }
 import ./proofs/fit { fits }
 import ./proofs/placements { places_chosen }
-import ./routes { raise_prices_and_route, is_top_price }
+import ./proofs/rounds { is_on_pace, round_keeps_pace }
+import ./routes { is_top_price, raise_prices_and_route }
 import ./schedule { squeeze_in }
 import ./search { shift_chains }
 import ./stretches { pinned_to }
@@ -16,7 +17,8 @@ import ./stretches { pinned_to }
 // a price. Once no slot is overfull, that shows that no placement makes fewer moves.
 //
 // Between rises in price, it's Dinic's method: each round uses up all the shortest chains from an
-// overfull slot to one with room. The next round's are longer, and no chain passes a slot twice.
+// overfull slot to one with room. The next round's are longer, which limits the number of rounds
+// (proofs/rounds.stet).
 //
 // At first the slots are free, and each booking is in its own slot if its range allows. If no
 // booking has to move, that overfills nothing, and there's no more to do.
@@ -35,18 +37,11 @@ pub fn fewest_moves(
 
   // The overfull slots all have the top price, which can't pass the number of slots.
   var top_price = 0
-
-  // Every chain to room has at least `streak` shifts, which counts the rounds since prices rose.
-  var floor: ProofOnly<List<Int>> = proof_only(List.filled(capacities.size, 0))
   spec var rounds = 0
-  spec var streak = 0
   while layout.room.any(room => room < 0) {
     invariant 0 <= top_price <= capacities.size and is_top_price(layout, top_price)
-    invariant layout.has_floor(floor)
-      and every slot, room in layout.room { room <= 0 or floor[slot] >= streak }
-    invariant 0 <= streak <= capacities.size
-      and rounds <= top_price * (capacities.size + 1) + streak
-    decreases (capacities.size - top_price, capacities.size - streak)
+    invariant is_on_pace(layout, top_price, rounds)
+    decreases (capacities.size + 1) * (capacities.size + 1) - rounds
 
     prove every slot, room in layout.room {
       if room < 0 { top_price < capacities.size }
@@ -54,10 +49,11 @@ pub fn fewest_moves(
       overfull_price_is_limited(layout, chosen, slot, slot, slot, top_price)
     }
 
-    spec before = top_price
-    routes = raise_prices_and_route(edit layout, edit top_price, floor)
-    floor = shift_chains(edit layout, routes)
-    spec streak = if top_price == before { streak + 1 } else { 0 }
+    spec before = layout
+    spec price_before = top_price
+    routes = raise_prices_and_route(edit layout, edit top_price)
+    shift_chains(edit layout, routes)
+    proof round_keeps_pace(routes, before, layout, price_before, top_price, rounds)
     spec rounds += 1
   }
 

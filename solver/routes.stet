@@ -3,15 +3,17 @@
 
 import ../slotfit { Stretch }
 import ./layout { Layout, Resident, move_fee }
+import ./proofs/hops {
+  are_breadth_first, are_shortest, leads_to, scan_is_breadth_first, start_is_breadth_first,
+}
 import ./stretches { hull, is_in }
 import ./tournament { Entrant, Tournament }
 
 part proofs/routes
 
 // `order` lists the slots that were reached, those with the shortest chains first. `ranks` has each
-// slot's position in it, or the number of slots if it wasn't reached. `hops` is for the claims
-// alone, and has the lengths of those chains, or zeros if prices rose during the search.
-pub data Routes { order: List<Int>, ranks: List<Int>, hops: ProofOnly<List<Int>> }
+// slot's position in it, or the number of slots if it wasn't reached.
+pub data Routes { order: List<Int>, ranks: List<Int> }
 
 // A slot that has yet to be reached, and what it costs.
 data Offer { price: Int, slot: Int }
@@ -55,24 +57,20 @@ type Survey {
 }
 
 // Raises prices as little as it takes for some route to lead to room, and returns the routes.
-// `top_price` is the price of the overfull slots, and `floor` is what the last round left.
-pub fn raise_prices_and_route(
-  edit layout: Layout,
-  edit top_price: Int,
-  floor: ProofOnly<List<Int>>,
-) -> Routes {
+// `top_price` is the price of the overfull slots.
+pub fn raise_prices_and_route(edit layout: Layout, edit top_price: Int) -> Routes {
   proved require 0 <= top_price < layout.room.size and is_top_price(layout, top_price)
-  proved require layout.has_floor(floor)
   claim layout.terms == old layout.terms
     and layout.slots == old layout.slots
     and layout.room == old layout.room
   claim old top_price <= top_price <= layout.room.size and is_top_price(layout, top_price)
-  claim result.suit(layout) and layout.has_floor(result.hops)
-  claim every hops in result.hops { 0 <= hops <= layout.room.size + 1 }
-  claim if top_price == old top_price { result.are_shortest(layout, floor) }
+  claim result.is_sound(layout.room.size)
+  claim if top_price == old top_price {
+    identical(layout, old layout) and are_shortest(result, layout)
+  }
 
   var survey = Survey(layout, top_price)
-  survey.spread(layout, floor)
+  survey.spread(layout)
 
   // Until a route leads to room, the slots that were reached are too much in demand.
   while not survey.has_room and survey.top_price < layout.room.size {
@@ -81,17 +79,16 @@ pub fn raise_prices_and_route(
       and survey.scanned == survey.routes.order.size
     invariant top_price <= survey.top_price
     invariant every slot, room in layout.room { room >= 0 or survey.joined[slot] == top_price }
-    invariant survey.top_price > top_price or survey.is_breadth_first(layout, floor)
+    invariant survey.top_price > top_price or survey.is_breadth_first(layout)
     decreases layout.room.size - survey.top_price
 
     survey.raise(layout)
-    survey.spread(layout, floor)
+    survey.spread(layout)
   }
 
   if survey.top_price > top_price {
     top_price = survey.top_price
     layout.raise_prices(survey.joined.map(joined => max(top_price - joined, 0)))
-    survey.routes.hops = proof_only(List.filled(layout.room.size, 0))
   }
 
   survey.routes
@@ -106,21 +103,16 @@ fn Survey.new(layout: Layout, top_price: Int) -> Survey {
     and result.top_price == top_price
     and result.scanned == 0
     and not result.has_room
-  claim result.routes.hops.size == layout.room.size and every slot, room in layout.room {
+  claim result.is_breadth_first(layout)
+  claim every slot, room in layout.room {
     result.is_reached(slot) == (room < 0)
       and result.joined[slot] == (if room < 0 { top_price } else { layout.room.size + 1 })
-      and result.routes.hops[slot] == if room < 0 { 0 } else { layout.room.size + 1 }
   }
 
   slot_count = layout.room.size
   offers = List<Offer?>.filled_by(slot_count, slot => Offer { price: layout.prices[slot], slot })
-  spec hops = layout.room.map(room => if room < 0 { 0 } else { slot_count + 1 })
   var survey = Survey {
-    routes: Routes {
-      order: [],
-      ranks: List.filled(slot_count, Int(slot_count)),
-      hops: proof_only(hops),
-    },
+    routes: Routes { order: [], ranks: List.filled(slot_count, Int(slot_count)) },
     unreached: Tournament(offers),
     scanned: 0,
     has_room: false,
@@ -138,15 +130,16 @@ fn Survey.new(layout: Layout, top_price: Int) -> Survey {
     if room < 0 { survey.reach(proof_only(layout), slot) }
   }
 
+  proof start_is_breadth_first(survey.routes, layout)
   survey
 }
 
 // Scans the slots that have been reached, and those that they lead to.
-fn Survey.spread(edit self, layout: Layout, floor: ProofOnly<List<Int>>) {
+fn Survey.spread(edit self, layout: Layout) {
   proved require @is_in_step(layout) and @is_thorough(layout)
   claim @is_in_step(layout) and @is_thorough(layout) and @scanned == @routes.order.size
   claim @top_price == old @top_price and @keeps_joined(old self)
-  claim if (old self).is_breadth_first(layout, floor) { @is_breadth_first(layout, floor) }
+  claim if (old self).is_breadth_first(layout) { @is_breadth_first(layout) }
 
   while @scanned < @routes.order.size {
     invariant @is_in_step(layout) and @is_thorough(layout)
@@ -154,13 +147,12 @@ fn Survey.spread(edit self, layout: Layout, floor: ProofOnly<List<Int>>) {
     decreases layout.room.size - @scanned
 
     // Until prices rise, each slot is reached by one of its shortest chains.
-    invariant if (old self).is_breadth_first(layout, floor) { @is_breadth_first(layout, floor) }
+    invariant if (old self).is_breadth_first(layout) { @is_breadth_first(layout) }
 
     spec before = self
     slot = @routes.order[@scanned]
     @scan(layout, slot)
-    proof one_more_is_scanned(before, self, layout, floor, slot)
-    @routes.hops = proof_only(@hops_through(before, slot))
+    proof scan_is_breadth_first(before.routes, @routes, layout, @scanned)
     @scanned += 1
     if layout.room[slot] > 0 { @has_room = true }
   }

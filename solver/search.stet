@@ -14,7 +14,7 @@ part proofs/search
 // One round of depth-first searches, whose chains only go to slots of later rank. So a chain never
 // stands in its own way, and a slot that's a dead end once stays one.
 type Search {
-  routes: Routes,
+  routes: read Routes,
 
   // The live slots, which are those that have a rank and aren't known to be dead ends.
   live: Tournament<Stop>,
@@ -35,24 +35,22 @@ Stop is Entrant {
 }
 
 // Shifts chains of items out of the overfull slots, until no chain of rising ranks leads to room.
-// That uses up all the shortest chains, so it returns a higher floor under the lengths of the rest.
-pub fn shift_chains(edit layout: Layout, take routes: Routes) -> ProofOnly<List<Int>> {
-  proved require routes.suit(layout) and layout.has_floor(routes.hops)
-  proved require every hops in routes.hops { hops <= layout.room.size + 1 }
-  claim has_eased(old layout, layout) and layout.has_floor(result)
-  claim every slot, room in layout.room {
-    room <= 0 or result[slot] == routes.hops[slot] + Int(routes.ranks[slot] < layout.room.size)
-  }
+pub fn shift_chains(edit layout: Layout, routes: Routes) {
+  proved require routes.is_sound(layout.room.size)
+  claim has_eased(old layout, layout) and goes_forward(routes, old layout, layout)
+  claim is_blocked(routes, layout)
 
   var search = Search(layout, routes)
   for slot in 0..layout.room.size {
     invariant search.is_in_step(layout) and search.leaves_room_live(layout)
-    invariant search.routes == old routes and has_eased(old layout, layout)
+    invariant search.routes == routes and has_eased(old layout, layout)
+    invariant goes_forward(search.routes, old layout, layout)
     invariant every done in 0..slot { layout.room[done] >= 0 or not search.is_live(done) }
 
     while layout.room[slot] < 0 {
       invariant search.is_in_step(layout) and search.leaves_room_live(layout)
-      invariant search.routes == old routes and has_eased(old layout, layout)
+      invariant search.routes == routes and has_eased(old layout, layout)
+      invariant goes_forward(search.routes, old layout, layout)
       invariant every done in 0..slot { layout.room[done] >= 0 or not search.is_live(done) }
       decreases -layout.room[slot]
 
@@ -61,14 +59,12 @@ pub fn shift_chains(edit layout: Layout, take routes: Routes) -> ProofOnly<List<
     }
   }
 
-  // No shortest chain leads from a dead end to a live slot, so those are all a hop further away.
-  spec floor = range_list(0, layout.room.size)
-    .map(slot => search.routes.hops[slot] + Int(search.is_live(slot)))
-  proof_only(floor)
+  proof dead_ends_block(search, layout)
 }
 
-fn Search.new(layout: Layout, take routes: Routes) -> Search {
-  proved require routes.suit(layout)
+fn Search.new(layout: Layout, routes: Routes) -> Search {
+  from routes
+  proved require routes.is_sound(layout.room.size)
   claim result.routes == routes and result.is_in_step(layout) and result.leaves_room_live(layout)
 
   stops = List<Stop?>.filled_by(layout.room.size, slot => {
@@ -123,10 +119,11 @@ fn Search.follow(self, edit layout: Layout, chain: [Int]) {
   proved require layout.room[chain[0]] < 0 and layout.room[chain[chain.size - 1]] > 0
   claim @is_in_step(layout) and layout.terms == old layout.terms
   claim layout.prices == old layout.prices and keep_same_items(old layout.slots, layout.slots)
+  claim goes_forward(@routes, old layout, layout)
   claim is_shifted(old layout.room, layout.room, chain[0], chain[chain.size - 1])
 
   for at in 1..chain.size {
-    invariant @is_in_step(layout)
+    invariant @is_in_step(layout) and goes_forward(@routes, old layout, layout)
     invariant is_shifted(old layout.room, layout.room, chain[0], chain[at - 1])
     invariant every link in at..chain.size { @is_link(layout, chain[link - 1], chain[link]) }
 

@@ -3,34 +3,12 @@ part of routes
 pub spec fn Routes.rank(self, slot: Int) -> Int { @ranks.get(slot) else @ranks.size }
 
 // Whether `order` and `ranks` say the same.
-spec fn Routes.is_sound(self, slot_count: Int) -> Bool {
+pub spec fn Routes.is_sound(self, slot_count: Int) -> Bool {
   @ranks.size == slot_count
     and @order.size <= slot_count
     and (every rank, slot in @order { 0 <= slot < slot_count and @ranks[slot] == rank })
     and every slot, rank in @ranks {
       rank == slot_count or (0 <= rank < @order.size and @order[rank] == slot)
-    }
-}
-
-// Whether no slot has fewer hops than one of lower rank.
-spec fn Routes.is_in_order(self) -> Bool {
-  @hops.size == @ranks.size and every a, rank in @ranks {
-    every b, other in @ranks { rank > other or @hops[a] <= @hops[b] }
-  }
-}
-
-pub spec fn Routes.suit(self, layout: Layout) -> Bool {
-  @is_sound(layout.room.size) and @is_in_order() and layout.is_graded(@hops)
-}
-
-// Whether some route leads to room, and none has fewer hops than the floor allows.
-pub spec fn Routes.are_shortest(self, layout: Layout, floor: [Int]) -> Bool {
-  slot_count = layout.room.size
-  @hops.size == slot_count
-    and floor.size == slot_count
-    and (any slot, room in layout.room { room > 0 and @rank(slot) < slot_count })
-    and every slot, hops in @hops {
-      if @rank(slot) < slot_count { floor[slot] <= hops < slot_count } else { hops > slot_count }
     }
 }
 
@@ -94,7 +72,6 @@ spec fn Survey.extends(self, before: Survey) -> Bool {
   @top_price == before.top_price
     and @scanned == before.scanned
     and @has_room == before.has_room
-    and @routes.hops == before.routes.hops
     and @routes.order.size >= before.routes.order.size
     and @joined.size == before.joined.size
     and every slot, joined in @joined {
@@ -151,68 +128,8 @@ spec fn Survey.is_thorough(self, layout: Layout) -> Bool {
     }
 }
 
-// Whether some item in one slot could shift to another.
-spec fn leads_to(layout: Layout, from: Int, to: Int) -> Bool {
-  0 <= from < layout.room.size
-    and any resident in layout.residents[from] { resident.can_shift(from, to, layout.prices) }
-}
-
-// Whether `hops` has the length of the shortest chain to each slot that has been reached. That's no
-// less than any floor allows.
-spec fn Survey.is_breadth_first(self, layout: Layout, floor: [Int]) -> Bool {
-  slot_count = layout.room.size
-  hops = @routes.hops
-  layout.is_graded(floor)
-    and @routes.is_in_order()
-    and hops.size == slot_count
-    and @joined.size == slot_count
-    and (every slot, rank in @routes.ranks {
-      if rank < slot_count {
-        max(floor[slot], 0) <= hops[slot] <= rank
-          and @joined[slot] == @top_price
-          and if @routes.order.get(@scanned) is some(next) and 0 <= next < slot_count {
-            hops[slot] <= hops[next] + 1
-          }
-      } else {
-        hops[slot] == slot_count + 1
-      }
-    })
-    and (every slot, room in layout.room { room >= 0 or hops[slot] == 0 })
-    and every slot, residents in layout.residents {
-      if @routes.ranks[slot] < @scanned {
-        every resident in residents { resident.is_graded(hops, slot, layout.prices) }
-      }
-    }
-}
-
-// The hops, with the slots that a scan of `from` reached put one beyond it.
-spec fn Survey.hops_through(self, before: Survey, from: Int) -> [Int] {
-  claim every hops in result { Int.min_value() <= hops <= Int.max_value() }
-
-  hops = before.routes.hops
-  range_list(0, hops.size).map(slot => if @is_new(before, slot) {
-    min((hops.get(from) else 0) + 1, Int.max_value())
-  } else {
-    hops[slot]
-  })
-}
-
-proof fn one_more_is_scanned(
-  before: Survey,
-  after: Survey,
-  layout: Layout,
-  floor: [Int],
-  from: Int,
-) {
-  require before.is_in_step(layout), after.is_in_step(layout), after.extends(before)
-  require before.routes.order.get(before.scanned) == some(from), after.dues[from] > after.top_price
-  require if after.joined[from] == after.top_price {
-    every slot in 0..after.joined.size {
-      not after.is_new(before, slot) or leads_to(layout, from, slot)
-    }
-  }
-
-  spec routes = Routes { ..after.routes, hops: proof_only(after.hops_through(before, from)) }
-  spec next = Survey { ..after, routes, scanned: after.scanned + 1 }
-  claim if before.is_breadth_first(layout, floor) { next.is_breadth_first(layout, floor) }
+// Whether no price has risen yet, and each slot was reached by one of its shortest chains.
+spec fn Survey.is_breadth_first(self, layout: Layout) -> Bool {
+  (every slot, joined in @joined { not @is_reached(slot) or joined == @top_price })
+    and are_breadth_first(@routes, layout, @scanned)
 }

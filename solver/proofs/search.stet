@@ -1,7 +1,7 @@
 part of search
 
 spec fn Search.is_in_step(self, layout: Layout) -> Bool {
-  @routes.suit(layout)
+  @routes.is_sound(layout.room.size)
     and @tried.size == layout.room.size
     and @live.slot_count == layout.room.size
     and (every slot, count in @tried { 0 <= count <= layout.residents[slot].size })
@@ -97,6 +97,53 @@ pub spec fn has_eased(before: Layout, after: Layout) -> Bool {
     and every slot, room in after.room {
       min(before.room[slot], 0) <= room <= max(before.room[slot], 0)
     }
+}
+
+// Whether no item has gone to a slot of earlier rank.
+pub spec fn goes_forward(routes: Routes, before: Layout, after: Layout) -> Bool {
+  every slot, residents in after.residents {
+    every resident in residents { was_no_later(routes, before, resident, routes.rank(slot)) }
+  }
+}
+
+spec fn was_no_later(routes: Routes, layout: Layout, resident: Resident, rank: Int) -> Bool {
+  any from, residents in layout.residents { routes.rank(from) <= rank and residents.has(resident) }
+}
+
+// Whether no chain of rising ranks leads from an overfull slot to room.
+pub spec fn is_blocked(routes: Routes, layout: Layout) -> Bool {
+  opaque
+  any live: List<Bool> { is_cut_off(routes, layout, live) }
+}
+
+// Whether `live` takes in all the room that has a rank, and no overfull slot, and no item in
+// another slot could shift to a live one of later rank.
+pub spec fn is_cut_off(routes: Routes, layout: Layout, live: [Bool]) -> Bool {
+  slot_count = layout.room.size
+  live.size == slot_count
+    and (every slot, room in layout.room {
+      if live[slot] {
+        room >= 0 and routes.rank(slot) < slot_count
+      } else {
+        room <= 0 or routes.rank(slot) == slot_count
+      }
+    })
+    and every from, residents in layout.residents {
+      every to, is_live in live {
+        if is_live and not live[from] and routes.rank(from) < routes.rank(to) {
+          every resident in residents { not resident.can_shift(from, to, layout.prices) }
+        }
+      }
+    }
+}
+
+proof fn dead_ends_block(search: Search, layout: Layout) {
+  require search.is_in_step(layout), search.leaves_room_live(layout)
+  require every slot, room in layout.room { room >= 0 or not search.is_live(slot) }
+  claim is_blocked(search.routes, layout)
+
+  spec live = range_list(0, layout.room.size).map(slot => search.is_live(slot))
+  prove is_cut_off(search.routes, layout, live)
 }
 
 proof fn dead_end_counts(before: Search, after: Search, dead_end: Int) {
