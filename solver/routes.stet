@@ -11,8 +11,14 @@ import ./tournament { Entrant, Tournament }
 
 part proofs/routes
 
+// The rank of a slot that hasn't been reached, which comes after every real one.
+pub const unranked = Int.max_value()
+
+// A survey tells time by its top price, which never gets this high. So this stands for "never".
+const at_no_price = Int.max_value()
+
 // `order` lists the slots that were reached, those with the shortest chains first. `ranks` has each
-// slot's position in it, or the number of slots if it wasn't reached.
+// slot's position in it, or else `unranked`.
 pub data Routes { order: List<Int>, ranks: List<Int> }
 
 // A slot that has yet to be reached, and what it costs.
@@ -45,7 +51,8 @@ type Survey {
   // What the overfull slots cost by now. No slot costs more.
   top_price: Int,
 
-  // What the top price was when each slot was reached. The slot has risen along with it since.
+  // What the top price was when each slot was reached, or else `at_no_price`. A slot that has been
+  // reached has risen along with it since.
   joined: List<Int>,
 
   // The slots in `waiting[p]` may lead somewhere new once the top price is p, and are then scanned
@@ -88,13 +95,14 @@ pub fn raise_prices_and_route(edit layout: Layout, edit top_price: Int) -> Route
 
   if survey.top_price > top_price {
     top_price = survey.top_price
-    layout.raise_prices(survey.joined.map(joined => max(top_price - joined, 0)))
+    rises = survey.joined.map(joined => if joined == at_no_price { 0 } else { top_price - joined })
+    layout.raise_prices(rises)
   }
 
   survey.routes
 }
 
-pub fn Routes.has(self, slot: Int) -> Bool { @ranks[slot] < @ranks.size }
+pub fn Routes.has(self, slot: Int) -> Bool { @ranks[slot] != unranked }
 
 // Starts from the overfull slots.
 fn Survey.new(layout: Layout, top_price: Int) -> Survey {
@@ -106,19 +114,19 @@ fn Survey.new(layout: Layout, top_price: Int) -> Survey {
   claim result.is_breadth_first(layout)
   claim every slot, room in layout.room {
     result.is_reached(slot) == (room < 0)
-      and result.joined[slot] == (if room < 0 { top_price } else { layout.room.size + 1 })
+      and result.joined[slot] == (if room < 0 { top_price } else { at_no_price })
   }
 
   slot_count = layout.room.size
   offers = List<Offer?>.filled_by(slot_count, slot => Offer { price: layout.prices[slot], slot })
   var survey = Survey {
-    routes: Routes { order: [], ranks: List.filled(slot_count, Int(slot_count)) },
+    routes: Routes { order: [], ranks: List.filled(slot_count, unranked) },
     unreached: Tournament(offers),
     scanned: 0,
     has_room: false,
     top_price,
-    joined: List.filled(slot_count, slot_count + 1),
-    waiting: List.filled(slot_count + 2, List<Int>()),
+    joined: List.filled(slot_count, at_no_price),
+    waiting: List.filled(slot_count + 1, List<Int>()),
     dues: proof_only(List.filled(slot_count, 0)),
   }
 
@@ -202,14 +210,14 @@ fn Survey.scan(edit self, layout: Layout, from: Int) {
   }
 
   price = layout.prices[from] + @top_price - @joined[from]
-  var due = layout.room.size + 1
+  var due: Int = at_no_price
 
   // Every range here covers `from`, so together they make one stretch for the items that are booked
   // here, and one for the others.
   var for_booked = Stretch { first: from, last: from }, for_others = copy for_booked
   for at, resident in layout.residents[from] {
     invariant @is_in_step(layout) and @extends(old self) and @dues == old @dues
-    invariant @top_price < due <= layout.room.size + 1
+    invariant @top_price < due
     invariant is_hull(for_booked, layout, from, at, true)
       and is_hull(for_others, layout, from, at, false)
     invariant every other in layout.residents[from][..at] {
@@ -243,7 +251,9 @@ fn Survey.scan(edit self, layout: Layout, from: Int) {
   // One that's booked here would start to pay the fee, so it needs a slot that's that much cheaper.
   @reach_up_to(proof_only(layout), for_booked, price - move_fee, edit due)
   prove is_content(layout, @joined, from, due)
-  @waiting[due].push(from)
+
+  // The top price can't pass the number of slots, so a longer wait would never end.
+  if due <= layout.room.size { @waiting[due].push(from) }
   @dues = proof_only(@dues.with_item_at(from, due))
 }
 

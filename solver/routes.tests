@@ -11,7 +11,7 @@ test "the slots are ranked by their shortest chains, on both sides in turn" {
   var layout = promised(items, [1; 6], [2, 2, 1, 3]), top_price = 0
   routes = raise_prices_and_route(edit layout, edit top_price)
   expect routes.order == [2, 3, 1, 4, 0]
-  expect routes.ranks == [4, 2, 0, 1, 3, 6]
+  expect routes.ranks == [4, 2, 0, 1, 3, unranked]
 }
 
 test "one survey raises each price as far as the way to room needs" {

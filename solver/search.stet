@@ -5,7 +5,7 @@ import ../slotfit { Stretch }
 import ./layout { Layout, Resident, charge }
 import ./proofs/counts { count_grows }
 import ./proofs/placements { keep_same_items }
-import ./routes { Routes }
+import ./routes { Routes, unranked }
 import ./stretches { hull }
 import ./tournament { Entrant, Tournament, better_of }
 
@@ -94,10 +94,7 @@ fn Search.chain_from(edit self, layout: Layout, start: Int) -> List<Int>? {
   while chain.last() is some(slot) {
     invariant @is_in_step(layout) and @leaves_room_live(layout) and @is_chain(layout, chain)
     invariant if chain.size > 0 { chain[0] == start } else { not @is_live(start) }
-    decreases (
-      @live_count() + Int(chain.size > 0),
-      layout.room.size - @routes.rank(chain.last() else 0),
-    )
+    decreases (@live_count() + Int(chain.size > 0), unranked - @routes.rank(chain.last() else 0))
 
     spec before = self
     if layout.room[slot] > 0 { return chain }

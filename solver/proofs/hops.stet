@@ -2,7 +2,7 @@
 // item's shift. Only the limit on rounds needs this, and nothing here is built.
 
 import ../layout { Layout, Resident }
-import ../routes { Routes }
+import ../routes { Routes, unranked }
 
 // Whether some item in one slot could shift to another.
 pub spec fn leads_to(layout: Layout, from: Int, to: Int) -> Bool {
@@ -32,19 +32,22 @@ pub spec fn is_led_to(layout: Layout, hops: [Int], slot: Int) -> Bool {
       or any from, count in hops { count == hops[slot] - 1 and leads_to(layout, from, slot) })
 }
 
+// The hops of a slot that hasn't been reached, which are more than any chain could have.
+pub spec fn too_many_hops(layout: Layout) -> Int { layout.room.size + 1 }
+
 // Whether `hops` has the length of the shortest chain to each slot that has been reached, once the
-// first `scanned` of them have been scanned. The others have more hops than any chain could.
+// first `scanned` of them have been scanned.
 pub spec fn are_hops(routes: Routes, layout: Layout, scanned: Int, hops: [Int]) -> Bool {
   slot_count = layout.room.size
   routes.is_sound(slot_count)
     and are_in_order(routes, hops)
     and (every slot, rank in routes.ranks {
-      if rank < slot_count {
+      if rank != unranked {
         0 <= hops[slot] <= rank
           and is_led_to(layout, hops, slot)
           and if routes.order.get(scanned) is some(next) { hops[slot] <= hops[next] + 1 }
       } else {
-        hops[slot] == slot_count + 1
+        hops[slot] == too_many_hops(layout)
       }
     })
     and (every slot, room in layout.room { room >= 0 or hops[slot] == 0 })
@@ -63,18 +66,18 @@ pub spec fn are_breadth_first(routes: Routes, layout: Layout, scanned: Int) -> B
 // Whether the routes are a whole breadth-first search, which met room.
 pub spec fn are_shortest(routes: Routes, layout: Layout) -> Bool {
   are_breadth_first(routes, layout, routes.order.size)
-    and any slot, room in layout.room { room > 0 and routes.rank(slot) < layout.room.size }
+    and any slot, room in layout.room { room > 0 and routes.rank(slot) != unranked }
 }
 
 pub proof fn start_is_breadth_first(routes: Routes, layout: Layout) {
   spec slot_count = layout.room.size
 
   require routes.is_sound(slot_count), slot_count <= Size.largest()
-  require every slot, room in layout.room { (routes.ranks[slot] < slot_count) == (room < 0) }
+  require every slot, room in layout.room { (routes.ranks[slot] != unranked) == (room < 0) }
 
   claim are_breadth_first(routes, layout, 0)
 
-  spec hops = layout.room.map(room => if room < 0 { 0 } else { slot_count + 1 })
+  spec hops = layout.room.map(room => if room < 0 { 0 } else { too_many_hops(layout) })
   prove are_hops(routes, layout, 0, hops)
 }
 
@@ -82,10 +85,10 @@ pub proof fn start_is_breadth_first(routes: Routes, layout: Layout) {
 pub spec fn is_scan(before: Routes, after: Routes, layout: Layout, from: Int) -> Bool {
   slot_count = layout.room.size
   before.is_sound(slot_count) and after.is_sound(slot_count) and every slot, rank in after.ranks {
-    if before.ranks[slot] < slot_count {
+    if before.ranks[slot] != unranked {
       rank == before.ranks[slot]
     } else {
-      rank >= before.order.size and (rank < slot_count) == leads_to(layout, from, slot)
+      rank >= before.order.size and (rank != unranked) == leads_to(layout, from, slot)
     }
   }
 }
@@ -120,6 +123,6 @@ proof fn scan_adds_a_hop(before: Routes, after: Routes, layout: Layout, scanned:
   spec further = range_list(0, hops.size)
     .map(slot => if after.ranks[slot] == before.ranks[slot] { hops[slot] } else { hops[from] + 1 })
   prove are_in_order(after, further)
-  prove every slot, rank in after.ranks { rank >= hops.size or is_led_to(layout, further, slot) }
+  prove every slot, rank in after.ranks { rank == unranked or is_led_to(layout, further, slot) }
   prove are_hops(after, layout, scanned + 1, further)
 }

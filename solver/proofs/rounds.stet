@@ -4,7 +4,7 @@
 // room, so the next round's are longer. No chain passes a slot twice, so that's at most m rounds.
 
 import ../layout { Layout }
-import ../routes { Routes }
+import ../routes { Routes, unranked }
 import ../search { goes_forward, has_eased, is_blocked, is_cut_off }
 import ./hops { are_hops, are_shortest, is_graded, is_led_to, leads_to }
 
@@ -91,7 +91,7 @@ proof fn chains_get_longer(routes: Routes, before: Layout, after: Layout, count:
 proof fn room_is_far(routes: Routes, layout: Layout, hops: [Int], count: Int) {
   require are_hops(routes, layout, routes.order.size, hops), needs_shifts(layout, count)
   claim every slot, room in layout.room {
-    if room > 0 and routes.ranks[slot] < layout.room.size { count <= hops[slot] }
+    if room > 0 and routes.ranks[slot] != unranked { count <= hops[slot] }
   } by {
     prove every floor: List<Int> {
       if is_floor_of(layout, floor, count) { count <= hops[slot] }
@@ -104,7 +104,7 @@ proof fn room_is_far(routes: Routes, layout: Layout, hops: [Int], count: Int) {
 // A slot's hops count the shifts of a real chain, so no floor is above them.
 proof fn no_floor_is_higher(routes: Routes, layout: Layout, hops: [Int], floor: [Int], slot: Int) {
   require are_hops(routes, layout, routes.order.size, hops), is_floor(layout, floor)
-  require 0 <= slot < layout.room.size, routes.ranks[slot] < layout.room.size
+  require 0 <= slot < layout.room.size, routes.ranks[slot] != unranked
   decreases hops[slot]
   claim floor[slot] <= hops[slot]
 
@@ -140,7 +140,7 @@ proof fn live_slots_are_further(
   require is_floor(after, hops), is_cut_off(routes, after, live)
   require count < slot_count, slot_count <= Size.largest()
   require every slot, room in before.room {
-    if room > 0 and routes.ranks[slot] < slot_count { count <= hops[slot] }
+    if room > 0 and routes.ranks[slot] != unranked { count <= hops[slot] }
   }
 
   claim needs_shifts(after, count + 1)

@@ -1,6 +1,6 @@
 part of routes
 
-pub spec fn Routes.rank(self, slot: Int) -> Int { @ranks.get(slot) else @ranks.size }
+pub spec fn Routes.rank(self, slot: Int) -> Int { @ranks.get(slot) else unranked }
 
 // Whether `order` and `ranks` say the same.
 pub spec fn Routes.is_sound(self, slot_count: Int) -> Bool {
@@ -8,7 +8,7 @@ pub spec fn Routes.is_sound(self, slot_count: Int) -> Bool {
     and @order.size <= slot_count
     and (every rank, slot in @order { 0 <= slot < slot_count and @ranks[slot] == rank })
     and every slot, rank in @ranks {
-      rank == slot_count or (0 <= rank < @order.size and @order[rank] == slot)
+      rank == unranked or (0 <= rank < @order.size and @order[rank] == slot)
     }
 }
 
@@ -22,33 +22,33 @@ pub spec fn is_top_price(layout: Layout, top_price: Int) -> Bool {
 spec fn Survey.is_in_step(self, layout: Layout) -> Bool {
   slot_count = layout.room.size
   @routes.is_sound(slot_count)
-    and @routes.order.size + @routes.ranks.count(rank => rank == slot_count) == slot_count
+    and @routes.order.size + @routes.ranks.count(rank => rank == unranked) == slot_count
     and @unreached.slot_count == slot_count
     and @joined.size == slot_count
     and @dues.size == slot_count
-    and @waiting.size == slot_count + 2
+    and @waiting.size == slot_count + 1
     and 0 <= @scanned <= @routes.order.size
     and 0 <= @top_price <= slot_count
     and (every price in layout.prices { price <= @top_price })
     and (every slot, price in layout.prices {
-      if @routes.ranks[slot] < slot_count {
+      if @routes.ranks[slot] != unranked {
         @unreached.entrant(slot) is none and price <= @joined[slot] <= @top_price
       } else {
         @unreached.entrant(slot) is some(offer)
           and offer.price == price
           and offer.slot == slot
-          and @joined[slot] == slot_count + 1
+          and @joined[slot] == at_no_price
           and @dues[slot] == 0
       }
     })
     and (every slots in @waiting {
-      every slot in slots { @routes.rank(slot) < slot_count }
+      every slot in slots { @is_reached(slot) }
     })
     and (every slot, due in @dues {
-      due <= slot_count + 1 and (due <= @top_price or @waiting[due].has(slot))
+      if @top_price < due <= slot_count { @waiting[due].has(slot) }
     })
     and every slot, due in @dues {
-      @routes.ranks[slot] == slot_count or is_content(layout, @joined, slot, max(due, @top_price))
+      @routes.ranks[slot] == unranked or is_content(layout, @joined, slot, max(due, @top_price))
     }
 }
 
@@ -82,7 +82,7 @@ spec fn Survey.extends(self, before: Survey) -> Bool {
     }
 }
 
-spec fn Survey.is_reached(self, slot: Int) -> Bool { @routes.rank(slot) < @routes.ranks.size }
+spec fn Survey.is_reached(self, slot: Int) -> Bool { @routes.rank(slot) != unranked }
 
 spec fn Survey.is_new(self, before: Survey, slot: Int) -> Bool {
   @is_reached(slot) and not before.is_reached(slot)

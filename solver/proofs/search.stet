@@ -7,9 +7,9 @@ spec fn Search.is_in_step(self, layout: Layout) -> Bool {
     and (every slot, count in @tried { 0 <= count <= layout.residents[slot].size })
     and (every slot, rank in @routes.ranks {
       if @live.entrant(slot) is some(stop) {
-        rank < @tried.size and stop.price == layout.prices[slot] and stop.rank == rank
+        rank != unranked and stop.price == layout.prices[slot] and stop.rank == rank
       } else {
-        rank == @tried.size or @tried[slot] == layout.residents[slot].size
+        rank == unranked or @tried[slot] == layout.residents[slot].size
       }
     })
     and every slot, residents in layout.residents {
@@ -41,7 +41,7 @@ spec fn Search.is_stuck(self, resident: Resident, from: Int, prices: [Int]) -> B
 // Whether no slot that has room is a dead end.
 spec fn Search.leaves_room_live(self, layout: Layout) -> Bool {
   every slot, room in layout.room {
-    room <= 0 or @is_live(slot) or @routes.rank(slot) == layout.room.size
+    room <= 0 or @is_live(slot) or @routes.rank(slot) == unranked
   }
 }
 
@@ -123,9 +123,9 @@ pub spec fn is_cut_off(routes: Routes, layout: Layout, live: [Bool]) -> Bool {
   live.size == slot_count
     and (every slot, room in layout.room {
       if live[slot] {
-        room >= 0 and routes.rank(slot) < slot_count
+        room >= 0 and routes.rank(slot) != unranked
       } else {
-        room <= 0 or routes.rank(slot) == slot_count
+        room <= 0 or routes.rank(slot) == unranked
       }
     })
     and every from, residents in layout.residents {
