@@ -2,17 +2,17 @@
 // to three slots, takes a few seconds at most to replan.
 
 import random
-import slotfit { Plan, Preference, Standing }
-import ./support/timed { Request, timed_plan }
+import slotfit { Preference, Standing }
+import ./support/timed { Scenario, check_all_placed, check_moves, timed_plan }
 
 const slot_count = 35_040
 const middle = slot_count / 2
 const order_count = 12
 
 // The diary is in equal runs. A new order needs the first slot of each, and only the last is free.
-fn pushed_on(run_count: Int) -> Request {
+fn pushed_on(run_count: Int) -> Scenario {
   length = slot_count / run_count
-  var diary = Request(List.filled(slot_count, 1))
+  var diary = Scenario(List.filled(slot_count, 1))
   for slot in 0..slot_count {
     if (slot + 1) % length != 0 { diary.add(1, slot, slot + 1, :booked(slot)) }
   }
@@ -21,16 +21,16 @@ fn pushed_on(run_count: Int) -> Request {
   diary
 }
 
-fn pushed_back() -> Request {
-  var diary = Request(List.filled(slot_count, 1))
+fn pushed_back() -> Scenario {
+  var diary = Scenario(List.filled(slot_count, 1))
   for slot in 1..slot_count { diary.add(1, slot - 1, slot, :booked(slot)) }
   diary.add(1, slot_count - 1, slot_count - 1, :open)
   diary
 }
 
 // Two new orders that are worth nothing need the middle, and only the two ends are free.
-fn pushed_apart() -> Request {
-  var diary = Request(List.filled(slot_count, 1))
+fn pushed_apart() -> Scenario {
+  var diary = Scenario(List.filled(slot_count, 1))
   for slot in 1..middle { diary.add(1, slot - 1, slot, :booked(slot)) }
   for slot in middle..slot_count - 1 { diary.add(1, slot, slot + 1, :booked(slot)) }
   for slot in [middle - 1, middle] { diary.add(1, slot, slot, :open, value: 0) }
@@ -51,8 +51,8 @@ type Bookings = in_range | changed | some_promised
 type Listing = forward | backward | shuffled | from_the_middle | in_strides
 
 // Draws a diary within the limit, in which every item fits.
-fn drawn_diary(edit rng: random.Rng, runs: Runs, shift: Shift, bookings: Bookings) -> Request {
-  var diary = Request(List.filled(slot_count, 1)), first = 0, run = 0, orders = 0
+fn drawn_diary(edit rng: random.Rng, runs: Runs, shift: Shift, bookings: Bookings) -> Scenario {
+  var diary = Scenario(List.filled(slot_count, 1)), first = 0, run = 0, orders = 0
   step = if shift == :two_slots { 2 } else { 1 }
   while first < slot_count {
     length = min(slot_count - first, match runs {
@@ -102,7 +102,7 @@ fn slack(edit rng: random.Rng, shift: Shift) -> (Int, Int) {
   }
 }
 
-fn relisted(diary: Request, listing: Listing) -> Request {
+fn relisted(diary: Scenario, listing: Listing) -> Scenario {
   match listing {
     :forward => diary
     :backward => diary.reversed()
@@ -113,8 +113,8 @@ fn relisted(diary: Request, listing: Listing) -> Request {
 }
 
 // About one slot in a thousand is free, and ten new orders each need a slot of their own.
-fn scattered_diary(edit rng: random.Rng) -> Request {
-  var diary = Request(List.filled(slot_count, 1))
+fn scattered_diary(edit rng: random.Rng) -> Scenario {
+  var diary = Scenario(List.filled(slot_count, 1))
   for slot in 0..slot_count {
     if rng.below(1_000) == 0 { continue }
     (back, further) = slack(edit rng, :one_slot_or_either)
@@ -129,26 +129,16 @@ fn scattered_diary(edit rng: random.Rng) -> Request {
   diary
 }
 
-fn check_all_placed(plan: Plan) {
-  if plan.outcomes.any(outcome => outcome is :refused(_)) { panic("an item was refused") }
-}
-
-fn check_shift(name: Str, diary: Request, prefer: Preference, count: Int, step: Int) {
+fn check_shift(name: Str, diary: Scenario, prefer: Preference, count: Int, step: Int) {
   plan = timed_plan(name, diary, prefer)
   check_all_placed(plan)
-  if plan.moves.size != count or plan.moves.any(move => move.to != move.from + step) {
-    panic("the plan is wrong")
-  }
+  check_moves(plan, count, move => move.to == move.from + step)
 }
 
 fn check_pushed_apart(prefer: Preference) {
   plan = timed_plan("two orders in the middle", pushed_apart(), prefer)
   check_all_placed(plan)
-  are_outward =
-    plan.moves.all(move => move.to - move.from == if move.from < middle { -1 } else { 1 })
-  if plan.moves.size != 35_038 or not are_outward {
-    panic("not every booking moved one slot outward")
-  }
+  check_moves(plan, 35_038, move => move.to == move.from + if move.from < middle { -1 } else { 1 })
 }
 
 fn main() {

@@ -2,8 +2,8 @@
 // seconds at most, on the shapes that were slowest among thousands of generated ones.
 
 import random
-import slotfit { Item, Preference, Standing }
-import ./support/timed { Request, timed_plan }
+import slotfit { Item, Preference }
+import ./support/timed { Scenario, check_all_placed, check_moves, check_number, timed_plan }
 
 const days = 365
 const booking_count = 100_000
@@ -25,28 +25,25 @@ table Ranges | back: Int | ahead: Int | changed_percent: Int {
 type Spare = first_day | every_day | last_day
 
 // The new orders all need the days at one end of the year, and a week closes near that end.
-fn crowded_year(ranges: Ranges, spare: Spare) -> Request {
-  var rng = random.new(1), capacities = List.filled(days, 0), booked = List<(Item, Int)>()
+fn crowded_year(ranges: Ranges, spare: Spare) -> Scenario {
+  var rng = random.new(1), booked = Scenario(List.filled(days, 0))
   for count in 0..booking_count {
     day = count % days
-    capacities[day] += 1
+    booked.capacities[day] += 1
     wanted = if rng.below(100) < ranges.changed_percent { rng.below(days) } else { day }
     earliest = max(wanted - rng.below(ranges.back + 1), 0)
     latest = min(wanted + rng.below(ranges.ahead + 1), days - 1)
-    booked.push((Item { earliest, latest, value: rng.below(1_000) }, day))
+    booked.add(1, earliest, latest, :booked(day), value: rng.below(1_000))
   }
 
   // This is the worst order for the search, which tries a slot's items from the last to the first.
-  booked.sort_by(((item, _)) => item.earliest - item.latest)
-  var items = booked.map(((item, _)) => item)
-  var standings = booked.map(((_, day)) => Standing.booked(day))
+  var year = booked.listed_by(index => booked.items[index].earliest - booked.items[index].latest)
 
   busy_from = if spare == :last_day { 0 } else { days - 21 }
-  for day in busy_from + 7..busy_from + 14 { capacities[day] = 0 }
+  for day in busy_from + 7..busy_from + 14 { year.capacities[day] = 0 }
   for _ in 0..order_count {
     day = busy_from + rng.below(21)
-    items.push(Item { earliest: day, latest: day, value: rng.below(1_000) })
-    standings.push(:open)
+    year.add(1, day, day, :open, value: rng.below(1_000))
   }
 
   for count in 0..2 * order_count {
@@ -56,58 +53,43 @@ fn crowded_year(ranges: Ranges, spare: Spare) -> Request {
       :last_day => days - 1
     }
 
-    capacities[day] += 1
+    year.capacities[day] += 1
   }
 
-  Request { items, standings, capacities }
+  year
 }
 
 // Each even day is fully booked, and gets 10 new orders that can't go anywhere else.
-fn alternating_year() -> Request {
-  var year = Request { items: [], standings: [], capacities: List.filled(days, 300) }
+fn alternating_year() -> Scenario {
+  var year = Scenario(List.filled(days, 300))
   for day in 0..days - 1 {
-    count = if day % 2 == 0 { 300 } else { 280 }
-    year.items += List.filled(count, Item { earliest: day, latest: day + 1, value: 10 })
-    year.standings += List.filled(count, Standing.booked(day))
-    if day % 2 == 0 {
-      year.items += List.filled(10, Item { earliest: day, latest: day, value: 1 })
-      year.standings += List.filled(10, Standing.open)
-    }
+    year.add(if day % 2 == 0 { 300 } else { 280 }, day, day + 1, :booked(day), value: 10)
+    if day % 2 == 0 { year.add(10, day, day, :open) }
   }
 
   year
 }
 
 // Any day suits each booking, and the days from 100 to 106 close.
-fn closed_week_year() -> Request {
-  Request {
-    items: List.filled(274 * days, Item { earliest: 0, latest: days - 1, value: 10 }),
-    standings: List.filled_by(274 * days, at => Standing.booked(at / 274)),
-    capacities: List.filled_by(days, day => if 100 <= day <= 106 { 0 } else { 300 }),
-  }
+fn closed_week_year() -> Scenario {
+  var year = Scenario(List.filled_by(days, day => if 100 <= day <= 106 { 0 } else { 300 }))
+  for day in 0..days { year.add(274, 0, days - 1, :booked(day), value: 10) }
+  year
 }
 
 // Every booking is in the last day, which closes, and only the first has room. Each day between is
 // needed by a new order, which only shows by following the whole chain of them.
-fn blocked_year() -> Request {
-  var year = Request {
-    items: List.filled(booking_count, Item { earliest: 0, latest: days - 1, value: 10 }),
-    standings: List.filled(booking_count, Standing.booked(days - 1)),
-    capacities: [booking_count] + List.filled(days - 2, 1) + [0],
-  }
-
-  for day in 1..days - 1 {
-    year.items.push(Item { earliest: max(day - 1, 1), latest: day, value: 1 })
-    year.standings.push(:open)
-  }
-
+fn blocked_year() -> Scenario {
+  var year = Scenario([booking_count] + List.filled(days - 2, 1) + [0])
+  year.add(booking_count, 0, days - 1, :booked(days - 1), value: 10)
+  for day in 1..days - 1 { year.add(1, max(day - 1, 1), day, :open) }
   year
 }
 
 // The same from the other end, but the chain's last order could go back to its start, so the board
 // never guesses where a search will end.
-fn looped_year() -> Request {
-  var year = Request([0] + List.filled(days - 2, 1) + [booking_count])
+fn looped_year() -> Scenario {
+  var year = Scenario([0] + List.filled(days - 2, 1) + [booking_count])
   year.add(booking_count, 2, days - 1, :booked(0))
   year.add(1, 1, days - 2, :open)
   for day in 1..days - 2 { year.add(1, day, day + 1, :open) }
@@ -116,9 +98,9 @@ fn looped_year() -> Request {
 
 // Slot 5 closes. Half of its bookings start a chain back to slot 0, and the rest start one that
 // goes forward and then turns back. The later days have no room, but are within that chain's reach.
-fn closed_day_year(pair: [Item]) -> Request {
+fn closed_day_year(pair: [Item]) -> Scenario {
   h = closed_day_pairs
-  var year = Request([2 * h + 1_999, 2 * h + 2, h, h + 1, h, 0, h, h, h] + List.filled(356, 140))
+  var year = Scenario([2 * h + 1_999, 2 * h + 2, h, h + 1, h, 0, h, h, h] + List.filled(356, 140))
   year.add(2 * h, 0, 1, :booked(1))
   for day in [2, 3, 4] { year.add(h, day - 1, day, :booked(day)) }
   for day in [6, 7] { year.add(h, day, day + 1, :booked(day)) }
@@ -138,48 +120,50 @@ fn closed_day_year(pair: [Item]) -> Request {
   year
 }
 
-fn check_closed_day(name: Str, year: Request, prefer: Preference) {
+fn check_alternating_days(prefer: Preference) {
+  plan = timed_plan("alternating days", alternating_year(), prefer)
+  check_number("items placed", plan.outcomes.count(outcome => outcome is :placed(_)), 107_380)
+  check_moves(plan, 1_820, move => move.from % 2 == 0 and move.to == move.from + 1)
+}
+
+fn check_closed_week(prefer: Preference, distance: Int) {
+  plan = timed_plan("a closed week", closed_week_year(), prefer)
+  check_all_placed(plan)
+  check_moves(plan, 1_918, move => 66 <= move.to <= 146)
+  for day in [66, 146] {
+    if not plan.moves.any(move => move.to == day) { panic("no booking moved as far as day {day}") }
+  }
+
+  check_number("days moved", plan.moves.sum(move => (move.to - move.from).abs()), distance)
+}
+
+fn check_closed_day(name: Str, year: Scenario, prefer: Preference) {
   plan = timed_plan(name, year, prefer)
-  are_moves_right = plan.moves.all(move => match move.from {
+  check_number("items placed", plan.outcomes.count(outcome => outcome is :placed(_)), 102_000)
+  check_moves(plan, 50_158, move => match move.from {
     1..=4 => move.to == move.from - 1
     5 => move.to == 4 or move.to == 6
     6 | 7 => move.to == move.from + 1
     else => move.from == 8 and move.to == 1
   })
 
+  from_day_one = plan.moves.count(move => move.from == 1)
+  check_number("moves from day 1", from_day_one, 2 * closed_day_pairs - 2)
+
   order = year.items.find(Item { earliest: 3, latest: 7, value: 1 }) else panic("it isn't listed")
-  is_right = are_moves_right
-    and plan.moves.size == 50_158
-    and plan.moves.count(move => move.from == 1) == 2 * closed_day_pairs - 2
-    and plan.outcomes.count(outcome => outcome is :placed(_)) == 102_000
-    and plan.outcomes[order] == :placed(3)
-  if not is_right { panic("the plan is wrong") }
+  if plan.outcomes[order] != :placed(3) { panic("the order for days 3 to 7 didn't get day 3") }
 }
 
 fn main() {
-  for prefer in Preference.all {
-    plan = timed_plan("alternating days", alternating_year(), prefer)
-    placed = plan.outcomes.count(outcome => outcome is :placed(_))
-    are_short = plan.moves.all(move => move.from % 2 == 0 and move.to == move.from + 1)
-    if placed != 107_380 or plan.moves.size != 1_820 or not are_short { panic("the plan is wrong") }
-  }
-
-  for (prefer, distance) in [(Preference.early, 41_608), (Preference.late, 41_788)] {
-    plan = timed_plan("a closed week", closed_week_year(), prefer)
-    targets = plan.moves.map(move => move.to)
-    is_right = plan.outcomes.all(outcome => outcome is :placed(_))
-      and plan.moves.size == 1_918
-      and targets.min() == 66
-      and targets.max() == 146
-      and plan.moves.sum(move => (move.to - move.from).abs()) == distance
-    if not is_right { panic("the plan is wrong") }
-  }
+  for prefer in Preference.all { check_alternating_days(prefer) }
+  check_closed_week(:early, 41_608)
+  check_closed_week(:late, 41_788)
 
   blocked = timed_plan("blocked days", blocked_year(), :early)
-  if blocked.moves.count(move => move.to == 0) != booking_count { panic("the plan is wrong") }
+  check_moves(blocked, booking_count, move => move.to == 0)
 
   looped = timed_plan("a loop of blocked days", looped_year(), :early)
-  if looped.moves.count(move => move.to == days - 1) != booking_count { panic("the plan is wrong") }
+  check_moves(looped, booking_count, move => move.to == days - 1)
 
   back = Item { earliest: 4, latest: 5, value: 1 }
   ahead = Item { earliest: 5, latest: 6, value: 1 }
