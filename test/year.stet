@@ -24,8 +24,12 @@ table Ranges | back: Int | ahead: Int | changed_percent: Int {
 // Where the capacity that isn't booked is.
 type Spare = first_day | every_day | last_day
 
+// The search tries a slot's items from first to last, so it's usually slower with the narrowest
+// ranges first. That isn't so of every year, and both orders are timed.
+type Listing = widest_first | narrowest_first
+
 // The new orders all need the days at one end of the year, and a week closes near that end.
-fn crowded_year(ranges: Ranges, spare: Spare) -> Scenario {
+fn crowded_year(ranges: Ranges, spare: Spare, listing: Listing) -> Scenario {
   var rng = random.new(1), booked = Scenario(List.filled(days, 0))
   for count in 0..booking_count {
     day = count % days
@@ -36,8 +40,10 @@ fn crowded_year(ranges: Ranges, spare: Spare) -> Scenario {
     booked.add(1, earliest, latest, :booked(day), value: rng.below(1_000))
   }
 
-  // This is the worst order for the search, which tries a slot's items from the last to the first.
-  var year = booked.listed_by(index => booked.items[index].earliest - booked.items[index].latest)
+  var year = booked.listed_by(index => {
+    width = booked.items[index].latest - booked.items[index].earliest
+    if listing == :widest_first { -width } else { width }
+  })
 
   busy_from = if spare == :last_day { 0 } else { days - 21 }
   for day in busy_from + 7..busy_from + 14 { year.capacities[day] = 0 }
@@ -175,7 +181,10 @@ fn main() {
 
   for ranges in Ranges.all {
     for spare in Spare.all {
-      _ = timed_plan("{ranges.name}, spare on {spare.name}", crowded_year(ranges, spare), :early)
+      for listing in Listing.all {
+        name = "{ranges.name}, spare on {spare.name}, {listing.name}"
+        _ = timed_plan(name, crowded_year(ranges, spare, listing), :early)
+      }
     }
   }
 }
