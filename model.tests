@@ -10,6 +10,8 @@ pub data Request { items: List<Item>, capacities: List<Int> }
 
 pub fn item(earliest: Int, latest: Int, value: Int) -> Item { Item { earliest, latest, value } }
 
+pub fn refused(first: Int, last: Int) -> Outcome { :refused(Stretch { first, last }) }
+
 // Makes a request with few values and small capacities, so that ties and full slots are common.
 pub fn random_request(seed: u32, max_items: Int, max_slots: Int) -> Request {
   var rng = random.new(seed)

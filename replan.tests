@@ -1,13 +1,12 @@
+import ./damage { Damage, NearLimit, request_to_damage }
 import ./model {
-  Request, expect_plain_plan, item, plain_replan_faults, random_request, random_standings,
+  Request, expect_plain_plan, item, plain_replan_faults, random_request, random_standings, refused,
 }
-
-fn refusal(first: Int, last: Int) -> Outcome { :refused(Stretch { first, last }) }
 
 test "a promise outranks an open item of any value" {
   items = [item(0, 0, 10), item(0, 0, 900), item(1, 1, 0), item(0, 1, Int.max_value())]
   plan = replan(items, [:booked(0), :open, :promised, :open], [1, 1], each(Preference.all))
-  expect plan.outcomes == [:placed(0), refusal(0, 0), :placed(1), refusal(0, 1)]
+  expect plan.outcomes == [:placed(0), refused(0, 0), :placed(1), refused(0, 1)]
   expect plan.moves.is_empty() and plan.broken_promises.is_empty()
 }
 
@@ -39,7 +38,7 @@ test "one long move is better than three short ones" {
 test "when a slot closes, its booking moves and a lesser promise is broken" {
   items = [item(0, 1, 10), item(0, 1, 30), item(0, 1, 99), item(1, 2, 5)]
   plan = replan(items, [:booked(0), :booked(1), :open, :open], [1, 0, 1], each(Preference.all))
-  expect plan.outcomes == [refusal(0, 1), :placed(0), refusal(0, 1), :placed(2)]
+  expect plan.outcomes == [refused(0, 1), :placed(0), refused(0, 1), :placed(2)]
   expect plan.moves == [Move { item: 1, from: 1, to: 0 }]
   expect plan.broken_promises == [0]
 
@@ -129,27 +128,27 @@ test "closing a day that has gone by moves its booking, or breaks the promise" {
     == Plan { outcomes: placed([1]), moves, broken_promises: [] }
 
   plan = replan([item(0, 0, 5)], [:booked(0)], [0, 1, 1], prefer)
-  expect plan == Plan { outcomes: [refusal(0, 0)], moves: [], broken_promises: [0] }
+  expect plan == Plan { outcomes: [refused(0, 0)], moves: [], broken_promises: [0] }
   expect Stretch { first: 0, last: 0 }.occupants(plan.outcomes).is_empty()
 }
 
 test "a booking whose range is one slot doesn't make way, though other slots are free" {
   items = [item(0, 0, 5), item(0, 0, 99)]
   plan = replan(items, [:booked(0), :open], [1, 1, 1], each(Preference.all))
-  expect plan == Plan { outcomes: [:placed(0), refusal(0, 0)], moves: [], broken_promises: [] }
+  expect plan == Plan { outcomes: [:placed(0), refused(0, 0)], moves: [], broken_promises: [] }
   expect Stretch { first: 0, last: 0 }.occupants(plan.outcomes) == [0]
 }
 
 test "a broken promise is open in the next round" {
   prefer = each(Preference.all)
   first = replan([item(0, 0, 5)], [:promised], [0], prefer)
-  expect first == Plan { outcomes: [refusal(0, 0)], moves: [], broken_promises: [0] }
+  expect first == Plan { outcomes: [refused(0, 0)], moves: [], broken_promises: [0] }
 
   var standings = next_standings(first.outcomes)
   expect standings == [:open]
   standings.push(:open)
   expect replan([item(0, 0, 5), item(0, 0, 9)], standings, [1], prefer)
-    == Plan { outcomes: [refusal(0, 0), :placed(0)], moves: [], broken_promises: [] }
+    == Plan { outcomes: [refused(0, 0), :placed(0)], moves: [], broken_promises: [] }
 }
 
 test "two bookings can swap" {
@@ -162,7 +161,7 @@ test "two bookings can swap" {
 test "a stretch takes in the closed slots of its occupant's range, but not an unlimited one beside it" {
   items = [item(1, 2, 5), item(2, 3, 9)]
   plan = replan(items, [:promised, :open], [Int.max_value(), 0, 1, 0], each(Preference.all))
-  expect plan.outcomes == [:placed(2), refusal(1, 3)]
+  expect plan.outcomes == [:placed(2), refused(1, 3)]
   expect Stretch { first: 1, last: 3 }.occupants(plan.outcomes) == [0]
 }
 
@@ -170,7 +169,7 @@ test "the largest values and capacities don't overflow in a replan" {
   most = Int.max_value()
   items = [item(0, 0, most), item(0, 0, 0), item(0, 2, most), item(0, 2, 0)]
   plan = replan(items, [:open, :promised, :booked(0), :booked(2)], [1, most, most])
-  expect plan.outcomes == [refusal(0, 0), :placed(0), :placed(1), :placed(2)]
+  expect plan.outcomes == [refused(0, 0), :placed(0), :placed(1), :placed(2)]
 }
 
 test "the whole plan is the plain version's" (seed: u32, prefer: Preference) {
@@ -247,27 +246,18 @@ test "each item needs exactly one standing" {
   expect replan([], [], []).outcomes.is_empty()
 }
 
-type Part = capacity | earliest | latest | value | booking
-
-// These lie on both sides of each limit, in a request of up to 6 slots.
-type NearLimit = Int where -2 <= it <= 7
-data Edit { part: Part, pick: u8, number: NearLimit }
+// A replan's standings can be damaged too, by booking the item that a number picks.
+type ReplanDamage = request(Damage) | booking(u8, NearLimit)
 
 test "a damaged replan is rejected for its first fault, if it has one" (
   seed: u32,
-  edits: List<Edit>,
+  damages: List<ReplanDamage>,
 ) {
-  var request = random_request(seed, 12, 6)
-  request.items.push(item(0, 0, 0))  // So that there's always an item to damage.
-  var standings = random_standings(seed, request)
-  for damage in edits {
-    index = Int(damage.pick) % request.items.size
-    match damage.part {
-      :capacity => request.capacities[Int(damage.pick) % request.capacities.size] = damage.number
-      :earliest => request.items[index].earliest = damage.number
-      :latest => request.items[index].latest = damage.number
-      :value => request.items[index].value = damage.number
-      :booking => standings[index] = :booked(damage.number)
+  var request = request_to_damage(seed), standings = random_standings(seed, request)
+  for each_damage in damages {
+    match each_damage {
+      :request(damage) => damage.apply(edit request)
+      :booking(pick, slot) => standings[Int(pick) % standings.size] = :booked(slot)
     }
 
     if plain_replan_faults(request, standings).first() is some(fault) {

@@ -1,10 +1,9 @@
 import random
+import ./damage { Damage, request_to_damage }
 import ./model {
   Request, checked_counts, greatest_total, item, plain_choice, plain_faults, plain_outcomes,
-  random_request,
+  random_request, refused,
 }
-
-fn refused(first: Int, last: Int) -> Outcome { :refused(Stretch { first, last }) }
 
 test "the least valuable delivery is refused, and the rest go early or late" {
   items = [item(0, 1, 90), item(0, 0, 70), item(1, 1, 20), item(1, 3, 10)]
@@ -175,29 +174,14 @@ fn expect_first_fault_or_answer(request: Request, prefer: Preference) {
   }
 }
 
-type Field = capacity | earliest | latest | value
-
-// These lie on both sides of each limit, in a request of up to 6 slots.
-type Nearby = Int where -2 <= it <= 7
-data Damage { field: Field, pick: u8, number: Nearby }
-
 test "a damaged request is rejected for its first fault, if it has one" (
   seed: u32,
   damages: List<Damage>,
   prefer: Preference,
 ) {
-  var request = random_request(seed, 12, 6)
-  request.items.push(item(0, 0, 0))  // So that there's always an item to damage.
+  var request = request_to_damage(seed)
   for damage in damages {
-    slot = Int(damage.pick) % request.capacities.size
-    index = Int(damage.pick) % request.items.size
-    match damage.field {
-      :capacity => request.capacities[slot] = damage.number
-      :earliest => request.items[index].earliest = damage.number
-      :latest => request.items[index].latest = damage.number
-      :value => request.items[index].value = damage.number
-    }
-
+    damage.apply(edit request)
     expect_first_fault_or_answer(request, prefer)
   }
 }
