@@ -48,6 +48,8 @@ pub fn Roster.occupants(self, stretch: Stretch) -> List<Int> {
   // The two searches found just the stretch's items, so sorting them gives the list that's wanted.
   spec indexes = @entries.map(entry => entry.index)
   spec wanted = range_list(0, @slots.size).filter(index => stretch.holds(@slots, index))
+
+  // The stretch's items are one run of the entries.
   prove every at, index in indexes { stretch.holds(@slots, index) == (start <= at < end) }
   proof filter_keeps_a_run(indexes, start, end, index => stretch.holds(@slots, index))
   prove occupants == indexes[start..end]

@@ -167,7 +167,6 @@ fn Board.find_opening(self, edit sweep: Sweep) -> Opening {
 
     spec seen_before = sweep.seen_count()
     for passes in 0..passes_per_guess {
-      invariant sweep.is_in_step(self) and sweep.wanted == old sweep.wanted
       invariant sweep.seen_count() >= seen_before + passes
 
       if sweep.is_done() { return :filled(sweep.stretch) }

@@ -35,11 +35,13 @@ pub fn fewest_moves(
   held = List.filled_by(items.size, index => held_to_booking(items[index], standings[index]))
   var layout = Layout(items, standings, capacities, squeeze_in(held, capacities, chosen))
 
-  // The overfull slots all have the top price, which can't pass the number of slots.
   var top_price = 0
   spec var rounds = 0
   while layout.room.any(room => room < 0) {
+    // The overfull slots all have the top price, which can't pass the number of slots.
     invariant 0 <= top_price <= capacities.size and is_top_price(layout, top_price)
+
+    // Each round has raised that price, or else made the chains to room longer.
     invariant is_on_pace(layout, top_price, rounds)
     decreases (capacities.size + 1) * (capacities.size + 1) - rounds
 

@@ -66,6 +66,8 @@ pub fn Pool.weakest(self, first: Int, last: Int) -> Bid? {
   }
 
   weakest = @firsts.best(first, last)
+
+  // No bid in a heap is weaker than its first.
   prove every slot in first..=last {
     every bid in @bids(slot) { weakest is some(found) and not is_weaker(bid, found) }
   } by {

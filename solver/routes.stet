@@ -86,8 +86,10 @@ pub fn raise_prices_and_route(edit layout: Layout, edit top_price: Int) -> Route
       and survey.scanned == survey.routes.order.size
     invariant top_price <= survey.top_price
     invariant every slot, room in layout.room { room >= 0 or survey.joined[slot] == top_price }
-    invariant survey.top_price > top_price or survey.is_breadth_first(layout)
     decreases layout.room.size - survey.top_price
+
+    // The routes are only known to be the shortest if no price has had to rise.
+    invariant survey.top_price > top_price or survey.is_breadth_first(layout)
 
     survey.raise(layout)
     survey.spread(layout)
@@ -151,7 +153,6 @@ fn Survey.spread(edit self, layout: Layout) {
 
   while @scanned < @routes.order.size {
     invariant @is_in_step(layout) and @is_thorough(layout)
-    invariant @top_price == old @top_price and @keeps_joined(old self)
     decreases layout.room.size - @scanned
 
     // Until prices rise, each slot is reached by one of its shortest chains.

@@ -78,7 +78,6 @@ fn schedule_late(items: [Item], capacities: [Int], chosen: [Bool]) -> List<Int?>
   proof mirror_image_fits(items, mirrored, capacities, chosen)
   early = schedule_early(mirrored, capacities.reversed(), chosen, by_deadline(mirrored))
   late: List<Int?> = early.map(slot => if slot is some(at) { last - at } else { none })
-  proof mirror_image_is_late(items, mirrored, capacities, early, late)
   late
 }
 

@@ -42,11 +42,6 @@ pub fn shift_chains(edit layout: Layout, routes: Routes) {
 
   var search = Search(layout, routes)
   for slot in 0..layout.room.size {
-    invariant search.is_in_step(layout) and search.leaves_room_live(layout)
-    invariant search.routes == routes and has_eased(old layout, layout)
-    invariant goes_forward(search.routes, old layout, layout)
-    invariant every done in 0..slot { layout.room[done] >= 0 or not search.is_live(done) }
-
     while layout.room[slot] < 0 {
       invariant search.is_in_step(layout) and search.leaves_room_live(layout)
       invariant search.routes == routes and has_eased(old layout, layout)

@@ -111,6 +111,7 @@ proof fn schedule_keeps_fewest_moves(
   prove every index in 0..items.size {
     if is_moved(standings, fewest, index) { is_moved(standings, slots, index) }
   } by {
+    // Without this, the proof takes a long search.
     if not is_moved(standings, slots, index) {
       count_grows(
         items.size,

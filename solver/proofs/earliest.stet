@@ -96,7 +96,7 @@ proof fn none_is_later(
     stretch_load(items, capacities, slots, first, last)
     stretch_load(items, capacities, other, first, last)
     placed_in_splits(slots, first, last, end)
-    placed_in_splits(other, first, last, end)
+    placed_in_splits(other, first, last, end)  // Both counts split at the same slot.
     prove every index in 0..items.size {
       if is_placed_in(other, index, last + 1, end) { is_placed_in(slots, index, last + 1, end) }
     }

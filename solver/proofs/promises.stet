@@ -90,7 +90,7 @@ pub proof fn replans_refuse_alike(
 
   // Both are answers for the ranked items too, and those have only one set of refusals.
   ranking_is_priority(items, standings, ranked, capacities, a)
-  ranking_is_priority(items, standings, ranked, capacities, b)
+  ranking_is_priority(items, standings, ranked, capacities, b)  // The same goes for the other.
   refusals_are_unique(ranked, capacities, a, b)
 }
 

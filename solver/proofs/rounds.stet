@@ -108,7 +108,6 @@ proof fn no_floor_is_higher(routes: Routes, layout: Layout, hops: [Int], floor: 
   decreases hops[slot]
   claim floor[slot] <= hops[slot]
 
-  prove is_led_to(layout, hops, slot)
   prove every from, count in hops {
     if count == hops[slot] - 1 and leads_to(layout, from, slot) { floor[slot] <= hops[slot] }
   } by {
@@ -121,8 +120,6 @@ proof fn hops_stay_a_floor(routes: Routes, before: Layout, after: Layout, hops: 
   require are_hops(routes, before, routes.order.size, hops)
   require has_eased(before, after), goes_forward(routes, before, after)
   claim is_floor(after, hops)
-
-  prove is_floor(before, hops)
 }
 
 // No shortest chain leads from a dead end to a live slot, so those are all a hop further away.

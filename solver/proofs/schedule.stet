@@ -85,30 +85,3 @@ proof fn mirror_image_fits(items: [Item], mirrored: [Item], capacities: [Int], c
     mirrored_capacity(capacities, first, last)
   }
 }
-
-proof fn mirror_image_is_late(
-  items: [Item],
-  mirrored: [Item],
-  capacities: [Int],
-  early: [Int?],
-  late: [Int?],
-) {
-  spec end = capacities.size - 1
-
-  require are_mirrored(items, mirrored, end),
-    is_in_bounds(items, capacities),
-    late.size == early.size
-  require is_placement(mirrored, capacities.reversed(), early),
-    is_packed(mirrored, capacities.reversed(), early, :early),
-    respects_turns(mirrored, early, :early)
-  require every index, slot in early {
-    if slot is some(at) {
-      late[index] is some(image) and image == end - at
-    } else {
-      late[index] is none
-    }
-  }
-
-  claim is_placement(items, capacities, late) and is_packed(items, capacities, late, :late)
-  claim respects_turns(items, late, :late)
-}

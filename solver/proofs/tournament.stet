@@ -28,21 +28,10 @@ proof fn best_node_is_best<T: Entrant>(nodes: [T?], from: Int, to: Int) {
   if from < to { best_node_is_best(nodes, from, to - 1) }
 }
 
-proof fn best_splits<T: Entrant>(nodes: [T?], from: Int, middle: Int, to: Int) {
-  require 0 <= from <= middle <= to <= nodes.size
-  decreases to - middle
-  claim best_node(nodes, from, to)
-    == better_of(best_node(nodes, from, middle), best_node(nodes, middle, to))
-
-  if middle < to { best_splits(nodes, from, middle, to - 1) }
-}
-
 // A run of nodes is the pairs that the row above covers, and the one at either end.
 proof fn best_by_pairs<T: Entrant>(nodes: [T?], slot_count: Int, low: Int, high: Int) {
   require is_tree(nodes, slot_count), 1 <= low < high <= nodes.size
 
   spec above = best_node(nodes, (low + 1) / 2, high / 2)
   claim best_node(nodes, low, high) == better_of(better_of(nodes[low], nodes[high - 1]), above)
-
-  best_splits(nodes, low, 2 * ((low + 1) / 2), 2 * (high / 2))
 }
